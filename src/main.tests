@@ -1,0 +1,29 @@
+// Tests of the server as a whole.
+import server/access_test { Customer }
+import server/request_search
+import server/scenarios
+import ./scenes { log_in, open_farm, sign_up, with_server }
+
+with scenarios
+
+fn set_up_engineer(name: Str) -> Customer {
+  admin = open_farm(4, 2)
+  (engineer, spare) = (sign_up(name), log_in(name))
+  Customer {
+    people: [engineer],
+    staff: [admin],
+    staff_only: ["PUT /supply"],
+    leavers: [(spare, spare.new_request("POST", "/logout", ""))],
+  }
+}
+
+test "no engineer can change what's another's, or an administrator's" {
+  set_time_limit(5m)
+  access_test.run(with_server, set_up_engineer)
+}
+
+// This sends thousands of generated requests, and fails if one breaks a rule in state.stet, causes
+// a panic or gets a 500.
+test "no sequence of requests breaks a rule" (seed: request_search.Seed) {
+  request_search.run(with_server, seed, set_up_engineer)
+}

@@ -1,0 +1,22 @@
+// The routes for the farm's size.
+import json { Json }
+import server/http { Request, Response, SignedIn, Staff }
+import server/verbs { Verbs }
+import ./amount { Amount, Quantity }
+import ./state { database }
+
+pub fn add_routes(edit router: http.Router<Text>) {
+  router.read("GET /supply", show)
+  router.write("PUT /supply", set)
+}
+
+fn show(_: SignedIn<Text>) -> Amount { database.state().supply }
+
+data NewSupply is Json { machines: Quantity, licenses: Quantity }
+
+fn set(caller: Staff<Text>, request: Request, new: NewSupply) -> Response {
+  database.write(request, caller, (state, _) => {
+    state.supply = Amount { machines: new.machines, licenses: new.licenses }
+    http.json_of(200, state.supply)
+  })
+}

@@ -1,0 +1,25 @@
+import server/scenarios { anonymous, kill, start }
+import ./scenes { open_farm, set_supply, sign_up, with_server }
+
+with scenarios
+
+test "an administrator sets the supply, and every member sees it, even after a crash" {
+  with_server(() => {
+    ann = sign_up("ann")
+    expect ann.get("/supply").body == `{"machines":0,"licenses":0}`
+    _ = open_farm(10, 4)
+    kill()
+    start([])
+    expect ann.get("/supply").body == `{"machines":10,"licenses":4}`
+    expect anonymous().get("/supply").status() == 401
+  })
+}
+
+test "an engineer can't set the supply, and nobody can set one out of range" {
+  with_server(() => {
+    admin = open_farm(10, 4)
+    expect set_supply(sign_up("ann"), 20, 4).status() == 403
+    expect set_supply(admin, -1, 4).status() == 400
+    expect set_supply(admin, 10, 1_000_001).status() == 400
+  })
+}
