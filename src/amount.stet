@@ -6,3 +6,15 @@ pub type Quantity = Int where 0 <= it <= 1_000_000
 
 pub data Amount { machines: Int = 0, licenses: Int = 0 }
 pub Amount is Json
+
+pub fn Amount.plus(self, other: Amount) -> Amount {
+  Amount { machines: @machines + other.machines, licenses: @licenses + other.licenses }
+}
+
+pub fn Amount.minus(self, other: Amount) -> Amount {
+  Amount { machines: @machines - other.machines, licenses: @licenses - other.licenses }
+}
+
+pub fn Amount.fits_in(self, limit: Amount) -> Bool {
+  @machines <= limit.machines and @licenses <= limit.licenses
+}
