@@ -1,0 +1,120 @@
+// The calendar: who holds how much of the farm, and when. It knows nothing of users or storage.
+//
+// The minute that's under way is never rearranged. Whatever is booked, moved or given back takes
+// effect from the next one, so a run gets every one of its minutes in full.
+import ./amount { Amount }
+import ./minutes { Minute }
+import ./usage { Gap, Usage }
+
+// `need` is held for the minutes `start..end`, and `start` may be moved as early as `not_before`.
+pub data Booking { need: Amount, not_before: Minute, start: Minute, end: Minute }
+  where not_before <= start <= end and need.machines >= 0 and need.licenses >= 0
+
+pub fn Booking.covers(self, minute: Minute) -> Bool { @start <= minute < @end }
+
+pub type Calendar {
+  pub readonly now: Minute,
+  pub readonly supply: Amount,
+  pub readonly bookings: List<Booking>,  // In the order that they were accepted.
+  pub readonly usage: Usage,
+}
+  // Booked machines and licenses never exceed the supply at any minute.
+  claim every minute: Minute {
+    machines_booked(@bookings, minute) <= @supply.machines
+      and licenses_booked(@bookings, minute) <= @supply.licenses
+  }
+  claim every minute: Minute {
+    @usage.at(minute).machines == machines_booked(@bookings, minute)
+      and @usage.at(minute).licenses == licenses_booked(@bookings, minute)
+  }
+
+pub spec fn machines_booked(bookings: [Booking], minute: Minute) -> Int {
+  bookings.sum(each => if each.start <= minute < each.end { each.need.machines } else { 0 })
+}
+
+pub spec fn licenses_booked(bookings: [Booking], minute: Minute) -> Int {
+  bookings.sum(each => if each.start <= minute < each.end { each.need.licenses } else { 0 })
+}
+
+// Whether nobody has booked `need` at any minute of `from..until`.
+pub spec fn Calendar.has_room(self, need: Amount, from: Minute, until: Int) -> Bool {
+  every minute: Minute {
+    if from <= minute < until {
+      machines_booked(@bookings, minute) + need.machines <= @supply.machines
+        and licenses_booked(@bookings, minute) + need.licenses <= @supply.licenses
+    }
+  }
+}
+
+// Returns none if the bookings don't fit in the supply.
+pub fn Calendar.of(now: Minute, supply: Amount, bookings: [Booking]) -> Calendar? {
+  require supply.machines >= 0 and supply.licenses >= 0
+  claim if result is some(calendar) {
+    calendar.now == now and calendar.supply == supply and calendar.bookings == bookings
+  }
+
+  var calendar = Calendar { now, supply, bookings: [], usage: Usage() }
+  for done, booking in bookings {
+    invariant calendar.now == now and calendar.supply == supply
+    invariant calendar.bookings == bookings[..done]
+
+    if not calendar.hold(booking) { return none }
+  }
+
+  calendar
+}
+
+// Adds a booking just where it is. Returns false if there's no room for it there.
+pub fn Calendar.hold(edit self, booking: Booking) -> Bool {
+  claim result == (old self).has_room(booking.need, booking.start, booking.end)
+  claim @bookings == if result { old @bookings + [booking] } else { old @bookings }
+  claim @now == old @now and @supply == old @supply
+
+  limit = @supply.minus(booking.need)
+  if @usage.first_over(limit, booking.start, booking.end) is not none { return false }
+  @usage.add(booking.need, booking.start, booking.end)
+  @bookings.push(booking)
+  true
+}
+
+// Returns the first future minute, from `not_before` on, at which there's room for `need` for
+// `length` minutes. Returns none if it's more than the whole farm.
+pub fn Calendar.first_opening(self, need: Amount, length: Int, not_before: Minute) -> Minute? {
+  require length > 0
+  claim (result is none) == (need.machines > @supply.machines or need.licenses > @supply.licenses)
+  claim if result is some(start) {
+    start > @now and start >= not_before and @has_room(need, start, start + length)
+  }
+
+  claim if result is some(start) {
+    every sooner in not_before..start {
+      sooner <= @now or not @has_room(need, sooner, sooner + length)
+    }
+  }
+
+  if not need.fits_in(@supply) { return none }
+  gap = Gap { limit: @supply.minus(need), length }
+  @usage.first_gap(gap, max(not_before, @now + 1), minutes.end_of_time)
+    else panic("the farm is idle after its last booking")
+}
+
+// Books a run at its first opening, which may be a hole ahead of others. Nobody else moves.
+pub fn Calendar.book(edit self, need: Amount, length: Int, not_before: Minute) -> Booking? {
+  require length > 0, need.machines >= 0 and need.licenses >= 0
+  claim result?.start == (old self).first_opening(need, length, not_before)
+  claim if result is some(new) {
+    @bookings == old @bookings + [new]
+      and new.need == need
+      and new.end - new.start == length
+      and new.not_before == not_before
+  } else {
+    @bookings == old @bookings
+  }
+
+  claim @now == old @now and @supply == old @supply
+
+  start = try @first_opening(need, length, not_before)
+  booking = Booking { need, not_before, start, end: start + length }
+  if not @hold(booking) { panic("an opening has room") }
+  booking
+}

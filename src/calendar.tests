@@ -1,0 +1,49 @@
+// An empty farm at minute 0, so the first minute that can be booked is 1.
+fn farm(machines: Int, licenses: Int = 0) -> Calendar {
+  Calendar.of(0, Amount { machines, licenses }, []) else panic("nothing is booked")
+}
+
+// Books a run, and returns its start.
+fn Calendar.ask(
+  edit self,
+  machines: Int,
+  length: Int,
+  licenses: Int = 0,
+  not_before: Minute = 0,
+) -> Minute? {
+  @book(Amount { machines, licenses }, length, not_before)?.start
+}
+
+test "a small run slips into the hole ahead of a large one, but only if it ends in time" {
+  var calendar = farm(10)
+  expect calendar.ask(6, length: 60) == 1
+  expect calendar.ask(10, length: 100) == 61
+  expect calendar.ask(4, length: 61) == 161
+  expect calendar.ask(4, length: 60) == 1
+}
+
+test "a run waits for licenses while machines are idle" {
+  var calendar = farm(10, licenses: 2)
+  expect calendar.ask(1, length: 30, licenses: 2) == 1
+  expect calendar.ask(1, length: 30, licenses: 1) == 31
+  expect calendar.ask(1, length: 30) == 1
+}
+
+test "a run starts no sooner than it asks to, and never in the past" {
+  var calendar = farm(10)
+  expect calendar.ask(1, length: 5, not_before: 600) == 600
+  expect calendar.ask(1, length: 5, not_before: -600) == 1
+}
+
+test "a run may take the whole farm, and no more" {
+  var calendar = farm(10, licenses: 2)
+  expect calendar.ask(11, length: 5) is none
+  expect calendar.ask(1, length: 5, licenses: 3) is none
+  expect calendar.ask(10, length: 5, licenses: 2) == 1
+}
+
+test "bookings that don't fit in the supply make no calendar" {
+  booking = Booking { need: Amount { machines: 2 }, not_before: 1, start: 1, end: 9 }
+  expect Calendar.of(0, Amount { machines: 4 }, [booking, booking]) is not none
+  expect Calendar.of(0, Amount { machines: 3 }, [booking, booking]) is none
+}
