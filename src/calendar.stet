@@ -118,3 +118,19 @@ pub fn Calendar.book(edit self, need: Amount, length: Int, not_before: Minute) -
   if not @hold(booking) { panic("an opening has room") }
   booking
 }
+
+// Returns false, and changes nothing, if more than `supply` is booked at some minute.
+pub fn Calendar.set_supply(edit self, supply: Amount) -> Bool {
+  claim result == every minute: Minute {
+    machines_booked(old @bookings, minute) <= supply.machines
+      and licenses_booked(old @bookings, minute) <= supply.licenses
+  }
+
+  claim @supply == if result { supply } else { old @supply }
+  claim @bookings == old @bookings and @now == old @now
+
+  if @usage.first_over(supply, minutes.earliest, minutes.end_of_time) is not none { return false }
+  if not Amount {}.fits_in(supply) { return false }
+  @supply = supply
+  true
+}

@@ -2,13 +2,14 @@
 import server/access_test { Customer }
 import server/request_search
 import server/scenarios
-import ./scenes { log_in, open_farm, sign_up, with_server }
+import ./scenes { log_in, open_farm, sign_up, submit, with_server }
 
 with scenarios
 
 fn set_up_engineer(name: Str) -> Customer {
   admin = open_farm(4, 2)
   (engineer, spare) = (sign_up(name), log_in(name))
+  _ = submit(engineer, machines: 3, minutes: 30)
   Customer {
     people: [engineer],
     staff: [admin],
@@ -19,7 +20,7 @@ fn set_up_engineer(name: Str) -> Customer {
 
 test "no engineer can change what's another's, or an administrator's" {
   set_time_limit(5m)
-  access_test.run(with_server, set_up_engineer)
+  access_test.run(with_server, set_up_engineer, [:shared("GET /runs/:id")])
 }
 
 // This sends thousands of generated requests, and fails if one breaks a rule in state.stet, causes

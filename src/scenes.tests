@@ -27,3 +27,29 @@ pub fn open_farm(machines: Int, licenses: Int) -> TestClient {
   expect set_supply(admin, machines, licenses).status() == 200
   admin
 }
+
+// A time of day on the first day, such as "09:30", as the service writes it.
+pub fn at(time: Str) -> Text { "2027-03-01T{time}:00Z" }
+
+pub fn submit(
+  client: TestClient,
+  machines: Int,
+  minutes: Int,
+  licenses: Int = 0,
+  not_before: Str = "2000-01-01T00:00:00Z",
+) -> Reply {
+  body = json.object()
+    .put("name", "tests")
+    .put("machines", machines)
+    .put("licenses", licenses)
+    .put("minutes", minutes)
+    .put("not_before", not_before)
+  client.post("/runs", body.finish())
+}
+
+// The path of the run that this reply accepted.
+pub fn path_of(accepted: Reply) -> Text { "/runs/{accepted.text_at("id")}" }
+
+pub fn is_refused(reply: Reply, status: Int, code: Str) -> Bool {
+  reply.status() == status and reply.text_at("error") == code
+}

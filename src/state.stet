@@ -3,18 +3,82 @@ import server/saved_state { Tx }
 import server/store
 import ./access
 import ./amount { Amount }
+import ./entry { Entry }
+import ./minutes { Minute }
 
-pub type State { pub supply: Amount = Amount {} }
+pub type State {
+  pub supply: Amount = Amount {},
+  pub entries: store.Table<Text, Entry, store.InMemory, EntryIndexes> = store.Table(),
+  pub accepted: Int = 0,  // How many entries there have ever been.
+  last_change: Minute = 0,
+}
+
 pub State is store.Tables
 
+pub data EntryIndexes { end: store.Index<Minute> }
+
+pub EntryIndexes is store.Indexes<Text, Entry> {
+  fn add_keys(edit self, _id: Text, entry: Entry) { @end.add(entry.booking.end) }
+}
+
 pub const database = saved_state.Database<State>.new()
+
+// The calendar's minute. It doesn't follow a clock that's set back, since a run that has started
+// would then seem to be waiting, and its machines to be free.
+pub fn State.now(self, clock: Moment) -> Minute { max(@last_change, minutes.containing(clock)) }
+
+// The entries that hold part of the farm in this minute or a later one, with their ids.
+pub fn State.live_entries(self, now: Minute) -> List<(Text, Entry)> {
+  @entries.all_by(it => it.end).after(now).to_list()
+}
+
+// A second opinion, which shares no code with the calendar.
+fn State.is_within_supply(self, now: Minute) -> Bool {
+  var changes = List<(Minute, Int, Int)>(), machines = 0, licenses = 0
+  for (_, entry) in @live_entries(now) {
+    booking = entry.booking
+    changes.push((booking.start, booking.need.machines, booking.need.licenses))
+    changes.push((booking.end, -booking.need.machines, -booking.need.licenses))
+  }
+
+  changes.sort()  // Within a minute, what's given back comes before what's taken.
+  for (_, more_machines, more_licenses) in changes {
+    machines += more_machines
+    licenses += more_licenses
+    if machines > @supply.machines or licenses > @supply.licenses { return false }
+  }
+
+  true
+}
+
+fn keeps_promise(was: Entry, is_now: Entry) -> Bool {
+  is_now.promised_start == was.promised_start
+    and is_now.booking.start <= was.booking.start
+    and is_now.booking.need == was.booking.need
+    and is_now.number == was.number
+    and is_now.owner == was.owner
+}
 
 pub State is saved_state.Stored {
   keeps_members = true
 
+  fn add_to_change(before: State, edit after: State, edit tx: Tx) {
+    after.last_change = before.now(tx.now)
+  }
+
   fn rules(before: State, after: State, edit tx: Tx) {
     // A new field won't compile until it's listed here.
-    State { supply } = after
+    State { supply, entries, accepted: _, last_change: _ } = after
+    now = before.now(tx.now)
+
+    tx.guard_rule("bookings never exceed the supply", after.is_within_supply(now))
+
+    keeps_promises = entries.all_changes(before.entries, (_, old_entry, new_entry) => {
+      was = old_entry else return true
+      new_entry is some(is_now) and keeps_promise(was, is_now)
+    })
+
+    tx.guard_rule("a promise is kept", keeps_promises)
 
     is_admin = access.is_admin(tx)
     tx.guard_rule("only an administrator changes the supply", is_admin or supply == before.supply)

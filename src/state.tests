@@ -1,9 +1,32 @@
 // These tests break each rule in `State.rules` on purpose. The routes never do, so nothing else
 // would notice if a rule were weakened or removed.
 
+import ./calendar
+
+fn run_of(owner: Str, machines: Int, start: Minute, end: Minute) -> Entry {
+  Entry {
+    number: 1,
+    title: "tests",
+    owner: entry.Person { id: owner, name: owner },
+    promised_start: start,
+    booking: calendar.Booking { need: Amount { machines, licenses: 1 }, not_before: 0, start, end },
+  }
+}
+
+// At minute 0, Ann has all four machines and one of two licenses for minutes 10 to 19.
+fn busy_farm() -> State {
+  var state = State { supply: Amount { machines: 4, licenses: 2 } }
+  state.entries.insert("a", run_of("ann", 4, 10, 20))
+  state
+}
+
+fn may_edit_run(user_id: Str, make_edit: fn(edit Entry)) -> Bool {
+  is_allowed(user_id, state => { _ = state.entries.update("a", run => make_edit(edit run)) })
+}
+
 // Returns whether the rules let this user make the edit. Only "root" is an administrator.
 fn is_allowed(user_id: Str, make_edit: fn(edit State)) -> Bool {
-  before = State {}
+  before = busy_farm()
   role = if user_id == "root" { access.admin_role } else { 0 }
   var after = copy before, tx = saved_state.fake_tx(user_id, Moment.epoch(), role)
   make_edit(edit after)
@@ -14,4 +37,19 @@ fn is_allowed(user_id: Str, make_edit: fn(edit State)) -> Bool {
 test "only an administrator changes the supply" {
   expect is_allowed("root", state => state.supply.machines += 1)
   expect not is_allowed("ann", state => state.supply.machines += 1)
+}
+
+test "bookings never exceed the supply" {
+  expect is_allowed("bo", state => state.entries.insert("b", run_of("bo", 4, 20, 30)))
+  expect not is_allowed("bo", state => state.entries.insert("b", run_of("bo", 1, 19, 30)))
+  expect is_allowed("root", state => state.supply.licenses = 1)
+  expect not is_allowed("root", state => state.supply.licenses = 0)
+}
+
+test "a promise is kept" {
+  expect not may_edit_run("root", run => run.promised_start += 1)
+  expect not may_edit_run("root", run => run.booking.need.machines -= 1)
+  expect not may_edit_run("root", run => run.number += 1)
+  expect not may_edit_run("bo", run => run.owner.id = "bo")
+  expect not is_allowed("root", state => state.entries.remove("a"))
 }

@@ -1,9 +1,11 @@
 // The routes for the farm's size.
+import error
 import json { Json }
 import server/http { Request, Response, SignedIn, Staff }
 import server/verbs { Verbs }
 import ./amount { Amount, Quantity }
 import ./state { database }
+import ./schedule
 
 pub fn add_routes(edit router: http.Router<Text>) {
   router.read("GET /supply", show)
@@ -15,8 +17,13 @@ fn show(_: SignedIn<Text>) -> Amount { database.state().supply }
 data NewSupply is Json { machines: Quantity, licenses: Quantity }
 
 fn set(caller: Staff<Text>, request: Request, new: NewSupply) -> Response {
-  database.write(request, caller, (state, _) => {
-    state.supply = Amount { machines: new.machines, licenses: new.licenses }
+  database.write(request, caller, (state, tx) => {
+    var plan = schedule.load(state, tx.now)
+    if not plan.calendar.set_supply(Amount { machines: new.machines, licenses: new.licenses }) {
+      fail error.conflict("More than that is booked already.", code: "capacity_promised")
+    }
+
+    state.supply = plan.calendar.supply
     http.json_of(200, state.supply)
   })
 }

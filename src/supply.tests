@@ -1,5 +1,5 @@
 import server/scenarios { anonymous, kill, start }
-import ./scenes { open_farm, set_supply, sign_up, with_server }
+import ./scenes { at, is_refused, open_farm, set_supply, sign_up, submit, with_server }
 
 with scenarios
 
@@ -21,5 +21,15 @@ test "an engineer can't set the supply, and nobody can set one out of range" {
     expect set_supply(sign_up("ann"), 20, 4).status() == 403
     expect set_supply(admin, -1, 4).status() == 400
     expect set_supply(admin, 10, 1_000_001).status() == 400
+  })
+}
+
+test "the supply can shrink to what's booked, and no further" {
+  with_server(() => {
+    admin = open_farm(10, 4)
+    _ = submit(sign_up("ann"), machines: 6, minutes: 30, licenses: 2, not_before: at("22:00"))
+    expect is_refused(set_supply(admin, 5, 4), 409, "capacity_promised")
+    expect is_refused(set_supply(admin, 10, 1), 409, "capacity_promised")
+    expect set_supply(admin, 6, 2).status() == 200
   })
 }

@@ -1,0 +1,76 @@
+import tasks
+import server/scenarios { move_clock }
+import ./scenes { at, is_refused, open_farm, path_of, sign_up, submit, with_server }
+
+with scenarios
+
+test "a run is promised a start, which every member can see" {
+  with_server(() => {
+    _ = open_farm(10, 4)
+    (ann, bo) = (sign_up("ann"), sign_up("bo"))
+    first = ann.post("/runs", `{"name":"lint","machines":6,"licenses":0,"minutes":60}`)
+    expect first.status() == 201 and first.text_at("promised_start") == at("09:01")
+    large = bo.get(path_of(submit(ann, machines: 10, minutes: 120)))
+    expect large.text_at("owner") == "ann" and large.text_at("status") == "waiting"
+    expect large.text_at("promised_start") == at("10:01") and large.text_at("end") == at("12:01")
+    expect submit(bo, machines: 4, minutes: 60).text_at("promised_start") == at("09:01")
+    expect bo.get("/runs/none").status() == 404
+  })
+}
+
+test "a run starts and expires by the clock" {
+  with_server(() => {
+    _ = open_farm(10, 4)
+    ann = sign_up("ann")
+    run = path_of(submit(ann, machines: 1, minutes: 2))
+    for status in ["waiting", "running", "running", "expired"] {
+      expect ann.get(run).text_at("status") == status
+      move_clock(1m)
+    }
+  })
+}
+
+test "not_before may be in any zone, and is rounded up to a minute" {
+  with_server(() => {
+    _ = open_farm(10, 4)
+    run = submit(sign_up("ann"), 1, minutes: 5, not_before: "2027-03-01T22:00:01+02:00")
+    expect run.text_at("start") == at("20:01")
+  })
+}
+
+test "a run that makes no sense is refused" {
+  with_server(() => {
+    _ = open_farm(10, 4)
+    ann = sign_up("ann")
+    expect is_refused(submit(ann, machines: 11, minutes: 5), 409, "exceeds_supply")
+    expect is_refused(submit(ann, machines: 0, minutes: 5), 400, "needs_nothing")
+    expect submit(ann, machines: 1, minutes: 0).status() == 400
+    expect submit(ann, machines: 1, minutes: 43_201).status() == 400
+    last_second = "9999-12-31T23:59:59Z"
+    expect is_refused(submit(ann, 1, 5, not_before: last_second), 400, "too_far_ahead")
+  })
+}
+
+test "a clock that's set back doesn't free a running job's machines" {
+  with_server(() => {
+    _ = open_farm(10, 4)
+    ann = sign_up("ann")
+    run = path_of(submit(ann, machines: 10, minutes: 30))
+    move_clock(10m)
+    _ = submit(ann, machines: 0, minutes: 5, licenses: 1)
+    move_clock(-2h)
+    expect submit(ann, machines: 10, minutes: 5).text_at("start") == at("09:31")
+    expect ann.get(run).text_at("status") == "running"
+  })
+}
+
+test "engineers who ask at the same time get different slots" {
+  with_server(() => {
+    _ = open_farm(10, 4)
+    engineers = [sign_up("ann"), sign_up("bo"), sign_up("cy")]
+    replies =
+      simulate(only: [], () => tasks.map_index(3, i => submit(engineers[i], 6, minutes: 10)))
+    starts = replies.sorted_by(reply => reply.int_at("number")).map(reply => reply.text_at("start"))
+    expect starts == [at("09:01"), at("09:11"), at("09:21")]
+  })
+}

@@ -1,0 +1,34 @@
+// Turns the stored entries into a Calendar, and stores what it decides.
+import server/saved_state { Tx }
+import ./calendar { Booking, Calendar }
+import ./entry { Entry, Person, Title }
+import ./state { State }
+import ./access
+
+// The live entries, in the order that they were accepted. They line up with the calendar's
+// bookings.
+pub type Schedule { pub readonly entries: List<(Text, Entry)>, pub calendar: Calendar }
+
+pub fn load(state: State, clock: Moment) -> Schedule {
+  now = state.now(clock)
+  var entries = state.live_entries(now)
+  entries.sort_by_int(((_, entry)) => entry.number)
+  calendar = Calendar.of(now, state.supply, entries.map(((_, entry)) => entry.booking))
+    else panic("the stored bookings fit in the supply")
+  Schedule { entries, calendar }
+}
+
+// Stores a booking that the calendar has just accepted from the caller, and returns its id.
+pub fn add(edit state: State, edit tx: Tx, title: Title, booking: Booking) -> Text {
+  id = tx.new_id()
+  state.accepted += 1
+  state.entries.insert(id, Entry {
+    number: state.accepted,
+    title,
+    owner: access.caller(tx),
+    promised_start: booking.start,
+    booking,
+  })
+
+  id
+}
