@@ -2,6 +2,8 @@
 //
 // The minute that's under way is never rearranged. Whatever is booked, moved or given back takes
 // effect from the next one, so a run gets every one of its minutes in full.
+part pull_forward
+
 import ./amount { Amount }
 import ./minutes { Minute }
 import ./usage { Gap, Usage }
@@ -11,6 +13,8 @@ pub data Booking { need: Amount, not_before: Minute, start: Minute, end: Minute 
   where not_before <= start <= end and need.machines >= 0 and need.licenses >= 0
 
 pub fn Booking.covers(self, minute: Minute) -> Bool { @start <= minute < @end }
+
+pub fn Booking.length(self) -> Int { @end - @start }
 
 pub type Calendar {
   pub readonly now: Minute,
@@ -120,6 +124,7 @@ pub fn Calendar.book(edit self, need: Amount, length: Int, not_before: Minute) -
 }
 
 // Returns false, and changes nothing, if more than `supply` is booked at some minute.
+// Otherwise offers whatever is new to the waiting runs.
 pub fn Calendar.set_supply(edit self, supply: Amount) -> Bool {
   claim result == every minute: Minute {
     machines_booked(old @bookings, minute) <= supply.machines
@@ -127,10 +132,37 @@ pub fn Calendar.set_supply(edit self, supply: Amount) -> Bool {
   }
 
   claim @supply == if result { supply } else { old @supply }
-  claim @bookings == old @bookings and @now == old @now
+  claim if result { @is_settled() } else { @bookings == old @bookings }
+  claim @now == old @now and only_moved_up(old @bookings, @bookings, @now)
 
   if @usage.first_over(supply, minutes.earliest, minutes.end_of_time) is not none { return false }
   if not Amount {}.fits_in(supply) { return false }
   @supply = supply
+  @pull_forward()
   true
+}
+
+// Gives back all of a booking's future minutes, and offers them to the waiting runs. One that
+// hasn't started is left with no minutes at all.
+pub fn Calendar.release(edit self, index: Int) {
+  require 0 <= index < @bookings.size
+  claim @now == old @now and @supply == old @supply and @is_settled()
+  claim only_moved_up(
+    (old @bookings).with_item_at(index, (old @bookings[index]).cut_short(@now)),
+    @bookings,
+    @now,
+  )
+
+  was = @bookings[index]
+  kept = was.cut_short(@now)
+  @usage.add(Amount {}.minus(was.need), kept.end, was.end)
+  @bookings[index] = kept
+  @pull_forward()
+}
+
+fn Booking.cut_short(self, now: Minute) -> Booking {
+  claim result.start == @start and result.need == @need
+  claim every minute: Minute { result.covers(minute) == (@covers(minute) and minute <= now) }
+
+  Booking { ..self, end: (now + 1).clamp(@start, @end) }
 }

@@ -47,3 +47,57 @@ test "bookings that don't fit in the supply make no calendar" {
   expect Calendar.of(0, Amount { machines: 4 }, [booking, booking]) is not none
   expect Calendar.of(0, Amount { machines: 3 }, [booking, booking]) is none
 }
+
+fn Calendar.starts(self) -> List<Minute> { @bookings.map(booking => booking.start) }
+
+fn Calendar.at_minute(self, now: Minute) -> Calendar {
+  Calendar.of(now, @supply, @bookings) else panic("they fitted before")
+}
+
+test "an early finish pulls the waiting runs forward, from the next minute" {
+  var calendar = farm(10)
+  for _ in 0..3 { _ = calendar.ask(10, length: 60) }
+  calendar = calendar.at_minute(20)
+  calendar.release(0)
+  expect calendar.starts() == [1, 21, 81] and calendar.bookings[0].end == 21
+}
+
+test "freed capacity goes to the run that was accepted first, and not the next to start" {
+  var calendar = farm(10)
+  _ = calendar.ask(10, length: 30)
+  _ = calendar.ask(10, length: 60, not_before: 41)
+  expect calendar.ask(10, length: 20) == 101
+  expect calendar.ask(10, length: 10) == 31
+  calendar = calendar.at_minute(5)
+  calendar.release(0)
+  expect calendar.starts() == [1, 41, 6, 26]
+}
+
+test "what a later run frees by moving is offered to the earlier runs first" {
+  var calendar = farm(10)
+  _ = calendar.ask(10, length: 10)
+  _ = calendar.ask(5, length: 30)
+  expect calendar.ask(10, length: 40) == 41
+  expect calendar.ask(5, length: 30) == 11
+  calendar.release(1)
+  expect calendar.ask(10, length: 10) == 81
+
+  // The last run would fit in the ten minutes that the one at 11 leaves, but it isn't next in line.
+  calendar.release(0)
+  expect calendar.starts()[2..] == [31, 1, 71]
+}
+
+test "a run isn't pulled ahead of its not_before" {
+  var calendar = farm(10)
+  _ = calendar.ask(10, length: 60)
+  _ = calendar.ask(10, length: 60, not_before: 45)
+  calendar.release(0)
+  expect calendar.bookings[1].start == 45
+}
+
+test "new machines are offered to the waiting runs" {
+  var calendar = farm(10)
+  for _ in 0..3 { _ = calendar.ask(10, length: 60) }
+  expect calendar.set_supply(Amount { machines: 20 })
+  expect calendar.starts() == [1, 1, 61]
+}

@@ -1,0 +1,131 @@
+// Offers free capacity to the waiting runs, in the order that they were accepted.
+part of calendar
+
+// Whether this booking could move up to `start` without moving any other. It holds the minutes
+// from its present start on already, so it only needs room for those before that.
+pub spec fn Calendar.could_start_at(self, index: Int, start: Minute) -> Bool {
+  booking = @bookings.get(index) else return false
+  @now < start
+    and booking.not_before <= start < booking.start < booking.end
+    and @has_room(booking.need, start, min(start + booking.end - booking.start, booking.start))
+}
+
+// No run is left waiting when there's room for it sooner.
+pub spec fn Calendar.is_settled(self) -> Bool {
+  every index in 0..@bookings.size, start: Minute { not @could_start_at(index, start) }
+}
+
+// Every booking keeps its size and its length. It stays where it was, or else moves from one future
+// minute to an earlier one.
+pub spec fn only_moved_up(before: [Booking], after: [Booking], now: Minute) -> Bool {
+  after.size == before.size and every i in 0..before.size {
+    after[i].need == before[i].need
+      and after[i].not_before == before[i].not_before
+      and after[i].end - after[i].start == before[i].end - before[i].start
+      and (after[i].start == before[i].start or now < after[i].start < before[i].start)
+  }
+}
+
+// The minutes `from..until`.
+data Span { from: Minute, until: Minute }
+
+const no_minutes = Span { from: minutes.end_of_time, until: minutes.earliest }
+const all_minutes = Span { from: minutes.earliest, until: minutes.end_of_time }
+
+// A run that moves frees its old minutes in turn, and those have to be offered in order too. So
+// after each move this starts again from the first run. To keep that cheap, it remembers for each
+// run which starts it has yet to try.
+fn Calendar.pull_forward(edit self) {
+  claim @is_settled() and only_moved_up(old @bookings, @bookings, @now)
+  claim @now == old @now and @supply == old @supply
+
+  var untried = List.filled(@bookings.size, all_minutes), index = 0
+  while index < @bookings.size {
+    invariant @now == old @now and @supply == old @supply
+    invariant only_moved_up(old @bookings, @bookings, @now)
+    invariant untried.size == @bookings.size and 0 <= index <= @bookings.size
+    invariant every i in 0..index { untried[i] == no_minutes }
+    invariant every i in 0..@bookings.size, start: Minute {
+      if @could_start_at(i, start) { untried[i].from <= start < untried[i].until }
+    }
+
+    sooner = @sooner_start(index, among: untried[index])
+    untried[index] = no_minutes
+    if sooner is some(start) {
+      freed = @move_up(index, start)
+      mark_untried(edit untried, @bookings, freed)
+      index = 0
+    } else {
+      index += 1
+    }
+  }
+}
+
+// Returns the first of these minutes that the booking could move up to.
+fn Calendar.sooner_start(self, index: Int, among: Span) -> Minute? {
+  require 0 <= index < @bookings.size
+  claim if result is some(start) { @could_start_at(index, start) }
+  claim every start in among.from..(result else among.until) { not @could_start_at(index, start) }
+
+  booking = @bookings[index]
+  from = max(among.from, max(@now + 1, booking.not_before))
+  before = min(among.until, booking.start)
+  if from >= before or booking.length() == 0 { return none }
+  gap = Gap {
+    limit: @supply.minus(booking.need),
+    length: booking.length(),
+    held_from: booking.start,
+  }
+
+  @usage.first_gap(gap, from, before)
+}
+
+// Moves a booking, and returns the minutes that it has left. Nothing else changes a start.
+fn Calendar.move_up(edit self, index: Int, start: Minute) -> Span {
+  // A run moves only when no run that was accepted before it can, and then as far as it can.
+  proved require @could_start_at(index, start)
+  proved require every ahead in 0..index, other: Minute { not @could_start_at(ahead, other) }
+  proved require every other: Minute {
+    if other < start { not @could_start_at(index, other) }
+  }
+
+  claim @now == old @now and @supply == old @supply
+  claim only_moved_up(old @bookings, @bookings, @now)
+
+  // Whoever can move now either could before, or would use one of those minutes.
+  claim every i in 0..@bookings.size, other: Minute {
+    if @could_start_at(i, other) {
+      (i != index and (old self).could_start_at(i, other)) or would_use(@bookings[i], other, result)
+    }
+  }
+
+  was = @bookings[index]
+  moved = Booking { ..was, start, end: start + was.length() }
+  @usage.add(Amount {}.minus(was.need), was.start, was.end)
+  @usage.add(was.need, moved.start, moved.end)
+  @bookings[index] = moved
+  Span { from: max(was.start, moved.end), until: was.end }
+}
+
+// Whether a booking would newly take one of the freed minutes if it moved up to `start`.
+spec fn would_use(booking: Booking, start: Minute, freed: Span) -> Bool {
+  freed.from < booking.start and freed.from - (booking.end - booking.start) < start < freed.until
+}
+
+fn mark_untried(edit untried: List<Span>, bookings: [Booking], freed: Span) {
+  require untried.size == bookings.size
+  claim untried.size == bookings.size
+  claim every i in 0..bookings.size, start: Minute {
+    if old untried[i].from <= start < old untried[i].until or would_use(bookings[i], start, freed) {
+      untried[i].from <= start < untried[i].until
+    }
+  }
+
+  for i, booking in bookings {
+    if booking.start <= freed.from { continue }
+    untried[i] = Span {
+      from: min(untried[i].from, freed.from - booking.length() + 1),
+      until: max(untried[i].until, freed.until),
+    }
+  }
+}
