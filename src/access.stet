@@ -1,6 +1,6 @@
 // Who may do what. Every member may read everything.
 import server/saved_state { Tx }
-import ./entry { Person }
+import ./entry { Entry, Person }
 
 pub const admin_role = 1
 
@@ -11,3 +11,6 @@ pub fn caller(tx: Tx) -> Person {
   member = tx.members.get(tx.user_id) else panic("a caller is a member")
   Person { id: member.id, name: member.name }
 }
+
+// Whether the caller may end this entry, or change its length.
+pub fn may_manage(tx: Tx, entry: Entry) -> Bool { entry.owner.id == tx.user_id or is_admin(tx) }

@@ -6,16 +6,26 @@ pub type Title = Text where 1 <= it.char_count() <= 200
 
 pub data Person { id: Text, name: Text }
 
+// Why an entry ended before its time.
+pub type Ending = finished | canceled(by: Person)
+
 pub data Entry {
   number: Int,  // Its place in the order of acceptance.
   title: Title,
   owner: Person,
   promised_start: Minute,
   booking: Booking,
+  ending: Ending? = none,
 } where booking.start <= promised_start
 
-pub type Status = waiting | running | expired
+pub type Status = waiting | running | finished | canceled | expired
 
 pub fn Entry.status(self, now: Minute) -> Status {
-  if now < @booking.start { :waiting } else if now < @booking.end { :running } else { :expired }
+  match @ending {
+    some(:finished) => :finished
+    some(:canceled(_)) => :canceled
+    none if now < @booking.start => :waiting
+    none if now < @booking.end => :running
+    none => :expired
+  }
 }

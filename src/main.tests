@@ -1,15 +1,18 @@
 // Tests of the server as a whole.
 import server/access_test { Customer }
 import server/request_search
-import server/scenarios
-import ./scenes { log_in, open_farm, sign_up, submit, with_server }
+import server/scenarios { move_clock }
+import ./scenes { log_in, open_farm, path_of, sign_up, submit, with_server }
 
 with scenarios
 
 fn set_up_engineer(name: Str) -> Customer {
-  admin = open_farm(4, 2)
+  admin = open_farm(6, 2)
   (engineer, spare) = (sign_up(name), log_in(name))
-  _ = submit(engineer, machines: 3, minutes: 30)
+  runs = [1, 1, 3, 4].map(machines => path_of(submit(engineer, machines, minutes: 30)))
+  move_clock(1m)
+  _ = engineer.post("{runs[0]}/finish", "")
+  _ = engineer.post("{runs[2]}/cancel", "")
   Customer {
     people: [engineer],
     staff: [admin],

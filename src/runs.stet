@@ -3,11 +3,13 @@ import error
 import json { Json }
 import time { Timestamp }
 import server/http { Request, Response, SignedIn }
+import server/saved_state { Tx }
 import server/verbs { Verbs }
+import ./access
 import ./amount { Amount, Quantity }
-import ./entry { Title }
+import ./entry { Entry, Title }
 import ./limits
-import ./minutes
+import ./minutes { Minute }
 import ./schedule { Schedule }
 import ./state { database, State }
 import ./views { RunView }
@@ -15,6 +17,8 @@ import ./views { RunView }
 pub fn add_routes(edit router: http.Router<Text>) {
   router.write("POST /runs", accept)
   router.read("GET /runs/:id", show)
+  router.write("POST /runs/:id/finish", finish)
+  router.write("POST /runs/:id/cancel", cancel)
 }
 
 type RunMinutes = Int where 1 <= it <= limits.max_run_minutes
@@ -61,6 +65,42 @@ fn check_quotas(plan: Schedule, engineer: Str) {
 fn show(_: SignedIn<Text>, request: Request, id: Str) -> RunView {
   clock = Clock.now()
   database.read(request, state => view(state, id, clock))
+}
+
+fn finish(caller: SignedIn<Text>, request: Request, id: Str) -> Response {
+  database.write(request, caller, (state, tx) => {
+    check_is_running(run_to_change(state, tx, id), state.now(tx.now))
+    schedule.end_early(edit state, tx.now, id, :finished)
+    http.json_of(200, view(state, id, tx.now))
+  })
+}
+
+fn cancel(caller: SignedIn<Text>, request: Request, id: Str) -> Response {
+  database.write(request, caller, (state, tx) => {
+    _ = run_to_change(state, tx, id)
+    schedule.end_early(edit state, tx.now, id, :canceled(access.caller(tx)))
+    http.json_of(200, view(state, id, tx.now))
+  })
+}
+
+// Fails unless the run is the caller's to change, and is waiting or running.
+fn run_to_change(state: State, tx: Tx, id: Str) -> Entry {
+  run = error.found(state.entries.get(id))
+  if not access.may_manage(tx, run) {
+    fail error.forbidden("That's someone else's run.", code: "not_yours")
+  }
+
+  if run.status(state.now(tx.now)) is not (:waiting | :running) {
+    fail error.conflict("The run has ended.", code: "already_ended")
+  }
+
+  run
+}
+
+fn check_is_running(run: Entry, now: Minute) {
+  if run.status(now) is not :running {
+    fail error.conflict("The run hasn't started.", code: "not_started")
+  }
 }
 
 fn view(state: State, id: Str, clock: Moment) -> RunView {

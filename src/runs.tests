@@ -74,3 +74,45 @@ test "engineers who ask at the same time get different slots" {
     expect starts == [at("09:01"), at("09:11"), at("09:21")]
   })
 }
+
+test "an early finish pulls the next run forward, and its promise stays as it was" {
+  with_server(() => {
+    _ = open_farm(10, 4)
+    (ann, bo) = (sign_up("ann"), sign_up("bo"))
+    first = path_of(submit(ann, machines: 10, minutes: 60))
+    second = path_of(submit(bo, machines: 10, minutes: 60))
+    move_clock(20m)
+    finished = ann.post("{first}/finish", "")
+    expect finished.text_at("status") == "finished" and finished.text_at("end") == at("09:21")
+    expect bo.get(second).text_at("start") == at("09:21")
+    expect bo.get(second).text_at("promised_start") == at("10:01")
+  })
+}
+
+test "only a running run can finish, and only once" {
+  with_server(() => {
+    _ = open_farm(10, 4)
+    ann = sign_up("ann")
+    (long, short) = (path_of(submit(ann, 1, minutes: 60)), path_of(submit(ann, 1, minutes: 1)))
+    expect is_refused(ann.post("{long}/finish", ""), 409, "not_started")
+    move_clock(2m)
+    expect is_refused(ann.post("{short}/finish", ""), 409, "already_ended")
+    expect ann.post("{long}/finish", "").status() == 200
+    expect is_refused(ann.post("{long}/{each("finish", "cancel")}", ""), 409, "already_ended")
+  })
+}
+
+test "a run is canceled by its owner or an administrator, and by nobody else" {
+  with_server(() => {
+    admin = open_farm(10, 4)
+    (ann, bo) = (sign_up("ann"), sign_up("bo"))
+    runs = [ann, ann, bo].map(owner => path_of(submit(owner, machines: 10, minutes: 60)))
+    move_clock(5m)
+    expect is_refused(bo.post("{runs[0]}/cancel", ""), 403, "not_yours")
+    expect is_refused(bo.post("{runs[0]}/finish", ""), 403, "not_yours")
+    expect ann.post("{runs[1]}/cancel", "").text_at("status") == "canceled"
+    expect bo.get(runs[2]).text_at("start") == at("10:01")
+    expect admin.post("{runs[0]}/cancel", "").text_at("canceled_by") == "root"
+    expect bo.get(runs[2]).text_at("start") == at("09:06")
+  })
+}

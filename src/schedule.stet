@@ -1,7 +1,7 @@
 // Turns the stored entries into a Calendar, and stores what it decides.
 import server/saved_state { Tx }
 import ./calendar { Booking, Calendar }
-import ./entry { Entry, Person, Title }
+import ./entry { Ending, Entry, Title }
 import ./state { State }
 import ./access
 
@@ -31,4 +31,26 @@ pub fn add(edit state: State, edit tx: Tx, title: Title, booking: Booking) -> Te
   })
 
   id
+}
+
+// Where a live entry is in the calendar's bookings.
+pub fn Schedule.index_of(self, id: Str) -> Int {
+  @entries.find_where(((each, _)) => each == id) else panic("the entry is live")
+}
+
+// Stores the supply, and each loaded booking that the calendar has changed.
+pub fn Schedule.save(self, edit state: State) {
+  state.supply = @calendar.supply
+  for index, (id, entry) in @entries {
+    booking = @calendar.bookings[index]
+    if booking != entry.booking { state.entries.put(id, Entry { ..entry, booking }) }
+  }
+}
+
+// Ends a live entry, and passes what it held on to the waiting runs.
+pub fn end_early(edit state: State, clock: Moment, id: Str, ending: Ending) {
+  var plan = load(state, clock)
+  plan.calendar.release(plan.index_of(id))
+  plan.save(edit state)
+  _ = state.entries.update(id, entry => { entry.ending = ending })
 }

@@ -3,6 +3,7 @@ import server/saved_state { Tx }
 import server/store
 import ./access
 import ./amount { Amount }
+import ./calendar { Booking }
 import ./entry { Entry }
 import ./minutes { Minute }
 
@@ -18,7 +19,9 @@ pub State is store.Tables
 pub data EntryIndexes { end: store.Index<Minute> }
 
 pub EntryIndexes is store.Indexes<Text, Entry> {
-  fn add_keys(edit self, _id: Text, entry: Entry) { @end.add(entry.booking.end) }
+  fn add_keys(edit self, _id: Text, entry: Entry) {
+    if entry.booking.length() > 0 { @end.add(entry.booking.end) }
+  }
 }
 
 pub const database = saved_state.Database<State>.new()
@@ -59,6 +62,12 @@ fn keeps_promise(was: Entry, is_now: Entry) -> Bool {
     and is_now.owner == was.owner
 }
 
+fn changes_only_future(old_booking: Booking?, is_now: Booking, now: Minute) -> Bool {
+  was = old_booking else return is_now.start > now
+  (is_now.start == was.start or min(is_now.start, was.start) > now)
+    and (is_now.end == was.end or min(is_now.end, was.end) > now)
+}
+
 pub State is saved_state.Stored {
   keeps_members = true
 
@@ -79,6 +88,22 @@ pub State is saved_state.Stored {
     })
 
     tx.guard_rule("a promise is kept", keeps_promises)
+
+    leaves_past_alone = entries.all_changes(before.entries, (_, old_entry, new_entry) => {
+      is_now = new_entry else return true
+      changes_only_future(old_entry?.booking, is_now.booking, now)
+    })
+
+    tx.guard_rule("only future minutes change", leaves_past_alone)
+
+    only_owner_resizes = entries.all_changes(before.entries, (_, old_entry, new_entry) => {
+      is_now = new_entry else return true
+      was = old_entry else return is_now.owner.id == tx.user_id
+      is_same_length = is_now.booking.length() == was.booking.length()
+      (is_same_length and is_now.ending == was.ending) or access.may_manage(tx, was)
+    })
+
+    tx.guard_rule("others can only move a run", only_owner_resizes)
 
     is_admin = access.is_admin(tx)
     tx.guard_rule("only an administrator changes the supply", is_admin or supply == before.supply)

@@ -1,34 +1,34 @@
 // These tests break each rule in `State.rules` on purpose. The routes never do, so nothing else
 // would notice if a rule were weakened or removed.
 
-import ./calendar
+import ./entry { Person }
 
 fn run_of(owner: Str, machines: Int, start: Minute, end: Minute) -> Entry {
   Entry {
     number: 1,
     title: "tests",
-    owner: entry.Person { id: owner, name: owner },
+    owner: Person { id: owner, name: owner },
     promised_start: start,
-    booking: calendar.Booking { need: Amount { machines, licenses: 1 }, not_before: 0, start, end },
+    booking: Booking { need: Amount { machines, licenses: 1 }, not_before: 0, start, end },
   }
 }
 
-// At minute 0, Ann has all four machines and one of two licenses for minutes 10 to 19.
+// Ann has all four machines and one of two licenses for minutes 10 to 19.
 fn busy_farm() -> State {
   var state = State { supply: Amount { machines: 4, licenses: 2 } }
   state.entries.insert("a", run_of("ann", 4, 10, 20))
   state
 }
 
-fn may_edit_run(user_id: Str, make_edit: fn(edit Entry)) -> Bool {
-  is_allowed(user_id, state => { _ = state.entries.update("a", run => make_edit(edit run)) })
+fn may_edit_run(user_id: Str, make_edit: fn(edit Entry), now: Minute = 0) -> Bool {
+  is_allowed(user_id, state => { _ = state.entries.update("a", run => make_edit(edit run)) }, now)
 }
 
 // Returns whether the rules let this user make the edit. Only "root" is an administrator.
-fn is_allowed(user_id: Str, make_edit: fn(edit State)) -> Bool {
+fn is_allowed(user_id: Str, make_edit: fn(edit State), now: Minute = 0) -> Bool {
   before = busy_farm()
   role = if user_id == "root" { access.admin_role } else { 0 }
-  var after = copy before, tx = saved_state.fake_tx(user_id, Moment.epoch(), role)
+  var after = copy before, tx = saved_state.fake_tx(user_id, Moment.from_seconds(now * 60), role)
   make_edit(edit after)
   saved_state.run_rules(before, after, edit tx)
   tx.broken_rule is none
@@ -52,4 +52,30 @@ test "a promise is kept" {
   expect not may_edit_run("root", run => run.number += 1)
   expect not may_edit_run("bo", run => run.owner.id = "bo")
   expect not is_allowed("root", state => state.entries.remove("a"))
+}
+
+fn move_to(edit run: Entry, start: Minute) {
+  run.booking = Booking { ..run.booking, start, end: start + run.booking.length() }
+}
+
+test "a run that was pulled forward isn't pushed back, even within its promise" {
+  was = run_of("ann", 4, 10, 20)
+  var pulled = copy was
+  move_to(edit pulled, 5)
+  expect keeps_promise(was, pulled) and not keeps_promise(pulled, was)
+}
+
+test "only future minutes change" {
+  expect may_edit_run("bo", run => move_to(edit run, 5), now: 4)
+  expect not may_edit_run("bo", run => move_to(edit run, 5), now: 5)
+  expect may_edit_run("ann", run => run.booking.end = 15, now: 14)
+  expect not may_edit_run("ann", run => run.booking.end = 15, now: 15)
+  expect not is_allowed("bo", state => state.entries.insert("b", run_of("bo", 1, 0, 5)))
+}
+
+test "others can only move a run" {
+  expect may_edit_run(each("ann", "root"), run => run.booking.end = 15)
+  expect not may_edit_run("bo", run => run.booking.end = 15)
+  expect not may_edit_run("bo", run => run.ending = :finished)
+  expect not is_allowed("bo", state => state.entries.insert("b", run_of("ann", 1, 30, 35)))
 }

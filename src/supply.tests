@@ -1,5 +1,5 @@
 import server/scenarios { anonymous, kill, start }
-import ./scenes { at, is_refused, open_farm, set_supply, sign_up, submit, with_server }
+import ./scenes { at, is_refused, open_farm, path_of, set_supply, sign_up, submit, with_server }
 
 with scenarios
 
@@ -31,5 +31,15 @@ test "the supply can shrink to what's booked, and no further" {
     expect is_refused(set_supply(admin, 5, 4), 409, "capacity_promised")
     expect is_refused(set_supply(admin, 10, 1), 409, "capacity_promised")
     expect set_supply(admin, 6, 2).status() == 200
+  })
+}
+
+test "a larger supply pulls the waiting runs forward" {
+  with_server(() => {
+    (admin, ann) = (open_farm(10, 1), sign_up("ann"))
+    _ = submit(ann, machines: 1, minutes: 30, licenses: 1)
+    waiting = path_of(submit(ann, machines: 1, minutes: 30, licenses: 1))
+    _ = set_supply(admin, 10, 2)
+    expect ann.get(waiting).text_at("start") == at("09:01")
   })
 }

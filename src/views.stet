@@ -15,6 +15,7 @@ pub data RunView is Json {
   promised_start: Timestamp,
   start: Timestamp,
   end: Timestamp,
+  canceled_by: Text?,
 }
 
 pub fn run(id: Str, entry: Entry, now: Minute) -> RunView {
@@ -29,5 +30,6 @@ pub fn run(id: Str, entry: Entry, now: Minute) -> RunView {
     promised_start: timestamp(entry.promised_start),
     start: timestamp(entry.booking.start),
     end: timestamp(entry.booking.end),
+    canceled_by: if entry.ending is some(:canceled(by)) { by.name } else { none },
   }
 }
