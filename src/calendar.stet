@@ -166,3 +166,32 @@ fn Booking.cut_short(self, now: Minute) -> Booking {
 
   Booking { ..self, end: (now + 1).clamp(@start, @end) }
 }
+
+// Returns how many more minutes a booking could have, up to `wanted`, from what nobody has booked.
+pub fn Calendar.spare_minutes(self, index: Int, wanted: Int) -> Int {
+  require 0 <= index < @bookings.size, wanted > 0
+  spec booking = @bookings[index]
+  claim 0 <= result <= wanted and @has_room(booking.need, booking.end, booking.end + result)
+  claim result == wanted or not @has_room(booking.need, booking.end, booking.end + result + 1)
+
+  Booking { need, end, .. } = @bookings[index]
+  crowded = @usage.first_over(@supply.minus(need), end, end + wanted) else return wanted
+  crowded - end
+}
+
+// Gives a booking all of these extra minutes, or none of them. Nobody else is affected.
+pub fn Calendar.extend(edit self, index: Int, extra: Int) -> Bool {
+  require 0 <= index < @bookings.size, extra > 0
+  spec before = (old @bookings)[index]
+  claim result == (old self).has_room(before.need, before.end, before.end + extra)
+  claim @bookings == (old @bookings).with_item_at(index, @bookings[index])
+  claim @bookings[index].start == before.start and @bookings[index].need == before.need
+  claim @bookings[index].end == before.end + if result { extra } else { 0 }
+  claim @now == old @now and @supply == old @supply
+
+  if @spare_minutes(index, extra) < extra { return false }
+  was = @bookings[index]
+  @usage.add(was.need, was.end, was.end + extra)
+  @bookings[index].end += extra
+  true
+}

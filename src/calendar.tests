@@ -101,3 +101,14 @@ test "new machines are offered to the waiting runs" {
   expect calendar.set_supply(Amount { machines: 20 })
   expect calendar.starts() == [1, 1, 61]
 }
+
+test "an extension stops where someone else's booking needs the room" {
+  var calendar = farm(10)
+  _ = calendar.ask(6, length: 30)
+  _ = calendar.ask(4, length: 60)
+  expect calendar.ask(10, length: 60) == 61
+  expect calendar.spare_minutes(0, wanted: 99) == 30
+  expect not calendar.extend(0, 31) and calendar.bookings[0].end == 31
+  expect calendar.extend(0, 30) and calendar.bookings[0].end == 61
+  expect calendar.starts() == [1, 1, 61]
+}

@@ -1,8 +1,10 @@
-// An entry in the calendar, as it's stored.
+// An entry in the calendar, which is a run or some maintenance, as it's stored.
 import ./calendar { Booking }
 import ./minutes { Minute }
 
 pub type Title = Text where 1 <= it.char_count() <= 200
+
+pub type Purpose = run | maintenance
 
 pub data Person { id: Text, name: Text }
 
@@ -11,12 +13,15 @@ pub type Ending = finished | canceled(by: Person)
 
 pub data Entry {
   number: Int,  // Its place in the order of acceptance.
+  purpose: Purpose,
   title: Title,
   owner: Person,
   promised_start: Minute,
   booking: Booking,
   ending: Ending? = none,
-} where booking.start <= promised_start
+}
+  where booking.start <= promised_start
+    and (purpose is :run or booking.not_before == promised_start)
 
 pub type Status = waiting | running | finished | canceled | expired
 
@@ -29,3 +34,5 @@ pub fn Entry.status(self, now: Minute) -> Status {
     none => :expired
   }
 }
+
+pub fn Entry.is_open(self, now: Minute) -> Bool { @status(now) is :waiting | :running }

@@ -3,6 +3,7 @@
 pub const max_run_minutes = 30 * 24 * 60
 pub const max_minutes_ahead = 366 * 24 * 60
 
-// These count runs that are waiting or running. Every change goes over all of those.
+// These count the entries that still hold part of the farm. Every change goes over all of those.
 pub const max_runs = 2_000
 pub const max_runs_per_engineer = 500
+pub const max_maintenance = 500

@@ -10,12 +10,14 @@ import server/members
 import server/saved_state
 import ./access
 import ./accounts
+import ./maintenance
 import ./runs
 import ./state { database }
 import ./supply
 
 fn add_routes(edit router: http.Router<Text>) {
   accounts.add_routes(edit router)
+  maintenance.add_routes(edit router)
   runs.add_routes(edit router)
   supply.add_routes(edit router)
   router.health("/healthz", () => true)

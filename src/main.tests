@@ -2,21 +2,23 @@
 import server/access_test { Customer }
 import server/request_search
 import server/scenarios { move_clock }
-import ./scenes { log_in, open_farm, path_of, sign_up, submit, with_server }
+import ./scenes { at, block, extend_by, log_in, open_farm, path_of, sign_up, submit, with_server }
 
 with scenarios
 
 fn set_up_engineer(name: Str) -> Customer {
-  admin = open_farm(6, 2)
+  admin = open_farm(1_000, 6)
   (engineer, spare) = (sign_up(name), log_in(name))
-  runs = [1, 1, 3, 4].map(machines => path_of(submit(engineer, machines, minutes: 30)))
+  runs = [1, 1, 3, 4].map(licenses => path_of(submit(engineer, 1, minutes: 30, licenses)))
   move_clock(1m)
+  _ = extend_by(engineer, runs[0], 1)
   _ = engineer.post("{runs[0]}/finish", "")
   _ = engineer.post("{runs[2]}/cancel", "")
+  _ = block(admin, machines: 1, start: at("10:00"), end: at("10:30"))
   Customer {
     people: [engineer],
     staff: [admin],
-    staff_only: ["PUT /supply"],
+    staff_only: ["PUT /supply", "/maintenance/*"],
     leavers: [(spare, spare.new_request("POST", "/logout", ""))],
   }
 }

@@ -18,6 +18,7 @@ pub fn add_routes(edit router: http.Router<Text>) {
   router.write("POST /runs", accept)
   router.read("GET /runs/:id", show)
   router.write("POST /runs/:id/finish", finish)
+  router.write("POST /runs/:id/extend", extend)
   router.write("POST /runs/:id/cancel", cancel)
 }
 
@@ -47,17 +48,18 @@ fn accept(caller: SignedIn<Text>, request: Request, new: NewRun) -> Response {
     check_quotas(plan, tx.user_id)
     booking = plan.calendar.book(need, new.minutes, not_before)
       else fail error.conflict("The farm doesn't have that much.", code: "exceeds_supply")
-    id = schedule.add(edit state, edit tx, new.name, booking)
+    id = schedule.add(edit state, edit tx, :run, new.name, booking)
     http.json_of(201, view(state, id, tx.now))
   })
 }
 
 fn check_quotas(plan: Schedule, engineer: Str) {
-  if plan.entries.size >= limits.max_runs {
+  if plan.count(:run) >= limits.max_runs {
     fail error.conflict("The calendar has too many runs.", code: "calendar_full")
   }
 
-  if plan.entries.count(((_, run)) => run.owner.id == engineer) >= limits.max_runs_per_engineer {
+  if plan.entries.count(((_, entry)) => entry.purpose is :run and entry.owner.id == engineer)
+      >= limits.max_runs_per_engineer {
     fail error.conflict("You have too many runs in the calendar.", code: "too_many_runs")
   }
 }
@@ -75,6 +77,34 @@ fn finish(caller: SignedIn<Text>, request: Request, id: Str) -> Response {
   })
 }
 
+data Extension is Json { minutes: RunMinutes }
+data ExtensionRefused is Json { error: Text, message: Text, available_minutes: Int }
+
+fn extend(caller: SignedIn<Text>, request: Request, id: Str, asked: Extension) -> Response {
+  database.write(request, caller, (state, tx) => {
+    run = run_to_change(state, tx, id)
+    check_is_running(run, state.now(tx.now))
+    error.check(
+      run.booking.length() + asked.minutes <= limits.max_run_minutes,
+      "A run can't last that long.",
+      code: "too_long",
+    )
+
+    var plan = schedule.load(state, tx.now)
+    index = plan.index_of(id)
+    if not plan.calendar.extend(index, asked.minutes) {
+      return http.json(409, json.encode(ExtensionRefused {
+        error: "capacity_promised",
+        message: "Some of that time is booked already.",
+        available_minutes: plan.calendar.spare_minutes(index, asked.minutes),
+      }))
+    }
+
+    plan.save(edit state)
+    http.json_of(200, view(state, id, tx.now))
+  })
+}
+
 fn cancel(caller: SignedIn<Text>, request: Request, id: Str) -> Response {
   database.write(request, caller, (state, tx) => {
     _ = run_to_change(state, tx, id)
@@ -85,12 +115,12 @@ fn cancel(caller: SignedIn<Text>, request: Request, id: Str) -> Response {
 
 // Fails unless the run is the caller's to change, and is waiting or running.
 fn run_to_change(state: State, tx: Tx, id: Str) -> Entry {
-  run = error.found(state.entries.get(id))
+  run = error.found(state.find(:run, id))
   if not access.may_manage(tx, run) {
     fail error.forbidden("That's someone else's run.", code: "not_yours")
   }
 
-  if run.status(state.now(tx.now)) is not (:waiting | :running) {
+  if not run.is_open(state.now(tx.now)) {
     fail error.conflict("The run has ended.", code: "already_ended")
   }
 
@@ -104,5 +134,5 @@ fn check_is_running(run: Entry, now: Minute) {
 }
 
 fn view(state: State, id: Str, clock: Moment) -> RunView {
-  views.run(id, error.found(state.entries.get(id)), state.now(clock))
+  views.run(id, error.found(state.find(:run, id)), state.now(clock))
 }

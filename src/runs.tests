@@ -1,6 +1,6 @@
 import tasks
 import server/scenarios { move_clock }
-import ./scenes { at, is_refused, open_farm, path_of, sign_up, submit, with_server }
+import ./scenes { at, extend_by, is_refused, open_farm, path_of, sign_up, submit, with_server }
 
 with scenarios
 
@@ -114,5 +114,51 @@ test "a run is canceled by its owner or an administrator, and by nobody else" {
     expect bo.get(runs[2]).text_at("start") == at("10:01")
     expect admin.post("{runs[0]}/cancel", "").text_at("canceled_by") == "root"
     expect bo.get(runs[2]).text_at("start") == at("09:06")
+  })
+}
+
+test "an extension gets only what nobody has booked, and a refusal says how much that is" {
+  with_server(() => {
+    _ = open_farm(10, 4)
+    (ann, bo) = (sign_up("ann"), sign_up("bo"))
+    run = path_of(submit(ann, machines: 1, minutes: 30, licenses: 3))
+    next = path_of(submit(bo, machines: 1, minutes: 30, licenses: 2, not_before: at("09:45")))
+    move_clock(20m)
+    refused = extend_by(ann, run, 15)
+    expect is_refused(refused, 409, "capacity_promised")
+      and refused.int_at("available_minutes") == 14
+    expect ann.get(run).text_at("end") == at("09:31")
+    expect extend_by(ann, run, 14).text_at("end") == at("09:45")
+    expect bo.get(next).text_at("start") == at("09:45")
+  })
+}
+
+test "only its owner extends a run, only while it runs, and to 30 days at most" {
+  with_server(() => {
+    _ = open_farm(10, 4)
+    ann = sign_up("ann")
+    (long, short) = (path_of(submit(ann, 1, minutes: 60)), path_of(submit(ann, 1, minutes: 1)))
+    expect is_refused(extend_by(ann, long, 5), 409, "not_started")
+    move_clock(2m)
+    expect is_refused(extend_by(ann, short, 5), 409, "already_ended")
+    expect is_refused(extend_by(sign_up("bo"), long, 5), 403, "not_yours")
+    expect is_refused(extend_by(ann, long, 43_141), 400, "too_long")
+    expect extend_by(ann, long, 43_140).status() == 200
+  })
+}
+
+test "when an extension and a new run want the same minutes, only one gets them" {
+  with_server(() => {
+    _ = open_farm(10, 4)
+    (ann, bo) = (sign_up("ann"), sign_up("bo"))
+    run = path_of(submit(ann, machines: 10, minutes: 30))
+    move_clock(5m)
+    (extension, new) = simulate(
+      only: [],
+      () => tasks.all(() => extend_by(ann, run, 10), () => submit(bo, 10, minutes: 10)),
+    )
+    outcome = (extension.status(), new.text_at("start"))
+    expect outcome == (200, at("09:41")) or outcome == (409, at("09:31"))
+    expect ann.get(run).text_at("end") == new.text_at("start")
   })
 }

@@ -53,3 +53,12 @@ pub fn path_of(accepted: Reply) -> Text { "/runs/{accepted.text_at("id")}" }
 pub fn is_refused(reply: Reply, status: Int, code: Str) -> Bool {
   reply.status() == status and reply.text_at("error") == code
 }
+
+pub fn extend_by(client: TestClient, run: Str, minutes: Int) -> Reply {
+  client.post("{run}/extend", json.object().put("minutes", minutes).finish())
+}
+
+pub fn block(client: TestClient, machines: Int, start: Str, end: Str, licenses: Int = 0) -> Reply {
+  body = json.object().put("reason", "repairs").put("machines", machines).put("licenses", licenses)
+  client.post("/maintenance", body.put("start", start).put("end", end).finish())
+}

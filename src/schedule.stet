@@ -1,7 +1,7 @@
 // Turns the stored entries into a Calendar, and stores what it decides.
 import server/saved_state { Tx }
 import ./calendar { Booking, Calendar }
-import ./entry { Ending, Entry, Title }
+import ./entry { Ending, Entry, Purpose, Title }
 import ./state { State }
 import ./access
 
@@ -19,11 +19,18 @@ pub fn load(state: State, clock: Moment) -> Schedule {
 }
 
 // Stores a booking that the calendar has just accepted from the caller, and returns its id.
-pub fn add(edit state: State, edit tx: Tx, title: Title, booking: Booking) -> Text {
+pub fn add(
+  edit state: State,
+  edit tx: Tx,
+  purpose: Purpose,
+  title: Title,
+  booking: Booking,
+) -> Text {
   id = tx.new_id()
   state.accepted += 1
   state.entries.insert(id, Entry {
     number: state.accepted,
+    purpose,
     title,
     owner: access.caller(tx),
     promised_start: booking.start,
@@ -31,6 +38,10 @@ pub fn add(edit state: State, edit tx: Tx, title: Title, booking: Booking) -> Te
   })
 
   id
+}
+
+pub fn Schedule.count(self, purpose: Purpose) -> Int {
+  @entries.count(((_, entry)) => entry.purpose == purpose)
 }
 
 // Where a live entry is in the calendar's bookings.

@@ -4,7 +4,7 @@ import server/store
 import ./access
 import ./amount { Amount }
 import ./calendar { Booking }
-import ./entry { Entry }
+import ./entry { Entry, Purpose }
 import ./minutes { Minute }
 
 pub type State {
@@ -29,6 +29,11 @@ pub const database = saved_state.Database<State>.new()
 // The calendar's minute. It doesn't follow a clock that's set back, since a run that has started
 // would then seem to be waiting, and its machines to be free.
 pub fn State.now(self, clock: Moment) -> Minute { max(@last_change, minutes.containing(clock)) }
+
+pub fn State.find(self, purpose: Purpose, id: Str) -> Entry? {
+  entry = try @entries.get(id)
+  if entry.purpose == purpose { entry } else { none }
+}
 
 // The entries that hold part of the farm in this minute or a later one, with their ids.
 pub fn State.live_entries(self, now: Minute) -> List<(Text, Entry)> {
@@ -59,6 +64,7 @@ fn keeps_promise(was: Entry, is_now: Entry) -> Bool {
     and is_now.booking.start <= was.booking.start
     and is_now.booking.need == was.booking.need
     and is_now.number == was.number
+    and is_now.purpose == was.purpose
     and is_now.owner == was.owner
 }
 
@@ -107,5 +113,8 @@ pub State is saved_state.Stored {
 
     is_admin = access.is_admin(tx)
     tx.guard_rule("only an administrator changes the supply", is_admin or supply == before.supply)
+
+    only_runs = entries.all_changes(before.entries, (_, _, entry) => entry?.purpose != :maintenance)
+    tx.guard_rule("only an administrator books maintenance", is_admin or only_runs)
   }
 }

@@ -6,6 +6,7 @@ import ./entry { Person }
 fn run_of(owner: Str, machines: Int, start: Minute, end: Minute) -> Entry {
   Entry {
     number: 1,
+    purpose: :run,
     title: "tests",
     owner: Person { id: owner, name: owner },
     promised_start: start,
@@ -78,4 +79,15 @@ test "others can only move a run" {
   expect not may_edit_run("bo", run => run.booking.end = 15)
   expect not may_edit_run("bo", run => run.ending = :finished)
   expect not is_allowed("bo", state => state.entries.insert("b", run_of("ann", 1, 30, 35)))
+}
+
+fn add_maintenance(edit state: State, owner: Str) {
+  run = run_of(owner, 1, 30, 35)
+  booking = Booking { ..run.booking, not_before: 30 }
+  state.entries.insert("b", Entry { ..run, purpose: :maintenance, booking })
+}
+
+test "only an administrator books maintenance" {
+  expect is_allowed("root", state => add_maintenance(edit state, "root"))
+  expect not is_allowed("bo", state => add_maintenance(edit state, "bo"))
 }

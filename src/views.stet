@@ -33,3 +33,25 @@ pub fn run(id: Str, entry: Entry, now: Minute) -> RunView {
     canceled_by: if entry.ending is some(:canceled(by)) { by.name } else { none },
   }
 }
+
+pub data MaintenanceView is Json {
+  id: Text,
+  reason: Text,
+  owner: Text,
+  machines: Int,
+  licenses: Int,
+  start: Timestamp,
+  end: Timestamp,
+}
+
+pub fn maintenance(id: Str, entry: Entry) -> MaintenanceView {
+  MaintenanceView {
+    id,
+    reason: entry.title,
+    owner: entry.owner.name,
+    machines: entry.booking.need.machines,
+    licenses: entry.booking.need.licenses,
+    start: timestamp(entry.booking.start),
+    end: timestamp(entry.booking.end),
+  }
+}

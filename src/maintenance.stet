@@ -1,0 +1,81 @@
+// The routes for maintenance, which holds part of the farm for a fixed time.
+import error
+import json { Json }
+import time { Timestamp }
+import server/http { Request, Response, Staff }
+import server/verbs { Verbs }
+import ./access
+import ./amount { Amount, Quantity }
+import ./calendar { Booking, Calendar }
+import ./entry { Title }
+import ./limits
+import ./minutes { Minute }
+import ./schedule
+import ./state { database }
+import ./views
+
+pub fn add_routes(edit router: http.Router<Text>) {
+  router.write("POST /maintenance", block_out)
+  router.write("DELETE /maintenance/:id", call_off)
+}
+
+data NewMaintenance is Json {
+  reason: Title,
+  machines: Quantity,
+  licenses: Quantity,
+  start: Timestamp? = none,
+  end: Timestamp,
+}
+
+fn block_out(caller: Staff<Text>, request: Request, new: NewMaintenance) -> Response {
+  database.write(request, caller, (state, tx) => {
+    var plan = schedule.load(state, tx.now)
+    booking = new.booking(plan.calendar.now)
+    if plan.count(:maintenance) >= limits.max_maintenance {
+      fail error.conflict("The calendar has too much maintenance.", code: "calendar_full")
+    }
+
+    if not plan.calendar.hold(booking) { return refusal(plan.calendar, booking) }
+    id = schedule.add(edit state, edit tx, :maintenance, new.reason, booking)
+    http.json_of(201, views.maintenance(id, error.found(state.entries.get(id))))
+  })
+}
+
+// Covers every minute that the work touches.
+fn NewMaintenance.booking(self, now: Minute) -> Booking {
+  need = Amount { machines: @machines, licenses: @licenses }
+  start = @start.map(asked => minutes.containing(asked.moment())) else now + 1
+  end = minutes.rounded_up(@end.moment())
+  error.check(need != Amount {}, "It needs a machine or a license.", code: "needs_nothing")
+  error.check(start > now, "It can't start before the next minute.", code: "too_soon")
+  error.check(end > start, "It has to end after it starts.", code: "ends_too_soon")
+  error.check(
+    end <= now + limits.max_minutes_ahead,
+    "It ends over a year away.",
+    code: "too_far_ahead",
+  )
+  Booking { need, not_before: start, start, end }
+}
+
+data MaintenanceRefused is Json { error: Text, message: Text, earliest_start: Timestamp }
+
+fn refusal(calendar: Calendar, wanted: Booking) -> Response {
+  opening = calendar.first_opening(wanted.need, wanted.length(), wanted.start)
+    else fail error.conflict("The farm doesn't have that much.", code: "exceeds_supply")
+  http.json(409, json.encode(MaintenanceRefused {
+    error: "capacity_promised",
+    message: "Some of that is booked already.",
+    earliest_start: minutes.timestamp(opening),
+  }))
+}
+
+fn call_off(caller: Staff<Text>, request: Request, id: Str) -> Response {
+  database.write(request, caller, (state, tx) => {
+    if not error.found(state.find(:maintenance, id)).is_open(state.now(tx.now)) {
+      fail error.conflict("The maintenance has ended.", code: "already_ended")
+    }
+
+    schedule.end_early(edit state, tx.now, id, :canceled(access.caller(tx)))
+    http.empty(204)
+  })
+}

@@ -1,0 +1,68 @@
+import server/scenarios { move_clock }
+import ./scenes { at, block, is_refused, open_farm, path_of, sign_up, submit, with_server }
+
+with scenarios
+
+test "runs are planned around maintenance, which never moves" {
+  with_server(() => {
+    (admin, ann) = (open_farm(10, 4), sign_up("ann"))
+    first = path_of(submit(ann, machines: 10, minutes: 59))
+    expect block(admin, machines: 6, start: at("10:00"), end: at("11:00")).status() == 201
+    large = path_of(submit(ann, machines: 5, minutes: 60))
+    expect submit(ann, machines: 4, minutes: 60).text_at("start") == at("10:00")
+    _ = ann.post("{first}/cancel", "")
+    expect ann.get(large).text_at("start") == at("11:00")
+  })
+}
+
+test "maintenance can't take what's promised, and is told when it would fit" {
+  with_server(() => {
+    (admin, ann) = (open_farm(10, 4), sign_up("ann"))
+    _ = submit(ann, machines: 5, minutes: 60, not_before: at("22:00"))
+    refused = block(admin, machines: 6, start: at("21:00"), end: at("22:01"))
+    expect is_refused(refused, 409, "capacity_promised")
+    expect refused.text_at("earliest_start") == at("23:00")
+    expect block(admin, machines: 6, start: at("21:00"), end: at("22:00")).status() == 201
+  })
+}
+
+test "maintenance that's called off gives its capacity to the waiting runs" {
+  with_server(() => {
+    (admin, ann) = (open_farm(10, 4), sign_up("ann"))
+    work = admin.post(
+      "/maintenance",
+      `{"reason":"fans","machines":0,"licenses":4,"end":"2027-03-01T11:59:30Z"}`,
+    )
+    expect work.text_at("start") == at("09:01") and work.text_at("end") == at("12:00")
+    run = path_of(submit(ann, machines: 1, minutes: 60, licenses: 1))
+    expect ann.get(run).text_at("start") == at("12:00")
+    move_clock(30m)
+    path = "/maintenance/{work.text_at("id")}"
+    expect ann.delete(path).status() == 403
+    expect admin.delete(path).status() == 204
+    expect ann.get(run).text_at("start") == at("09:31")
+    expect is_refused(admin.delete(path), 409, "already_ended")
+  })
+}
+
+test "maintenance and runs aren't found by each other's routes" {
+  with_server(() => {
+    admin = open_farm(10, 4)
+    work = block(admin, machines: 1, start: at("10:00"), end: at("11:00"))
+    expect admin.get(path_of(work)).status() == 404
+    expect admin.post("{path_of(work)}/cancel", "").status() == 404
+    expect admin.delete("/maintenance/{submit(admin, 1, minutes: 5).text_at("id")}").status() == 404
+  })
+}
+
+test "maintenance that makes no sense is refused" {
+  with_server(() => {
+    admin = open_farm(10, 4)
+    expect block(sign_up("ann"), 1, at("10:00"), at("11:00")).status() == 403
+    expect is_refused(block(admin, 0, at("10:00"), at("11:00")), 400, "needs_nothing")
+    expect is_refused(block(admin, 11, at("10:00"), at("11:00")), 409, "exceeds_supply")
+    expect is_refused(block(admin, 1, at("09:00"), at("11:00")), 400, "too_soon")
+    expect is_refused(block(admin, 1, at("10:00"), at("10:00")), 400, "ends_too_soon")
+    expect is_refused(block(admin, 1, at("10:00"), "9999-12-31T23:59:59Z"), 400, "too_far_ahead")
+  })
+}
