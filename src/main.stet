@@ -11,6 +11,7 @@ import server/saved_state
 import ./access
 import ./accounts
 import ./maintenance
+import ./plan
 import ./runs
 import ./state { database }
 import ./supply
@@ -18,6 +19,7 @@ import ./supply
 fn add_routes(edit router: http.Router<Text>) {
   accounts.add_routes(edit router)
   maintenance.add_routes(edit router)
+  plan.add_routes(edit router)
   runs.add_routes(edit router)
   supply.add_routes(edit router)
   router.health("/healthz", () => true)

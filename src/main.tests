@@ -6,8 +6,8 @@ import ./scenes { at, block, extend_by, log_in, open_farm, path_of, sign_up, sub
 
 with scenarios
 
-fn set_up_engineer(name: Str) -> Customer {
-  admin = open_farm(1_000, 6)
+fn set_up_engineer(name: Str, farm_licenses: Int) -> Customer {
+  admin = open_farm(1_000, farm_licenses)
   (engineer, spare) = (sign_up(name), log_in(name))
   runs = [1, 1, 3, 4].map(licenses => path_of(submit(engineer, 1, minutes: 30, licenses)))
   move_clock(1m)
@@ -23,13 +23,18 @@ fn set_up_engineer(name: Str) -> Customer {
   }
 }
 
+// This replays one engineer's set-up as another, and pairs up the ids in their replies. A run
+// that's behind others has their ids in its reply too, so here the farm has room for all.
 test "no engineer can change what's another's, or an administrator's" {
   set_time_limit(5m)
-  access_test.run(with_server, set_up_engineer, [:shared("GET /runs/:id")])
+  access_test.run(with_server, name => set_up_engineer(name, farm_licenses: 1_000), [
+    :shared("GET /runs/:id"),
+    :shared("GET /plan"),
+  ])
 }
 
 // This sends thousands of generated requests, and fails if one breaks a rule in state.stet, causes
 // a panic or gets a 500.
 test "no sequence of requests breaks a rule" (seed: request_search.Seed) {
-  request_search.run(with_server, seed, set_up_engineer)
+  request_search.run(with_server, seed, name => set_up_engineer(name, farm_licenses: 6))
 }

@@ -134,5 +134,5 @@ fn check_is_running(run: Entry, now: Minute) {
 }
 
 fn view(state: State, id: Str, clock: Moment) -> RunView {
-  views.run(id, error.found(state.find(:run, id)), state.now(clock))
+  views.run(schedule.load(state, clock), id, error.found(state.find(:run, id)))
 }

@@ -44,10 +44,10 @@ pub fn Schedule.count(self, purpose: Purpose) -> Int {
   @entries.count(((_, entry)) => entry.purpose == purpose)
 }
 
-// Where a live entry is in the calendar's bookings.
-pub fn Schedule.index_of(self, id: Str) -> Int {
-  @entries.find_where(((each, _)) => each == id) else panic("the entry is live")
-}
+// Where an entry is in the calendar's bookings, if it's live.
+pub fn Schedule.find(self, id: Str) -> Int? { @entries.find_where(((each, _)) => each == id) }
+
+pub fn Schedule.index_of(self, id: Str) -> Int { @find(id) else panic("the entry is live") }
 
 // Stores the supply, and each loaded booking that the calendar has changed.
 pub fn Schedule.save(self, edit state: State) {

@@ -77,6 +77,13 @@ pub fn Usage.used(self, minute: Minute) -> Amount {
   @steps[index].used
 }
 
+// The steps from this minute on, of which the first begins at it.
+pub fn Usage.steps_from(self, minute: Minute) -> List<Step> {
+  var steps = copy @steps[@index_of(minute)..]
+  steps[0].from = minute
+  steps
+}
+
 // Adds `change`, which may be negative, to each minute of `from..until`.
 pub fn Usage.add(edit self, change: Amount, from: Minute, until: Minute) {
   claim every minute: Minute {

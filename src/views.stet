@@ -1,8 +1,11 @@
 // What clients are shown. These types are apart from the stored ones, so that either can change.
 import json { Json }
 import time { Timestamp }
-import ./entry { Entry, Status }
-import ./minutes { Minute, timestamp }
+import ./amount { Amount }
+import ./entry { Entry, Purpose, Status }
+import ./minutes { timestamp }
+import ./schedule { Schedule }
+import ./waits { Shortage }
 
 pub data RunView is Json {
   id: Text,
@@ -15,10 +18,11 @@ pub data RunView is Json {
   promised_start: Timestamp,
   start: Timestamp,
   end: Timestamp,
+  waiting_for: WaitView?,
   canceled_by: Text?,
 }
 
-pub fn run(id: Str, entry: Entry, now: Minute) -> RunView {
+pub fn run(schedule: Schedule, id: Str, entry: Entry) -> RunView {
   RunView {
     id,
     number: entry.number,
@@ -26,12 +30,54 @@ pub fn run(id: Str, entry: Entry, now: Minute) -> RunView {
     owner: entry.owner.name,
     machines: entry.booking.need.machines,
     licenses: entry.booking.need.licenses,
-    status: entry.status(now),
+    status: entry.status(schedule.calendar.now),
     promised_start: timestamp(entry.promised_start),
     start: timestamp(entry.booking.start),
     end: timestamp(entry.booking.end),
+    waiting_for: wait(schedule, id),
     canceled_by: if entry.ending is some(:canceled(by)) { by.name } else { none },
   }
+}
+
+pub type Reason = next_minute | not_before | machines | licenses | machines_and_licenses
+
+pub data WaitView {
+  reason: Reason,
+  short_by: Amount? = none,
+  behind: List<Holder>? = none,
+  behind_count: Int? = none,
+}
+
+pub data Holder { kind: Purpose, id: Text, name: Text, owner: Text }
+
+// A thousand runs may each be behind the same thousand others.
+const max_holders_shown = 5
+
+fn wait(schedule: Schedule, id: Str) -> WaitView? {
+  match try waits.wait_of(schedule.calendar, try schedule.find(id)) {
+    :next_minute => WaitView { reason: :next_minute }
+    :not_before => WaitView { reason: :not_before }
+    :capacity(Shortage { amount, behind }) => WaitView {
+      reason: lacking(amount),
+      short_by: amount,
+      behind: behind.first_items(max_holders_shown).map(index => holder(schedule, index)),
+      behind_count: behind.size,
+    }
+  }
+}
+
+fn lacking(amount: Amount) -> Reason {
+  match (amount.machines > 0, amount.licenses > 0) {
+    (true, true) => :machines_and_licenses
+    (true, false) => :machines
+    (false, true) => :licenses
+    (false, false) => panic("a run that lacks nothing has been pulled forward")
+  }
+}
+
+fn holder(schedule: Schedule, index: Int) -> Holder {
+  (id, entry) = schedule.entries[index]
+  Holder { kind: entry.purpose, id, name: entry.title, owner: entry.owner.name }
 }
 
 pub data MaintenanceView is Json {
@@ -53,5 +99,41 @@ pub fn maintenance(id: Str, entry: Entry) -> MaintenanceView {
     licenses: entry.booking.need.licenses,
     start: timestamp(entry.booking.start),
     end: timestamp(entry.booking.end),
+  }
+}
+
+pub data PlanView is Json {
+  now: Timestamp,
+  supply: Amount,
+  runs: List<RunView>,
+  maintenance: List<MaintenanceView>,
+  booked: List<Booked>,
+}
+
+// This much is booked from this minute until the next in the list.
+pub data Booked { from: Timestamp, machines: Int, licenses: Int }
+
+pub fn plan(schedule: Schedule) -> PlanView {
+  var runs = List<RunView>(), work = List<MaintenanceView>()
+  for (id, entry) in schedule.entries.sorted_by(((_, entry)) => entry.booking.start) {
+    match entry.purpose {
+      :run => runs.push(run(schedule, id, entry))
+      :maintenance => work.push(maintenance(id, entry))
+    }
+  }
+
+  calendar = schedule.calendar
+  booked = calendar.usage.steps_from(calendar.now).map(step => Booked {
+    from: timestamp(step.from),
+    machines: step.used.machines,
+    licenses: step.used.licenses,
+  })
+
+  PlanView {
+    now: timestamp(calendar.now),
+    supply: calendar.supply,
+    runs,
+    maintenance: work,
+    booked,
   }
 }
