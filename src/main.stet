@@ -22,6 +22,7 @@ fn add_routes(edit router: http.Router<Text>) {
   plan.add_routes(edit router)
   runs.add_routes(edit router)
   supply.add_routes(edit router)
+  router.background(() => state.forget_old_entries())
   router.health("/healthz", () => true)
 }
 

@@ -4,7 +4,6 @@ import json { Json }
 import time { Timestamp }
 import server/http { Request, Response, Staff }
 import server/verbs { Verbs }
-import ./access
 import ./amount { Amount, Quantity }
 import ./calendar { Booking, Calendar }
 import ./entry { Title }
@@ -75,7 +74,7 @@ fn call_off(caller: Staff<Text>, request: Request, id: Str) -> Response {
       fail error.conflict("The maintenance has ended.", code: "already_ended")
     }
 
-    schedule.end_early(edit state, tx.now, id, :canceled(access.caller(tx)))
+    schedule.cancel(edit state, tx, id)
     http.empty(204)
   })
 }

@@ -11,4 +11,6 @@ pub fn containing(moment: Moment) -> Minute { moment.seconds().floor_div(60) }
 
 pub fn rounded_up(moment: Moment) -> Minute { containing(moment.round_up(1m)) }
 
-pub fn timestamp(minute: Minute) -> Timestamp { Timestamp.of(Moment.from_seconds(minute * 60)) }
+pub fn start_of(minute: Minute) -> Moment { Moment.from_seconds(minute * 60) }
+
+pub fn timestamp(minute: Minute) -> Timestamp { Timestamp.of(start_of(minute)) }

@@ -45,7 +45,7 @@ fn accept(caller: SignedIn<Text>, request: Request, new: NewRun) -> Response {
       code: "too_far_ahead",
     )
 
-    check_quotas(plan, tx.user_id)
+    check_quotas(state, plan, tx.user_id)
     booking = plan.calendar.book(need, new.minutes, not_before)
       else fail error.conflict("The farm doesn't have that much.", code: "exceeds_supply")
     id = schedule.add(edit state, edit tx, :run, new.name, booking)
@@ -53,7 +53,7 @@ fn accept(caller: SignedIn<Text>, request: Request, new: NewRun) -> Response {
   })
 }
 
-fn check_quotas(plan: Schedule, engineer: Str) {
+fn check_quotas(state: State, plan: Schedule, engineer: Str) {
   if plan.count(:run) >= limits.max_runs {
     fail error.conflict("The calendar has too many runs.", code: "calendar_full")
   }
@@ -61,6 +61,10 @@ fn check_quotas(plan: Schedule, engineer: Str) {
   if plan.entries.count(((_, entry)) => entry.purpose is :run and entry.owner.id == engineer)
       >= limits.max_runs_per_engineer {
     fail error.conflict("You have too many runs in the calendar.", code: "too_many_runs")
+  }
+
+  if state.entries.count_by(it => it.owner, engineer) >= limits.max_kept_per_engineer {
+    fail error.conflict("You've had too many runs lately.", code: "too_many_recent_runs")
   }
 }
 
@@ -108,7 +112,7 @@ fn extend(caller: SignedIn<Text>, request: Request, id: Str, asked: Extension) -
 fn cancel(caller: SignedIn<Text>, request: Request, id: Str) -> Response {
   database.write(request, caller, (state, tx) => {
     _ = run_to_change(state, tx, id)
-    schedule.end_early(edit state, tx.now, id, :canceled(access.caller(tx)))
+    schedule.cancel(edit state, tx, id)
     http.json_of(200, view(state, id, tx.now))
   })
 }

@@ -1,6 +1,10 @@
 import tasks
-import server/scenarios { move_clock }
-import ./scenes { at, extend_by, is_refused, open_farm, path_of, sign_up, submit, with_server }
+import server/scenarios { day, move_clock, wait }
+import ./calendar { Booking }
+import ./entry { Person }
+import ./scenes {
+  at, extend_by, is_refused, log_in, open_farm, path_of, sign_up, submit, with_server,
+}
 
 with scenarios
 
@@ -161,4 +165,39 @@ test "when an extension and a new run want the same minutes, only one gets them"
     expect outcome == (200, at("09:41")) or outcome == (409, at("09:31"))
     expect ann.get(run).text_at("end") == new.text_at("start")
   })
+}
+
+test "a run is forgotten 30 days after it ends or is canceled" {
+  with_server(() => {
+    _ = open_farm(10, 4)
+    ann = sign_up("ann")
+    expired = path_of(submit(ann, machines: 1, minutes: 120))
+    canceled = path_of(submit(ann, machines: 1, minutes: 5, not_before: "2028-01-01T00:00:00Z"))
+    _ = ann.post("{canceled}/cancel", "")
+    for (time, statuses) in [(day * 30 - 1h, [200, 200]), (2h, [200, 404]), (2h, [404, 404])] {
+      move_clock(time)
+      wait(5s)
+      reader = log_in("ann")
+      expect [expired, canceled].map(run => Int(reader.get(run).status())) == statuses
+    }
+  })
+}
+
+test "an engineer has at most 100,000 runs on record" {
+  var state = State {}
+  ended = Entry {
+    number: 1,
+    purpose: :run,
+    title: "tests",
+    owner: Person { id: "ann", name: "ann" },
+    promised_start: 0,
+    booking: Booking { need: Amount { machines: 1 }, not_before: 0, start: 0, end: 0 },
+  }
+
+  plan = schedule.load(state, Clock.now())
+  for i in 1..100_000 { state.entries.insert("{i}", ended) }
+  expect check_quotas(state, plan, "ann") succeeds
+  state.entries.insert("last", ended)
+  expect check_quotas(state, plan, "ann") fails error.Error { status: 409, .. }
+  expect check_quotas(state, plan, "bo") succeeds
 }

@@ -65,3 +65,8 @@ pub fn end_early(edit state: State, clock: Moment, id: Str, ending: Ending) {
   plan.save(edit state)
   _ = state.entries.update(id, entry => { entry.ending = ending })
 }
+
+pub fn cancel(edit state: State, tx: Tx, id: Str) {
+  ending = Ending.canceled(access.caller(tx), state.now(tx.now))
+  end_early(edit state, tx.now, id, ending)
+}

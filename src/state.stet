@@ -1,4 +1,5 @@
 // The stored data, and the rules that every change to it has to pass.
+import server/jobs
 import server/saved_state { Tx }
 import server/store
 import ./access
@@ -7,24 +8,33 @@ import ./calendar { Booking }
 import ./entry { Entry, Purpose }
 import ./minutes { Minute }
 
-pub type State {
-  pub supply: Amount = Amount {},
-  pub entries: store.Table<Text, Entry, store.InMemory, EntryIndexes> = store.Table(),
-  pub accepted: Int = 0,  // How many entries there have ever been.
+pub data State {
+  supply: Amount = Amount {},
+  entries: store.Table<Text, Entry, store.InMemory, EntryIndexes> = store.Table(),
+  accepted: Int = 0,  // How many entries there have ever been.
   last_change: Minute = 0,
 }
 
 pub State is store.Tables
 
-pub data EntryIndexes { end: store.Index<Minute> }
+pub data EntryIndexes { end: store.Index<Minute>, owner: store.Index<Text>, forget: store.Due }
 
 pub EntryIndexes is store.Indexes<Text, Entry> {
   fn add_keys(edit self, _id: Text, entry: Entry) {
     if entry.booking.length() > 0 { @end.add(entry.booking.end) }
+    @owner.add(entry.owner.id)
+    @forget.add(minutes.start_of(entry.kept_until()))
   }
 }
 
 pub const database = saved_state.Database<State>.new()
+
+// Removes each entry once it has been kept for long enough. Runs until the server stops.
+pub fn forget_old_entries() {
+  jobs.when_due(database, state => state.entries.times(it => it.forget), forget)
+}
+
+fn forget(edit state: State, edit _tx: Tx, id: Str) { state.entries.remove(id) }
 
 // The calendar's minute. It doesn't follow a clock that's set back, since a run that has started
 // would then seem to be waiting, and its machines to be free.
@@ -90,7 +100,8 @@ pub State is saved_state.Stored {
 
     keeps_promises = entries.all_changes(before.entries, (_, old_entry, new_entry) => {
       was = old_entry else return true
-      new_entry is some(is_now) and keeps_promise(was, is_now)
+      is_now = new_entry else return now >= was.kept_until()
+      keeps_promise(was, is_now)
     })
 
     tx.guard_rule("a promise is kept", keeps_promises)

@@ -53,6 +53,7 @@ test "a promise is kept" {
   expect not may_edit_run("root", run => run.number += 1)
   expect not may_edit_run("bo", run => run.owner.id = "bo")
   expect not is_allowed("root", state => state.entries.remove("a"))
+  expect is_allowed("", state => state.entries.remove("a"), now: 20 + 30 * 24 * 60)
 }
 
 fn move_to(edit run: Entry, start: Minute) {

@@ -35,7 +35,7 @@ pub fn run(schedule: Schedule, id: Str, entry: Entry) -> RunView {
     start: timestamp(entry.booking.start),
     end: timestamp(entry.booking.end),
     waiting_for: wait(schedule, id),
-    canceled_by: if entry.ending is some(:canceled(by)) { by.name } else { none },
+    canceled_by: if entry.ending is some(:canceled(by, _)) { by.name } else { none },
   }
 }
 
