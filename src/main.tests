@@ -1,7 +1,8 @@
 // Tests of the server as a whole.
+import tasks
 import server/access_test { Customer }
 import server/request_search
-import server/scenarios { move_clock }
+import server/scenarios { Reply, TestClient, move_clock }
 import ./scenes { at, block, extend_by, log_in, open_farm, path_of, sign_up, submit, with_server }
 
 with scenarios
@@ -37,4 +38,43 @@ test "no engineer can change what's another's, or an administrator's" {
 // a panic or gets a 500.
 test "no sequence of requests breaks a rule" (seed: request_search.Seed) {
   request_search.run(with_server, seed, name => set_up_engineer(name, farm_licenses: 6))
+}
+
+fn submit_once(client: TestClient, i: Int) -> Reply {
+  submit(
+    client.with_header("idempotency-key", "key-{i}"),
+    machines: 10,
+    minutes: 60,
+    not_before: at("22:00"),
+  )
+}
+
+// These two run many times, with a crash, a power loss or a bad disk at each write in turn.
+test "whatever fails, a promise that was given is kept, and a retry doesn't book twice" {
+  with_server(() => {
+    _ = open_farm(10, 4)
+    ann = sign_up("ann")
+    replies = simulate(() => tasks.map_index(3, i => submit_once(ann, i)))
+    for reply in replies {
+      if reply.end is :status(201) {
+        expect ann.get(path_of(reply)).text_at("start") == reply.text_at("promised_start")
+      }
+    }
+
+    starts = tasks.map_index(3, i => submit_once(ann, i)).map(reply => reply.text_at("start"))
+    expect starts.sorted() == [at("22:00"), at("23:00"), "2027-03-02T00:00:00Z"]
+    expect ann.get("/plan").int_at("runs.size") == 3
+  })
+}
+
+test "whatever fails, a cancellation and the moves that follow it are saved together" {
+  with_server(() => {
+    _ = open_farm(10, 4)
+    ann = sign_up("ann")
+    (first, second) = (path_of(submit_once(ann, 0)), path_of(submit_once(ann, 1)))
+    reply = simulate(() => ann.post("{first}/cancel", ""))
+    is_canceled = ann.get(first).text_at("status") == "canceled"
+    expect is_canceled or reply.end is not :status(200)
+    expect ann.get(second).text_at("start") == at(if is_canceled { "22:00" } else { "23:00" })
+  })
 }
