@@ -3,10 +3,12 @@
 pub const max_run_minutes = 30 * 24 * 60
 pub const max_minutes_ahead = 366 * 24 * 60
 
-// These count the entries that still hold part of the farm. Every change goes over all of those.
-pub const max_runs = 2_000
-pub const max_runs_per_engineer = 500
-pub const max_maintenance = 500
+// These count the entries that still hold part of the farm. Freed capacity is offered to all of
+// them in one change, whose work grows about as the cube of their number. So measure before raising
+// one.
+pub const max_runs = 1_000
+pub const max_runs_per_engineer = 250
+pub const max_maintenance = 250
 
 // An entry can be looked up for this long after it ends, and counts toward its owner's total.
 pub const minutes_kept = 30 * 24 * 60

@@ -32,9 +32,12 @@ data Span { from: Minute, until: Minute }
 const no_minutes = Span { from: minutes.end_of_time, until: minutes.earliest }
 const all_minutes = Span { from: minutes.earliest, until: minutes.end_of_time }
 
+// The minutes that a run has moved out of. None of them has more than `room` to spare.
+data Freed { from: Minute, until: Minute, room: Amount }
+
 // A run that moves frees its old minutes in turn, and those have to be offered in order too. So
-// after each move this starts again from the first run. To keep that cheap, it remembers for each
-// run which starts it has yet to try.
+// after each move this goes back to the first run that may gain. To keep that cheap, it remembers
+// for each run which starts it has yet to try.
 fn Calendar.pull_forward(edit self) {
   claim @is_settled() and only_moved_up(old @bookings, @bookings, @now)
   claim @now == old @now and @supply == old @supply
@@ -53,8 +56,7 @@ fn Calendar.pull_forward(edit self) {
     untried[index] = no_minutes
     if sooner is some(start) {
       freed = @move_up(index, start)
-      mark_untried(edit untried, @bookings, freed)
-      index = 0
+      index = min(index, mark_untried(edit untried, @bookings, freed))
     } else {
       index += 1
     }
@@ -81,7 +83,7 @@ fn Calendar.sooner_start(self, index: Int, among: Span) -> Minute? {
 }
 
 // Moves a booking, and returns the minutes that it has left. Nothing else changes a start.
-fn Calendar.move_up(edit self, index: Int, start: Minute) -> Span {
+fn Calendar.move_up(edit self, index: Int, start: Minute) -> Freed {
   // A run moves only when no run that was accepted before it can, and then as far as it can.
   proved require @could_start_at(index, start)
   proved require every ahead in 0..index, other: Minute { not @could_start_at(ahead, other) }
@@ -104,28 +106,37 @@ fn Calendar.move_up(edit self, index: Int, start: Minute) -> Span {
   @usage.add(Amount {}.minus(was.need), was.start, was.end)
   @usage.add(was.need, moved.start, moved.end)
   @bookings[index] = moved
-  Span { from: max(was.start, moved.end), until: was.end }
+  from = max(was.start, moved.end)
+  Freed { from, until: was.end, room: @supply.minus(@usage.least(from, was.end)) }
 }
 
-// Whether a booking would newly take one of the freed minutes if it moved up to `start`.
-spec fn would_use(booking: Booking, start: Minute, freed: Span) -> Bool {
-  freed.from < booking.start and freed.from - (booking.end - booking.start) < start < freed.until
+// Whether a booking might newly take one of the freed minutes if it moved up to `start`.
+spec fn would_use(booking: Booking, start: Minute, freed: Freed) -> Bool {
+  freed.from < booking.start
+    and booking.need.fits_in(freed.room)
+    and freed.from - (booking.end - booking.start) < start < freed.until
 }
 
-fn mark_untried(edit untried: List<Span>, bookings: [Booking], freed: Span) {
+// Adds the starts that the freed minutes may have opened up, and returns the first index with any.
+fn mark_untried(edit untried: List<Span>, bookings: [Booking], freed: Freed) -> Int {
   require untried.size == bookings.size
-  claim untried.size == bookings.size
+  claim untried.size == bookings.size and 0 <= result <= bookings.size
+  claim every i in 0..result { untried[i] == old untried[i] }
   claim every i in 0..bookings.size, start: Minute {
     if old untried[i].from <= start < old untried[i].until or would_use(bookings[i], start, freed) {
       untried[i].from <= start < untried[i].until
     }
   }
 
+  var first = bookings.size
   for i, booking in bookings {
-    if booking.start <= freed.from { continue }
+    if booking.start <= freed.from or not booking.need.fits_in(freed.room) { continue }
+    first = min(first, i)
     untried[i] = Span {
       from: min(untried[i].from, freed.from - booking.length() + 1),
       until: max(untried[i].until, freed.until),
     }
   }
+
+  first
 }

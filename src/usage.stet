@@ -177,6 +177,31 @@ pub fn Usage.first_over(self, limit: Amount, from: Minute, until: Minute) -> Min
   none
 }
 
+// Returns the fewest machines, and the fewest licenses, in use at any minute of `from..until`.
+pub fn Usage.least(self, from: Minute, until: Minute) -> Amount {
+  claim every minute in from..until { result.fits_in(@at(minute)) }
+
+  var least = @used(from)
+  for i in @index_of(from)..@steps.size {
+    invariant every minute in from..until {
+      if i == @steps.size or minute < @steps[i].from { least.fits_in(@at(minute)) }
+    }
+
+    step = @steps[i]
+    if step.from >= until { break }
+    prove every minute: Minute {
+      if is_in_step(@steps, i, minute) { @at(minute) == step.used }
+    } by {
+      step_gives_usage(@steps, i, minute)
+    }
+
+    least.machines = min(least.machines, step.used.machines)
+    least.licenses = min(least.licenses, step.used.licenses)
+  }
+
+  least
+}
+
 // A search for `length` minutes in a row at which no more than `limit` is in use.
 pub data Gap {
   limit: Amount,
