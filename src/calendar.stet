@@ -31,6 +31,11 @@ pub type Calendar {
     @usage.at(minute).machines == machines_booked(@bookings, minute)
       and @usage.at(minute).licenses == licenses_booked(@bookings, minute)
   }
+  // Whatever is asked of the calendar, no booking is lost or starts later than it would have.
+  claim every method {
+    @bookings.size >= old @bookings.size
+      and every i in 0..old @bookings.size { @bookings[i].start <= old @bookings[i].start }
+  }
 
 pub spec fn machines_booked(bookings: [Booking], minute: Minute) -> Int {
   bookings.sum(each => if each.start <= minute < each.end { each.need.machines } else { 0 })
@@ -73,6 +78,7 @@ pub fn Calendar.hold(edit self, booking: Booking) -> Bool {
   claim result == (old self).has_room(booking.need, booking.start, booking.end)
   claim @bookings == if result { old @bookings + [booking] } else { old @bookings }
   claim @now == old @now and @supply == old @supply
+  claim if (old self).is_settled() and booking.not_before == booking.start { @is_settled() }
 
   limit = @supply.minus(booking.need)
   if @usage.first_over(limit, booking.start, booking.end) is not none { return false }
@@ -116,6 +122,7 @@ pub fn Calendar.book(edit self, need: Amount, length: Int, not_before: Minute) -
   }
 
   claim @now == old @now and @supply == old @supply
+  claim if (old self).is_settled() { @is_settled() }
 
   start = try @first_opening(need, length, not_before)
   booking = Booking { need, not_before, start, end: start + length }
@@ -188,6 +195,7 @@ pub fn Calendar.extend(edit self, index: Int, extra: Int) -> Bool {
   claim @bookings[index].start == before.start and @bookings[index].need == before.need
   claim @bookings[index].end == before.end + if result { extra } else { 0 }
   claim @now == old @now and @supply == old @supply
+  claim if (old self).is_settled() and before.start <= @now { @is_settled() }
 
   if @spare_minutes(index, extra) < extra { return false }
   was = @bookings[index]
