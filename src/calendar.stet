@@ -12,7 +12,7 @@ import ./usage { Gap, Usage }
 pub data Booking { need: Amount, not_before: Minute, start: Minute, end: Minute }
   where not_before <= start <= end and need.machines >= 0 and need.licenses >= 0
 
-pub fn Booking.covers(self, minute: Minute) -> Bool { @start <= minute < @end }
+spec fn Booking.covers(self, minute: Minute) -> Bool { @start <= minute < @end }
 
 pub fn Booking.length(self) -> Int { @end - @start }
 
@@ -133,6 +133,7 @@ pub fn Calendar.book(edit self, need: Amount, length: Int, not_before: Minute) -
 // Returns false, and changes nothing, if more than `supply` is booked at some minute.
 // Otherwise offers whatever is new to the waiting runs.
 pub fn Calendar.set_supply(edit self, supply: Amount) -> Bool {
+  require supply.machines >= 0 and supply.licenses >= 0
   claim result == every minute: Minute {
     machines_booked(old @bookings, minute) <= supply.machines
       and licenses_booked(old @bookings, minute) <= supply.licenses
@@ -143,7 +144,6 @@ pub fn Calendar.set_supply(edit self, supply: Amount) -> Bool {
   claim @now == old @now and only_moved_up(old @bookings, @bookings, @now)
 
   if @usage.first_over(supply, minutes.earliest, minutes.end_of_time) is not none { return false }
-  if not Amount {}.fits_in(supply) { return false }
   @supply = supply
   @pull_forward()
   true
