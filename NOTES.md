@@ -9,7 +9,8 @@
   who canceled it.
 - **What happens to a job that passes its end without an extension?** Its capacity may belong to
   someone else by then, so it has expired and can't be extended. Stopping it is up to the farm.
-- **Who is an engineer?** Anyone who can reach the service and signs up.
+- **Who is an engineer?** Anyone who can reach the service and signs up. So the quotas stop
+  accidents, and not someone who makes several accounts.
 
 ## Rules that must always hold
 1. My run never starts later than I was promised, whatever anyone else asks for.
@@ -19,3 +20,18 @@
 4. An extension takes only capacity that nobody has booked, and moves nobody.
 5. Once my run has started it isn't moved, and only I or an administrator can cut it short.
 6. What the service has confirmed survives a crash.
+
+## Other rules
+- A run that was pulled forward is never pushed back, not even within its promise.
+- A run that can't use freed capacity doesn't hold it: it goes on to the next run in order. What a
+  run frees by moving is offered from the first run again.
+- `not_before` is rounded up to a whole minute, and one in the past has no effect. Maintenance is
+  rounded outward, and can't start before the next minute.
+- A run or some maintenance needs at least one machine or one license.
+- A run that finishes, or is canceled as it runs, holds its capacity to the end of that minute, and
+  stays in the plan until then. One that's canceled before it starts has its `end` at its `start`.
+- An administrator may also finish or extend anyone's run.
+- A new farm has a supply of zero. A change of supply applies at once, and has no end date.
+- The calendar's time never goes back past its last change. If the machine's clock is set back, the
+  calendar stands still until the clock catches up, so don't run it with a clock that's far ahead.
+- There's no route that deletes an account or changes a password.

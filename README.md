@@ -2,3 +2,101 @@
 
 An HTTP service that promises starting times for large overnight test runs, and slips smaller runs
 into the holes ahead of them.
+
+An engineer asks for machines and licenses for a number of minutes, and is promised the first start
+at which they're free. When capacity is given back, the waiting runs move up in the order that they
+were accepted. Every change takes effect from the next whole minute.
+
+The service only keeps the calendar. Whatever launches a run should poll it, start it when its
+status is `running`, and report when it finishes. A `start` can move up to as soon as the next
+minute, so poll several times a minute.
+
+## Running it
+
+    stet build
+    ADMIN_NAME=root ADMIN_PASSWORD='a long password' tmp/main
+
+That adds an administrator, listens on 127.0.0.1:8080 and keeps its data in data/. `HOST`, `PORT`
+and `DATA` change those. In another shell:
+
+    token() { curl -s 127.0.0.1:8080/$1 -d name=$2 -d 'password=a long password' | sed 's/.*"token":"\([^"]*\)".*/\1/'; }
+    root="Authorization: Bearer $(token login root)"
+    ann="Authorization: Bearer $(token join ann)"
+
+    curl -X PUT 127.0.0.1:8080/supply -H "$root" --json '{"machines":100,"licenses":20}'
+    curl 127.0.0.1:8080/runs -H "$ann" --json '{"name":"lint","machines":60,"licenses":5,"minutes":60}'
+    curl 127.0.0.1:8080/runs -H "$ann" --json '{"name":"full chip","machines":100,"licenses":20,"minutes":480}'
+    curl 127.0.0.1:8080/runs -H "$ann" --json '{"name":"smoke","machines":40,"licenses":5,"minutes":30}'
+    curl 127.0.0.1:8080/plan -H "$ann"
+
+"full chip" waits an hour for "lint", and "smoke" slips in ahead of it.
+
+## Routes
+
+Bodies are JSON, times are RFC 3339, and `?` marks a field that can be left out. A write that repeats
+an `idempotency-key` header is done only once.
+
+| Route | Who | Body | What it does |
+|-|-|-|-|
+| `POST /join`, `POST /login` | anyone | `name`, `password` | Returns a bearer `token` |
+| `POST /logout` | member | | Ends the session |
+| `GET /plan` | member | | The runs and maintenance from now on, and how much is `booked` when |
+| `POST /runs` | member | `name`, `machines`, `licenses`, `minutes`, `not_before`? | Promises a start |
+| `GET /runs/:id` | member | | One run |
+| `POST /runs/:id/finish` | owner | | Gives back the rest of a running run's time |
+| `POST /runs/:id/extend` | owner | `minutes` | Adds them all to a running run, or refuses with the `available_minutes` |
+| `POST /runs/:id/cancel` | owner, admin | | Ends a waiting or running run |
+| `POST /maintenance` | admin | `reason`, `machines`, `licenses`, `start`?, `end` | Blocks them out, or refuses with the `earliest_start` that would fit |
+| `DELETE /maintenance/:id` | admin | | Calls it off, or ends it early |
+| `GET /supply` | member | | The farm's size |
+| `PUT /supply` | admin | `machines`, `licenses` | Sets it, unless more is booked |
+| `GET /healthz` | anyone | | Says that the service is up |
+
+A run has its `promised_start`, which never changes, and its planned `start` and `end`. Its `status`
+is `waiting`, `running`, `finished`, `canceled` or `expired`. While it waits, `waiting_for.reason`
+is one of these:
+
+- `machines`, `licenses` or `machines_and_licenses`. `short_by` is what it lacks in the minute
+  before its start. `behind` lists the first five of the `behind_count` runs and maintenance that
+  give some of that back as it starts.
+- `not_before`, when it's waiting for the time that it asked for.
+- `next_minute`, when it's about to start.
+
+A refusal has an `error` code and a `message`. `capacity_promised` means that someone has booked
+what was asked for, and `exceeds_supply` that the farm is too small for it.
+
+## Limits
+
+The calendar holds 1,000 runs that haven't ended, of which 250 may be one engineer's, and 250 spells
+of maintenance. A run lasts up to 30 days. `not_before` and maintenance may be up to 366 days ahead.
+A name has up to 200 characters, and a quantity is at most a million. An entry is forgotten 30 days
+after it ends, and an engineer may have 100,000 on record.
+
+With 1,000 runs, a booking took 2 ms, and the slowest reshuffle that was tried took 0.25 s. A change
+that took about a second would be refused with 422, and would save nothing.
+
+## What's proved
+
+These are proved of the calendar in memory (src/calendar.stet and src/pull_forward.stet), for every
+call that returns:
+
+- Booked machines and licenses never exceed the supply at any minute.
+- Nothing that's asked of the calendar makes a booking start later, or moves one that has started.
+- A new run gets the first future minute at which it fits, and the calendar refuses it only if it's
+  larger than the farm.
+- A run is pulled forward only when no run that was accepted before it can be, and then as far as it
+  can go. Once freed capacity has been offered, no run could start sooner without moving another.
+- An extension is granted exactly when nobody has booked that capacity, and changes no other booking.
+
+## What's checked at run time
+
+Every change to the stored data is refused unless the bookings fit in the supply, no start gets
+later, only future minutes are rebooked, only a run's owner or an administrator ends it or changes
+its length, and only an administrator changes the supply or the maintenance (src/state.stet).
+
+## What's only tested
+
+Loading the calendar from the store in order of acceptance, saving it, the passing of time, and what
+the replies say, including what a run is waiting for. The tests compare the whole server with a slow
+model, send requests at the same time, and crash it or fail its disk as it writes. test/run.stet
+fills the built server to its limits on runs and maintenance.
