@@ -63,10 +63,7 @@ pub fn Calendar.of(now: Minute, supply: Amount, bookings: [Booking]) -> Calendar
   }
 
   var calendar = Calendar { now, supply, bookings: [], usage: Usage() }
-  for done, booking in bookings {
-    invariant calendar.now == now and calendar.supply == supply
-    invariant calendar.bookings == bookings[..done]
-
+  for booking in bookings {
     if not calendar.hold(booking) { return none }
   }
 

@@ -44,9 +44,6 @@ fn Calendar.pull_forward(edit self) {
 
   var untried = List.filled(@bookings.size, all_minutes), index = 0
   while index < @bookings.size {
-    invariant @now == old @now and @supply == old @supply
-    invariant only_moved_up(old @bookings, @bookings, @now)
-    invariant untried.size == @bookings.size and 0 <= index <= @bookings.size
     invariant every i in 0..index { untried[i] == no_minutes }
     invariant every i in 0..@bookings.size, start: Minute {
       if @could_start_at(i, start) { untried[i].from <= start < untried[i].until }

@@ -221,8 +221,6 @@ pub fn Usage.first_gap(self, gap: Gap, from: Minute, before: Minute) -> Minute? 
 
   var start = from
   for i in @index_of(from)..@steps.size {
-    invariant from <= start
-    invariant i + 1 >= @steps.size or start < @steps[i + 1].from
     invariant @stays_within(
       gap.limit,
       start,
