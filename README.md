@@ -84,8 +84,9 @@ call that returns:
 - Nothing that's asked of the calendar makes a booking start later, or moves one that has started.
 - A new run gets the first future minute at which it fits, and the calendar refuses it only if it's
   larger than the farm.
-- A run is pulled forward only when no run that was accepted before it can be, and then as far as it
-  can go. Once freed capacity has been offered, no run could start sooner without moving another.
+- The step that pulls a run forward is taken only when no run that was accepted before it can move,
+  and goes as far as it can. Once freed capacity has been offered, no run could start sooner without
+  moving another, or starting before its `not_before`.
 - An extension is granted exactly when nobody has booked that capacity, and changes no other booking.
 
 ## What's checked at run time

@@ -36,6 +36,12 @@ pub type Calendar {
     @bookings.size >= old @bookings.size
       and every i in 0..old @bookings.size { @bookings[i].start <= old @bookings[i].start }
   }
+  // Nor is one moved once it has started.
+  claim every method {
+    every i in 0..min(@bookings.size, old @bookings.size) {
+      if old @bookings[i].start <= old @now { @bookings[i].start == old @bookings[i].start }
+    }
+  }
 
 pub spec fn machines_booked(bookings: [Booking], minute: Minute) -> Int {
   bookings.sum(each => if each.start <= minute < each.end { each.need.machines } else { 0 })
