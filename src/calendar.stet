@@ -134,7 +134,6 @@ pub fn Calendar.book(edit self, need: Amount, length: Int, not_before: Minute) -
 }
 
 // Returns false, and changes nothing, if more than `supply` is booked at some minute.
-// Otherwise offers whatever is new to the waiting runs.
 pub fn Calendar.set_supply(edit self, supply: Amount) -> Bool {
   require supply.machines >= 0 and supply.licenses >= 0
   claim result == every minute: Minute {
@@ -143,31 +142,24 @@ pub fn Calendar.set_supply(edit self, supply: Amount) -> Bool {
   }
 
   claim @supply == if result { supply } else { old @supply }
-  claim if result { @is_settled() } else { @bookings == old @bookings }
-  claim @now == old @now and only_moved_up(old @bookings, @bookings, @now)
+  claim @now == old @now and @bookings == old @bookings
 
   if @usage.first_over(supply, minutes.earliest, minutes.end_of_time) is not none { return false }
   @supply = supply
-  @pull_forward()
   true
 }
 
-// Gives back all of a booking's future minutes, and offers them to the waiting runs. One that
-// hasn't started is left with no minutes at all.
+// Gives back all of a booking's future minutes, for `pull_forward` to offer. One that hasn't
+// started is left with no minutes at all.
 pub fn Calendar.release(edit self, index: Int) {
   require 0 <= index < @bookings.size
-  claim @now == old @now and @supply == old @supply and @is_settled()
-  claim only_moved_up(
-    (old @bookings).with_item_at(index, (old @bookings[index]).cut_short(@now)),
-    @bookings,
-    @now,
-  )
+  claim @now == old @now and @supply == old @supply
+  claim @bookings == (old @bookings).with_item_at(index, (old @bookings[index]).cut_short(@now))
 
   was = @bookings[index]
   kept = was.cut_short(@now)
   @usage.add(Amount {}.minus(was.need), kept.end, was.end)
   @bookings[index] = kept
-  @pull_forward()
 }
 
 fn Booking.cut_short(self, now: Minute) -> Booking {

@@ -54,11 +54,18 @@ fn Calendar.at_minute(self, now: Minute) -> Calendar {
   Calendar.of(now, @supply, @bookings) else panic("they fitted before")
 }
 
+fn Calendar.settle(edit self) { expect @pull_forward(MonotonicTime.distant_future()) }
+
+fn Calendar.end_early(edit self, index: Int) {
+  @release(index)
+  @settle()
+}
+
 test "an early finish pulls the waiting runs forward, from the next minute" {
   var calendar = farm(10)
   for _ in 0..3 { _ = calendar.ask(10, length: 60) }
   calendar = calendar.at_minute(20)
-  calendar.release(0)
+  calendar.end_early(0)
   expect calendar.starts() == [1, 21, 81] and calendar.bookings[0].end == 21
 }
 
@@ -69,7 +76,7 @@ test "freed capacity goes to the run that was accepted first, and not the next t
   expect calendar.ask(10, length: 20) == 101
   expect calendar.ask(10, length: 10) == 31
   calendar = calendar.at_minute(5)
-  calendar.release(0)
+  calendar.end_early(0)
   expect calendar.starts() == [1, 41, 6, 26]
 }
 
@@ -79,19 +86,41 @@ test "what a later run frees by moving is offered to the earlier runs first" {
   _ = calendar.ask(5, length: 30)
   expect calendar.ask(10, length: 40) == 41
   expect calendar.ask(5, length: 30) == 11
-  calendar.release(1)
+  calendar.end_early(1)
   expect calendar.ask(10, length: 10) == 81
 
   // The last run would fit in the ten minutes that the one at 11 leaves, but it isn't next in line.
-  calendar.release(0)
+  calendar.end_early(0)
   expect calendar.starts()[2..] == [31, 1, 71]
+}
+
+// Four runs in a row wait for three later ones, which wait for the first run's licenses. As each
+// of the three moves up, the whole row gains a minute.
+fn staircase() -> Calendar {
+  var calendar = farm(3, licenses: 3)
+  _ = calendar.ask(0, length: 10, licenses: 3)
+  _ = calendar.ask(1, length: 20)
+  for _ in 0..4 { _ = calendar.ask(3, length: 30) }
+  for length in [10, 9, 8] { _ = calendar.ask(1, length, licenses: 1) }
+  calendar
+}
+
+test "runs end up in the same places if the deadline passes after every move" {
+  var calendar = staircase()
+  calendar.end_early(1)
+  calendar.release(0)
+  var hurried = copy calendar, turns = 1
+  calendar.settle()
+  while not hurried.pull_forward(MonotonicTime.distant_past()) { turns += 1 }
+  expect calendar.starts()[2..] == [11, 41, 71, 101, 1, 1, 1]
+  expect hurried.bookings == calendar.bookings and turns == 3 + 3 * 4
 }
 
 test "a run isn't pulled ahead of its not_before" {
   var calendar = farm(10)
   _ = calendar.ask(10, length: 60)
   _ = calendar.ask(10, length: 60, not_before: 45)
-  calendar.release(0)
+  calendar.end_early(0)
   expect calendar.bookings[1].start == 45
 }
 
@@ -99,6 +128,7 @@ test "new machines are offered to the waiting runs" {
   var calendar = farm(10)
   for _ in 0..3 { _ = calendar.ask(10, length: 60) }
   expect calendar.set_supply(Amount { machines: 20 })
+  calendar.settle()
   expect calendar.starts() == [1, 1, 61]
 }
 

@@ -38,11 +38,14 @@ data Freed { from: Minute, until: Minute, room: Amount }
 // A run that moves frees its old minutes in turn, and those have to be offered in order too. So
 // after each move this goes back to the first run that may gain. To keep that cheap, it remembers
 // for each run which starts it has yet to try.
-fn Calendar.pull_forward(edit self) {
-  claim @is_settled() and only_moved_up(old @bookings, @bookings, @now)
+//
+// Each run may move many times, so there can be millions of moves. This makes at least one, and
+// returns false if there are more to make at the deadline. Another call then carries on.
+pub fn Calendar.pull_forward(edit self, deadline: MonotonicTime) -> Bool {
+  claim result == @is_settled() and only_moved_up(old @bookings, @bookings, @now)
   claim @now == old @now and @supply == old @supply
 
-  var untried = List.filled(@bookings.size, all_minutes), index = 0
+  var untried = List.filled(@bookings.size, all_minutes), index = 0, has_moved = false
   while index < @bookings.size {
     invariant every i in 0..index { untried[i] == no_minutes }
     invariant every i in 0..@bookings.size, start: Minute {
@@ -52,12 +55,16 @@ fn Calendar.pull_forward(edit self) {
     sooner = @sooner_start(index, among: untried[index])
     untried[index] = no_minutes
     if sooner is some(start) {
+      if has_moved and Clock.monotonic() >= deadline { return false }
       freed = @move_up(index, start)
+      has_moved = true
       index = min(index, mark_untried(edit untried, @bookings, freed))
     } else {
       index += 1
     }
   }
+
+  true
 }
 
 // Returns the first of these minutes that the booking could move up to.

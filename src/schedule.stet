@@ -62,6 +62,7 @@ pub fn Schedule.save(self, edit state: State) {
 pub fn end_early(edit state: State, clock: Moment, id: Str, ending: Ending) {
   var plan = load(state, clock)
   plan.calendar.release(plan.index_of(id))
+  _ = plan.calendar.pull_forward(MonotonicTime.distant_future())
   plan.save(edit state)
   _ = state.entries.update(id, entry => { entry.ending = ending })
 }

@@ -23,6 +23,7 @@ fn set(caller: Staff<Text>, request: Request, new: NewSupply) -> Response {
       fail error.conflict("More than that is booked already.", code: "capacity_promised")
     }
 
+    _ = plan.calendar.pull_forward(MonotonicTime.distant_future())
     plan.save(edit state)
     http.json_of(200, state.supply)
   })
