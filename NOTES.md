@@ -9,6 +9,9 @@
   who canceled it.
 - **What happens to a job that passes its end without an extension?** Its capacity may belong to
   someone else by then, so it has expired and can't be extended. Stopping it is up to the farm.
+- **May a request be turned away while freed capacity is still being offered?** Yes, with a 503, if
+  it would take capacity. Serving it would jump the queue, and refusing the finish or cancellation
+  would leave capacity held. It takes a contrived calendar, but someone could build one on purpose.
 - **Who is an engineer?** Anyone who can reach the service and signs up. So the quotas stop
   accidents, and not someone who makes several accounts.
 
@@ -16,10 +19,12 @@
 1. My run never starts later than I was promised, whatever anyone else asks for.
 2. At no minute are more machines or licenses booked than the farm has, counting maintenance.
 3. Freed capacity goes first to the run that was accepted first, among those that can use it. No
-   run is left waiting when there's room for it sooner.
+   run is left waiting when there's room for it sooner. If the moves take several turns, nobody
+   else gets any capacity until they're done.
 4. An extension takes only capacity that nobody has booked, and moves nobody.
 5. Once my run has started it isn't moved, and only I or an administrator can cut it short.
 6. What the service has confirmed survives a crash.
+7. A finish or a cancellation is never refused for how many runs it would move.
 
 ## Other rules
 - A run that was pulled forward is never pushed back, not even within its promise.

@@ -61,6 +61,7 @@ is one of these:
   give some of that back as it starts.
 - `not_before`, when it's waiting for the time that it asked for.
 - `next_minute`, when it's about to start.
+- `moving_up`, when there's room for it sooner and it's about to be offered that (see Limits).
 
 A refusal has an `error` code and a `message`. `capacity_promised` means that someone has booked
 what was asked for, and `exceeds_supply` that the farm is too small for it.
@@ -72,8 +73,12 @@ of maintenance. A run lasts up to 30 days. `not_before` and maintenance may be u
 A name has up to 200 characters, and a quantity is at most a million. An entry is forgotten 30 days
 after it ends, and an engineer may have 100,000 on record.
 
-With 1,000 runs, a booking took 2 ms, and the slowest reshuffle that was tried took 0.25 s. A change
-that took about a second would be refused with 422, and would save nothing.
+With 1,000 runs, a booking took 2 ms, and the slowest ordinary reshuffle that was tried took 0.25 s.
+A contrived one takes far longer, so one change spends at most `TURN_MS` (250, and at most 500) on
+pulling runs forward. What was given back is saved at once, and the rest of the moves follow in more
+turns, even after a restart. Meanwhile the plan's `is_offering` is true. Finishing and canceling
+still work, and wait up to 5 s for the last turn before they reply. A new run, an extension,
+maintenance or a new supply waits up to 5 s too, and gets 503 `still_offering` if turns are left.
 
 ## What's proved
 

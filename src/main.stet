@@ -11,6 +11,7 @@ import server/saved_state
 import ./access
 import ./accounts
 import ./maintenance
+import ./offers
 import ./plan
 import ./runs
 import ./state { database }
@@ -23,6 +24,7 @@ fn add_routes(edit router: http.Router<Text>) {
   runs.add_routes(edit router)
   supply.add_routes(edit router)
   router.background(() => state.forget_old_entries())
+  router.background(() => offers.take_turns())
   router.health("/healthz", () => true)
 }
 
@@ -34,6 +36,7 @@ fn main() {
   system.private_file_modes()  // so that this machine's other users can't read what it saves
   host = settings.host("HOST") else "127.0.0.1"
   port = settings.port("PORT") else 8080
+  turn = offers.turn_from_settings()
   http_config = http.Config {
     max_body: 65_536,
     logged_params: ["id"],
@@ -42,7 +45,7 @@ fn main() {
 
   // Check the settings first, since opening the data may upgrade it, and that can't be undone.
   http_config.validate(host)
-  with saved_state.Store = database.open() {
+  with saved_state.Store = database.open(), settings.Given = settings.give(turn) {
     members.add_admin_from_env("ADMIN_NAME", "ADMIN_PASSWORD", database, role: access.admin_role)
     cores.each(config.core_count(port), _ => {
       http.serve(

@@ -9,6 +9,7 @@ import ./calendar { Booking, Calendar }
 import ./entry { Title }
 import ./limits
 import ./minutes { Minute }
+import ./offers
 import ./schedule
 import ./state { database }
 import ./views
@@ -27,7 +28,9 @@ data NewMaintenance is Json {
 }
 
 fn block_out(caller: Staff<Text>, request: Request, new: NewMaintenance) -> Response {
+  offers.wait_for_last_turn()
   database.write(request, caller, (state, tx) => {
+    offers.check_is_done(state)
     var plan = schedule.load(state, tx.now)
     booking = new.booking(plan.calendar.now)
     if plan.count(:maintenance) >= limits.max_maintenance {
@@ -69,7 +72,7 @@ fn refusal(calendar: Calendar, wanted: Booking) -> Response {
 }
 
 fn call_off(caller: Staff<Text>, request: Request, id: Str) -> Response {
-  database.write(request, caller, (state, tx) => {
+  reply = database.write(request, caller, (state, tx) => {
     if not error.found(state.find(:maintenance, id)).is_open(state.now(tx.now)) {
       fail error.conflict("The maintenance has ended.", code: "already_ended")
     }
@@ -77,4 +80,7 @@ fn call_off(caller: Staff<Text>, request: Request, id: Str) -> Response {
     schedule.cancel(edit state, tx, id)
     http.empty(204)
   })
+
+  offers.wait_for_last_turn()
+  reply
 }

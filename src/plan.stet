@@ -9,5 +9,5 @@ pub fn add_routes(edit router: http.Router<Text>) { router.read("GET /plan", sho
 
 fn show(_: SignedIn<Text>, request: Request) -> PlanView {
   clock = Clock.now()
-  database.read(request, state => views.plan(schedule.load(state, clock)))
+  database.read(request, state => views.plan(schedule.load(state, clock), state.is_offering))
 }

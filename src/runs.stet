@@ -10,6 +10,7 @@ import ./amount { Amount, Quantity }
 import ./entry { Entry, Title }
 import ./limits
 import ./minutes { Minute }
+import ./offers
 import ./schedule { Schedule }
 import ./state { database, State }
 import ./views { RunView }
@@ -35,7 +36,9 @@ data NewRun is Json {
 fn accept(caller: SignedIn<Text>, request: Request, new: NewRun) -> Response {
   need = Amount { machines: new.machines, licenses: new.licenses }
   error.check(need != Amount {}, "A run needs a machine or a license.", code: "needs_nothing")
+  offers.wait_for_last_turn()
   database.write(request, caller, (state, tx) => {
+    offers.check_is_done(state)
     var plan = schedule.load(state, tx.now)
     now = plan.calendar.now
     not_before = new.not_before.map(asked => minutes.rounded_up(asked.moment())) else now
@@ -74,17 +77,21 @@ fn show(_: SignedIn<Text>, request: Request, id: Str) -> RunView {
 }
 
 fn finish(caller: SignedIn<Text>, request: Request, id: Str) -> Response {
-  database.write(request, caller, (state, tx) => {
+  reply = database.write(request, caller, (state, tx) => {
     check_is_running(run_to_change(state, tx, id), state.now(tx.now))
     schedule.end_early(edit state, tx.now, id, :finished)
     http.json_of(200, view(state, id, tx.now))
   })
+
+  offers.wait_for_last_turn()
+  reply
 }
 
 data Extension is Json { minutes: RunMinutes }
 data ExtensionRefused is Json { error: Text, message: Text, available_minutes: Int }
 
 fn extend(caller: SignedIn<Text>, request: Request, id: Str, asked: Extension) -> Response {
+  offers.wait_for_last_turn()
   database.write(request, caller, (state, tx) => {
     run = run_to_change(state, tx, id)
     check_is_running(run, state.now(tx.now))
@@ -94,6 +101,7 @@ fn extend(caller: SignedIn<Text>, request: Request, id: Str, asked: Extension) -
       code: "too_long",
     )
 
+    offers.check_is_done(state)
     var plan = schedule.load(state, tx.now)
     index = plan.index_of(id)
     if not plan.calendar.extend(index, asked.minutes) {
@@ -110,11 +118,14 @@ fn extend(caller: SignedIn<Text>, request: Request, id: Str, asked: Extension) -
 }
 
 fn cancel(caller: SignedIn<Text>, request: Request, id: Str) -> Response {
-  database.write(request, caller, (state, tx) => {
+  reply = database.write(request, caller, (state, tx) => {
     _ = run_to_change(state, tx, id)
     schedule.cancel(edit state, tx, id)
     http.json_of(200, view(state, id, tx.now))
   })
+
+  offers.wait_for_last_turn()
+  reply
 }
 
 // Fails unless the run is the caller's to change, and is waiting or running.

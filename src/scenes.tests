@@ -3,9 +3,16 @@ import json
 import server/scenarios { Reply, TestClient, anonymous, as_user }
 import ./main
 
+const admin_name = "ADMIN_NAME=root"
+const admin_password = "ADMIN_PASSWORD=root password"
+
 // The clock starts on 2027-03-01, just after 09:00 UTC.
 pub fn with_server(scene: fn()) {
-  scenarios.run(main.main, settings: ["ADMIN_NAME=root", "ADMIN_PASSWORD=root password"], scene)
+  scenarios.run(main.main, settings: [admin_name, admin_password], scene)
+}
+
+pub fn with_turns_of(ms: Int, scene: fn()) {
+  scenarios.run(main.main, settings: [admin_name, admin_password, "TURN_MS={ms}"], scene)
 }
 
 pub fn sign_up(name: Str) -> TestClient {

@@ -1,4 +1,5 @@
 // Turns the stored entries into a Calendar, and stores what it decides.
+import settings
 import server/saved_state { Tx }
 import ./calendar { Booking, Calendar }
 import ./entry { Ending, Entry, Purpose, Title }
@@ -58,12 +59,26 @@ pub fn Schedule.save(self, edit state: State) {
   }
 }
 
+// How long one change may spend on pulling runs forward.
+pub data Turn { length: Duration }
+
+// Offers what's free to the waiting runs for one turn, and stores whether they need another.
+pub fn Schedule.offer_and_save(edit self, edit state: State) {
+  deadline = Clock.monotonic() + settings.Given<Turn>.get().length
+  state.is_offering = not @calendar.pull_forward(deadline)
+  @save(edit state)
+}
+
+pub fn offer_more(edit state: State, clock: Moment) {
+  var plan = load(state, clock)
+  plan.offer_and_save(edit state)
+}
+
 // Ends a live entry, and passes what it held on to the waiting runs.
 pub fn end_early(edit state: State, clock: Moment, id: Str, ending: Ending) {
   var plan = load(state, clock)
   plan.calendar.release(plan.index_of(id))
-  _ = plan.calendar.pull_forward(MonotonicTime.distant_future())
-  plan.save(edit state)
+  plan.offer_and_save(edit state)
   _ = state.entries.update(id, entry => { entry.ending = ending })
 }
 

@@ -13,6 +13,7 @@ pub data State {
   entries: store.Table<Text, Entry, store.InMemory, EntryIndexes> = store.Table(),
   accepted: Int = 0,  // How many entries there have ever been.
   last_change: Minute = 0,
+  is_offering: Bool = false,  // Whether some waiting runs have yet to be pulled forward.
 }
 
 pub State is store.Tables
@@ -93,7 +94,7 @@ pub State is saved_state.Stored {
 
   fn rules(before: State, after: State, edit tx: Tx) {
     // A new field won't compile until it's listed here.
-    State { supply, entries, accepted: _, last_change: _ } = after
+    State { supply, entries, accepted: _, last_change: _, is_offering: _ } = after
     now = before.now(tx.now)
 
     tx.guard_rule("bookings never exceed the supply", after.is_within_supply(now))

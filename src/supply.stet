@@ -4,6 +4,7 @@ import json { Json }
 import server/http { Request, Response, SignedIn, Staff }
 import server/verbs { Verbs }
 import ./amount { Amount, Quantity }
+import ./offers
 import ./state { database }
 import ./schedule
 
@@ -17,14 +18,18 @@ fn show(_: SignedIn<Text>) -> Amount { database.state().supply }
 data NewSupply is Json { machines: Quantity, licenses: Quantity }
 
 fn set(caller: Staff<Text>, request: Request, new: NewSupply) -> Response {
-  database.write(request, caller, (state, tx) => {
+  offers.wait_for_last_turn()
+  reply = database.write(request, caller, (state, tx) => {
+    offers.check_is_done(state)
     var plan = schedule.load(state, tx.now)
     if not plan.calendar.set_supply(Amount { machines: new.machines, licenses: new.licenses }) {
       fail error.conflict("More than that is booked already.", code: "capacity_promised")
     }
 
-    _ = plan.calendar.pull_forward(MonotonicTime.distant_future())
-    plan.save(edit state)
+    plan.offer_and_save(edit state)
     http.json_of(200, state.supply)
   })
+
+  offers.wait_for_last_turn()
+  reply
 }

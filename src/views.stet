@@ -39,7 +39,7 @@ pub fn run(schedule: Schedule, id: Str, entry: Entry) -> RunView {
   }
 }
 
-pub type Reason = next_minute | not_before | machines | licenses | machines_and_licenses
+pub type Reason = next_minute | not_before | moving_up | machines | licenses | machines_and_licenses
 
 pub data WaitView {
   reason: Reason,
@@ -57,6 +57,7 @@ fn wait(schedule: Schedule, id: Str) -> WaitView? {
   match try waits.wait_of(schedule.calendar, try schedule.find(id)) {
     :next_minute => WaitView { reason: :next_minute }
     :not_before => WaitView { reason: :not_before }
+    :moving_up => WaitView { reason: :moving_up }
     :capacity(Shortage { amount, behind }) => WaitView {
       reason: lacking(amount),
       short_by: amount,
@@ -71,7 +72,7 @@ fn lacking(amount: Amount) -> Reason {
     (true, true) => :machines_and_licenses
     (true, false) => :machines
     (false, true) => :licenses
-    (false, false) => panic("a run that lacks nothing has been pulled forward")
+    (false, false) => panic("a shortage is of something")
   }
 }
 
@@ -105,6 +106,7 @@ pub fn maintenance(id: Str, entry: Entry) -> MaintenanceView {
 pub data PlanView is Json {
   now: Timestamp,
   supply: Amount,
+  is_offering: Bool,
   runs: List<RunView>,
   maintenance: List<MaintenanceView>,
   booked: List<Booked>,
@@ -113,7 +115,7 @@ pub data PlanView is Json {
 // This much is booked from this minute until the next in the list.
 pub data Booked { from: Timestamp, machines: Int, licenses: Int }
 
-pub fn plan(schedule: Schedule) -> PlanView {
+pub fn plan(schedule: Schedule, is_offering: Bool) -> PlanView {
   var runs = List<RunView>(), work = List<MaintenanceView>()
   for (id, entry) in schedule.entries.sorted_by(((_, entry)) => entry.booking.start) {
     match entry.purpose {
@@ -132,6 +134,7 @@ pub fn plan(schedule: Schedule) -> PlanView {
   PlanView {
     now: timestamp(calendar.now),
     supply: calendar.supply,
+    is_offering,
     runs,
     maintenance: work,
     booked,

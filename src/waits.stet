@@ -2,7 +2,7 @@
 import ./amount { Amount }
 import ./calendar { Booking, Calendar, licenses_booked, machines_booked }
 
-pub type Wait = next_minute | not_before | capacity(Shortage)
+pub type Wait = next_minute | not_before | moving_up | capacity(Shortage)
 
 // What a run lacks in the minute before its start, and the indexes of the bookings that give some
 // of that back as it starts.
@@ -15,6 +15,7 @@ pub fn wait_of(calendar: Calendar, index: Int) -> Wait? {
   claim (result is not none) == (calendar.now < run.start < run.end)
   claim if result is some(:next_minute) { run.start == calendar.now + 1 }
   claim if result is some(:not_before) { run.start == run.not_before }
+  claim if result is some(:moving_up) { calendar.could_start_at(index, run.start - 1) }
   claim if result is some(:capacity(Shortage { amount, .. })) {
     amount.machines == max(
       0,
@@ -28,7 +29,7 @@ pub fn wait_of(calendar: Calendar, index: Int) -> Wait? {
           + run.need.licenses
           - calendar.supply.licenses,
       )
-      and (amount != Amount {} or calendar.could_start_at(index, run.start - 1))
+      and amount != Amount {}
   }
 
   booking = calendar.bookings[index]
@@ -37,6 +38,7 @@ pub fn wait_of(calendar: Calendar, index: Int) -> Wait? {
   if booking.start == booking.not_before { return :not_before }
   excess = calendar.usage.used(booking.start - 1).plus(booking.need).minus(calendar.supply)
   amount = Amount { machines: max(excess.machines, 0), licenses: max(excess.licenses, 0) }
+  if amount == Amount {} { return :moving_up }
   var behind = List<Int>()
   for other_index, other in calendar.bookings {
     if other.end == booking.start and holds_some_of(other, amount) { behind.push(other_index) }

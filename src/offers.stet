@@ -1,0 +1,47 @@
+// Freed capacity is offered to the waiting runs in the change that frees it. If that would take too
+// long for one change, it goes on in turns, and nobody else may take any until it's done.
+import error
+import settings
+import tasks
+import server/rules
+import ./schedule { Turn }
+import ./state { database, State }
+
+// The store refuses a change that takes about a second, so a turn has to be well short of that.
+pub fn turn_from_settings() -> Turn {
+  Turn { length: 1ms * (settings.int("TURN_MS", min: 0, max: 500) else 250) }
+}
+
+// Takes the turns that are left, even after a restart. Runs until the server stops.
+pub fn take_turns() {
+  while not tasks.is_canceled() {
+    if wait_for(is_offering: true, forever) {
+      database.change(rules.no_caller(), (state, tx) => schedule.offer_more(edit state, tx.now))
+    }
+  }
+}
+
+// Holds a request until there are no turns left, or it has waited long enough.
+pub fn wait_for_last_turn() {
+  _ = wait_for(is_offering: false, 5s) catch _ { false }
+}
+
+fn wait_for(is_offering: Bool, timeout: Duration) -> Bool {
+  deadline = Clock.monotonic() + timeout
+  while database.state().is_offering != is_offering {
+    news = database.watch(state => state.is_offering == is_offering)
+    if not news.key.wait_until(deadline - Clock.monotonic(), () => news.is_due()) { return false }
+  }
+
+  true
+}
+
+// Call this in any change that takes capacity, since the waiting runs have the first right to it.
+pub fn check_is_done(state: State) {
+  if not state.is_offering { return }
+  busy = error.unavailable("freed capacity is still being offered", code: "still_offering")
+  fail error.with_client_message(
+    error.with_retry_after(busy, 1s),
+    "Freed capacity is still being offered to the waiting runs. Try again.",
+  )
+}
