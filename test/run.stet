@@ -2,14 +2,11 @@
 import exec
 import json { Json }
 import random
-import settings
 import unix
 import web
+import ./farm { NewRun, Run, set_supply, settled_runs, signed_in, start, timed }
 
-data Login is Json { name: Text, password: Text }
-data Session is Json { token: Text }
 data Refusal is Json { error: Text }
-data NewRun is Json { name: Text, machines: Int, licenses: Int, minutes: Int, not_before: Moment }
 
 data NewMaintenance is Json {
   reason: Text,
@@ -17,35 +14,6 @@ data NewMaintenance is Json {
   licenses: Int,
   start: Moment,
   end: Moment,
-}
-
-data Run is Json { id: Text, machines: Int, promised_start: Moment, start: Moment }
-data Plan is Json { runs: List<Run> }
-
-// Starts the server, and waits until it says that it's ready.
-fn start() -> exec.Child {
-  program = settings.program("PROGRAM") else panic("PROGRAM isn't set")
-  options = exec.Start {
-    output: :pipe,
-    overrides: exec.any_environment(),
-    settings: [
-      exec.EnvVar { name: "ADMIN_NAME", value: "root" },
-      exec.EnvVar { name: "ADMIN_PASSWORD", value: "a long password" },
-    ],
-  }
-
-  :started(server) = exec.start(program, options) else panic("the server didn't start")
-  if Exec.stream(server, :output)?.next() is none { panic("the server didn't start") }
-  server
-}
-
-fn signed_in(name: Str) -> web.Client {
-  url = settings.url("URL") else panic("URL isn't set")
-  var api = web.Client { site: web.site(url) }
-  login = json.encode(Login { name, password: "a long password" })
-  session = api.post_json<Session>(if name == "root" { "/login" } else { "/join" }, login)
-  api.auth = web.bearer_from_secret(session.token, url)
-  api
 }
 
 fn expect_refusal(api: web.Client, path: Url, body: json.Whole, code: Str) {
@@ -97,17 +65,6 @@ fn fill_calendar(admin: web.Client) {
   }
 }
 
-fn timed<E>(what: Str, action: fn() fails E) {
-  began = Clock.monotonic()
-  action()
-  Console.print("{what}: {Clock.monotonic() - began}")
-}
-
-fn set_supply(admin: web.Client, machines: Int, licenses: Int) {
-  body = json.object().put("machines", machines).put("licenses", licenses).finish()
-  _ = admin.request("/supply", web.Request { method: "PUT", body: :json(body) })
-}
-
 fn main() {
   var server = start()
   admin = signed_in("root")
@@ -115,22 +72,24 @@ fn main() {
   timed("1,250 bookings", () => fill_calendar(admin))
 
   // Each of these changes moves much of the calendar.
-  for run in admin.get_json<Plan>("/plan").runs.filter(run => run.machines > 500).first_items(5) {
+  for run in settled_runs(admin).filter(run => run.machines > 500).first_items(5) {
     timed("a cancellation", () => { _ = admin.post("/runs/{run.id}/cancel", :empty) })
   }
 
+  _ = settled_runs(admin)
   timed("a larger supply", () => set_supply(admin, 1_100, 330))
+  _ = settled_runs(admin)
   timed("a much larger supply", () => set_supply(admin, 2_000, 600))
   timed("the plan", () => { _ = admin.get("/plan") })
 
-  runs = admin.get_json<Plan>("/plan").runs
+  runs = settled_runs(admin)
   if runs.size != 995 { panic("a run is lost") }
   if runs.any(run => run.start > run.promised_start) { panic("a promise is broken") }
   if runs.count(run => run.start < run.promised_start) < 500 { panic("few runs have moved up") }
 
   _ = exec.stop(server, :kill, 0s)
   server = start()
-  if admin.get_json<Plan>("/plan").runs != runs { panic("the plan changed in a crash") }
+  if settled_runs(admin) != runs { panic("the plan changed in a crash") }
 
   // On Windows, :term is a kill.
   stopped = exec.stop(server, :term, 10s)

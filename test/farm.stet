@@ -1,0 +1,64 @@
+// What the scripts share: starting the built server, and calling it.
+import exec
+import json { Json }
+import settings
+import tasks
+import web
+
+data Login is Json { name: Text, password: Text }
+data Session is Json { token: Text }
+
+pub data NewRun { name: Text, machines: Int, licenses: Int, minutes: Int, not_before: Moment }
+pub data Run { id: Text, machines: Int, promised_start: Moment, start: Moment }
+pub data Plan { is_offering: Bool, runs: List<Run> }
+pub NewRun is Json
+pub Run is Json
+pub Plan is Json
+
+// Starts the server, and waits until it says that it's ready.
+pub fn start() -> exec.Child {
+  program = settings.program("PROGRAM") else panic("PROGRAM isn't set")
+  options = exec.Start {
+    output: :pipe,
+    overrides: exec.any_environment(),
+    settings: [
+      exec.EnvVar { name: "ADMIN_NAME", value: "root" },
+      exec.EnvVar { name: "ADMIN_PASSWORD", value: "a long password" },
+    ],
+  }
+
+  :started(server) = exec.start(program, options) else panic("the server didn't start")
+  if Exec.stream(server, :output)?.next() is none { panic("the server didn't start") }
+  server
+}
+
+pub fn signed_in(name: Str) -> web.Client {
+  url = settings.url("URL") else panic("URL isn't set")
+  var api = web.Client { site: web.site(url) }
+  login = json.encode(Login { name, password: "a long password" })
+  session = api.post_json<Session>(if name == "root" { "/login" } else { "/join" }, login)
+  api.auth = web.bearer_from_secret(session.token, url)
+  api
+}
+
+pub fn timed<E>(what: Str, action: fn() fails E) {
+  began = Clock.monotonic()
+  action()
+  Console.print("{what}: {Clock.monotonic() - began}")
+}
+
+pub fn set_supply(admin: web.Client, machines: Int, licenses: Int) {
+  body = json.object().put("machines", machines).put("licenses", licenses).finish()
+  _ = admin.request("/supply", web.Request { method: "PUT", body: :json(body) })
+}
+
+// The plan's runs, once freed capacity has been offered to them all.
+pub fn settled_runs(api: web.Client) -> List<Run> {
+  for _ in 0..300 {
+    plan = api.get_json<Plan>("/plan")
+    if not plan.is_offering { return plan.runs }
+    _ = tasks.sleep(200ms)
+  }
+
+  panic("the offering doesn't end")
+}

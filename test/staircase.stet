@@ -1,0 +1,48 @@
+// Cancels a run in a calendar that's built to need a quarter of a million moves, which is more than
+// one change has time for.
+//
+// A row of runs waits for the machines of 500 "steps", which wait for the licenses of one "gate".
+// The steps were accepted after the row, and each is a minute shorter than the one before. So once
+// the gate has gone, each step that moves up lets the whole row move up by one minute.
+import exec
+import json
+import web
+import ./farm { NewRun, Run, set_supply, settled_runs, signed_in, start, timed }
+
+const row_size = 498
+const step_count = 500
+
+fn book(api: web.Client, machines: Int, licenses: Int, minutes: Int, not_before: Moment) -> Text {
+  new = NewRun { name: "tests", machines, licenses, minutes, not_before }
+  api.post_json<Run>("/runs", json.encode(new)).id
+}
+
+fn main() {
+  var server = start()
+  admin = signed_in("root")
+  set_supply(admin, 1_000, 1_000)
+  engineers = [signed_in("ann"), signed_in("bo"), signed_in("cy"), signed_in("di")]
+  tonight = Clock.now().round_up(1h) + 6h
+
+  gate = book(admin, 0, 1_000, 1_000, tonight)
+  spacer = book(admin, 1, 0, 2_000, tonight)  // It keeps the steps' place free of the row.
+  var row = List<Text>()
+  for i in 0..row_size {
+    row.push(book(engineers[i % 4], 1_000, 1 + i % 7, 3_000, tonight))
+  }
+
+  for i in 0..step_count { _ = book(engineers[i % 4], 1, 1, 1_000 - i, tonight) }
+  _ = admin.post("/runs/{spacer}/cancel", :empty)
+  timed("the cancellation", () => { _ = admin.post("/runs/{gate}/cancel", :empty) })
+
+  runs = settled_runs(admin)
+  if runs.size != step_count + row_size { panic("a run is lost") }
+  if runs[..step_count].any(step => step.start != tonight) { panic("a step is left waiting") }
+  for i, run in runs[step_count..] {
+    if run.id != row[i] or run.start != tonight + 1m * (1_000 + 3_000 * i) {
+      panic("the row isn't right behind the steps, in order")
+    }
+  }
+
+  _ = exec.stop(server, :term, 10s)
+}
