@@ -34,6 +34,62 @@ test "no engineer can change what's another's, or an administrator's" {
   ])
 }
 
+// An administrator's run has all the licenses from 22:00, so that even the first engineer waits.
+fn with_queue(scene: fn()) {
+  with_server(() => {
+    _ = submit(open_farm(1_000, 6), 1, minutes: 30, licenses: 6, not_before: at("22:00"))
+    scene()
+  })
+}
+
+// Each of these runs is behind exactly one other, so both engineers' replies have as many ids. The
+// second engineer's first run is behind the first engineer's last.
+fn set_up_waiting_engineer(name: Str) -> Customer {
+  (admin, engineer) = (log_in("root"), sign_up(name))
+  running = [1, 2].map(machines => path_of(submit(engineer, machines, minutes: 30)))
+  waiting = [1, 2, 3].map(machines => submit(engineer, machines, 30, 6, not_before: at("22:00")))
+  expect waiting.all(run => run.int_at("waiting_for.behind_count") == 1)
+  move_clock(1m)
+  _ = extend_by(engineer, running[0], 1)
+  _ = engineer.post("{running[0]}/finish", "")
+  _ = engineer.post("{path_of(waiting[0])}/cancel", "")
+  _ = block(admin, machines: 1, start: at("10:00"), end: at("10:30"))
+  Customer { people: [engineer], staff: [admin], staff_only: ["PUT /supply", "/maintenance/*"] }
+}
+
+test "nor can an engineer who is waiting behind another" {
+  set_time_limit(5m)
+  access_test.run(with_queue, set_up_waiting_engineer, [
+    :shared_reply("POST /runs"),  // It names the runs that the new one is behind, as the plan does.
+    :shared("GET /runs/:id"),
+    :shared("GET /plan"),
+  ])
+}
+
+// The access test can't try this, since the only reads that take an id are shared.
+test "a session that has logged out can't see or change its owner's run" {
+  with_server(() => {
+    _ = open_farm(10, 4)
+    (ann, gone) = (sign_up("ann"), log_in("ann"))
+    run = path_of(submit(gone, machines: 1, minutes: 30))
+    move_clock(1m)
+    before = gone.get(run).body
+    _ = gone.post("/logout", "")
+    for reply in [
+      gone.get(run),
+      gone.get("/plan"),
+      gone.post("{run}/finish", ""),
+      gone.post("{run}/cancel", ""),
+      extend_by(gone, run, 1),
+      submit(gone, machines: 1, minutes: 30),
+    ] {
+      expect reply.status() == 401
+    }
+
+    expect ann.get(run).body == before
+  })
+}
+
 // This sends thousands of generated requests, and fails if one breaks a rule in state.stet, causes
 // a panic or gets a 500.
 test "no sequence of requests breaks a rule" (seed: request_search.Seed) {
