@@ -51,26 +51,55 @@ pub spec fn licenses_booked(bookings: [Booking], minute: Minute) -> Int {
   bookings.sum(each => if each.start <= minute < each.end { each.need.licenses } else { 0 })
 }
 
-// Whether nobody has booked `need` at any minute of `from..until`.
-pub spec fn Calendar.has_room(self, need: Amount, from: Minute, until: Int) -> Bool {
+pub spec fn fit_at(bookings: [Booking], supply: Amount, minute: Minute) -> Bool {
+  machines_booked(bookings, minute) <= supply.machines
+    and licenses_booked(bookings, minute) <= supply.licenses
+}
+
+// Whether these bookings leave `need` free at every minute of `from..until`.
+pub spec fn leave_room(
+  bookings: [Booking],
+  supply: Amount,
+  need: Amount,
+  from: Minute,
+  until: Int,
+) -> Bool {
   every minute: Minute {
     if from <= minute < until {
-      machines_booked(@bookings, minute) + need.machines <= @supply.machines
-        and licenses_booked(@bookings, minute) + need.licenses <= @supply.licenses
+      machines_booked(bookings, minute) + need.machines <= supply.machines
+        and licenses_booked(bookings, minute) + need.licenses <= supply.licenses
     }
   }
+}
+
+pub spec fn Calendar.has_room(self, need: Amount, from: Minute, until: Int) -> Bool {
+  leave_room(@bookings, @supply, need, from, until)
 }
 
 // Returns none if the bookings don't fit in the supply.
 pub fn Calendar.of(now: Minute, supply: Amount, bookings: [Booking]) -> Calendar? {
   require supply.machines >= 0 and supply.licenses >= 0
+  claim (result is not none) == every minute: Minute { fit_at(bookings, supply, minute) }
   claim if result is some(calendar) {
     calendar.now == now and calendar.supply == supply and calendar.bookings == bookings
   }
 
   var calendar = Calendar { now, supply, bookings: [], usage: Usage() }
-  for booking in bookings {
-    if not calendar.hold(booking) { return none }
+  for i, booking in bookings {
+    invariant calendar.bookings == bookings[..i]
+
+    if not calendar.hold(booking) {
+      prove every minute: Minute {
+        if booking.covers(minute) {
+          machines_booked(calendar.bookings, minute) + booking.need.machines
+              <= machines_booked(bookings, minute)
+            and licenses_booked(calendar.bookings, minute) + booking.need.licenses
+              <= licenses_booked(bookings, minute)
+        }
+      }
+
+      return none
+    }
   }
 
   calendar

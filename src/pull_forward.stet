@@ -3,11 +3,21 @@ part of calendar
 
 // Whether this booking could move up to `start` without moving any other. It holds the minutes
 // from its present start on already, so it only needs room for those before that.
+pub spec fn Booking.could_move_to(
+  self,
+  start: Minute,
+  among: [Booking],
+  supply: Amount,
+  now: Minute,
+) -> Bool {
+  now < start
+    and @not_before <= start < @start < @end
+    and leave_room(among, supply, @need, start, min(start + @end - @start, @start))
+}
+
 pub spec fn Calendar.could_start_at(self, index: Int, start: Minute) -> Bool {
   booking = @bookings.get(index) else return false
-  @now < start
-    and booking.not_before <= start < booking.start < booking.end
-    and @has_room(booking.need, start, min(start + booking.end - booking.start, booking.start))
+  booking.could_move_to(start, @bookings, @supply, @now)
 }
 
 // No run is left waiting when there's room for it sooner.
@@ -24,6 +34,64 @@ pub spec fn only_moved_up(before: [Booking], after: [Booking], now: Minute) -> B
       and after[i].end - after[i].start == before[i].end - before[i].start
       and (after[i].start == before[i].start or now < after[i].start < before[i].start)
   }
+}
+
+// Whether `after` is `before` once the booking at `index` has had its turn. It's the first in order
+// of acceptance that can move, it goes to the first minute that it can, and nothing else changes.
+pub spec fn is_next_move(
+  before: [Booking],
+  after: [Booking],
+  index: Int,
+  supply: Amount,
+  now: Minute,
+) -> Bool {
+  0 <= index < before.size
+    and only_moved_up(before, after, now)
+    and after == before.with_item_at(index, after[index])
+    and before[index].could_move_to(after[index].start, before, supply, now)
+    and every i in 0..=index, start: Minute {
+      if before[i].could_move_to(start, before, supply, now) {
+        i == index and start >= after[index].start
+      }
+    }
+}
+
+// Whether some number of such moves, and nothing else, leads from `before` to `after`.
+pub spec fn moved_in_order(
+  before: [Booking],
+  after: [Booking],
+  supply: Amount,
+  now: Minute,
+) -> Bool {
+  opaque
+  any moves: Moves { takes_moves(moves.count, before, after, supply, now) }
+}
+
+pub spec data Moves { count: Int }
+
+pub spec fn takes_moves(
+  count: Int,
+  before: [Booking],
+  after: [Booking],
+  supply: Amount,
+  now: Minute,
+) -> Bool {
+  if count <= 0 { return after == before }
+  any between: List<Booking>, index: Int {
+    is_next_move(between, after, index, supply, now)
+      and takes_moves(count - 1, before, between, supply, now)
+  }
+}
+
+proof fn counted_moves(
+  moves: Moves,
+  before: [Booking],
+  after: [Booking],
+  supply: Amount,
+  now: Minute,
+) {
+  require takes_moves(moves.count, before, after, supply, now)
+  claim moved_in_order(before, after, supply, now)
 }
 
 // The minutes `from..until`.
@@ -43,10 +111,15 @@ data Freed { from: Minute, until: Minute, room: Amount }
 // returns false if there are more to make at the deadline. Another call then carries on.
 pub fn Calendar.pull_forward(edit self, deadline: MonotonicTime) -> Bool {
   claim result == @is_settled() and only_moved_up(old @bookings, @bookings, @now)
+  claim moved_in_order(old @bookings, @bookings, @supply, @now)
   claim @now == old @now and @supply == old @supply
 
   var untried = List.filled(@bookings.size, all_minutes), index = 0, has_moved = false
+  spec var moves = 0
+  proof counted_moves(Moves { count: 0 }, old @bookings, @bookings, @supply, @now)
   while index < @bookings.size {
+    invariant moves >= 0 and takes_moves(moves, old @bookings, @bookings, @supply, @now)
+    invariant moved_in_order(old @bookings, @bookings, @supply, @now)
     invariant every i in 0..index { untried[i] == no_minutes }
     invariant every i in 0..@bookings.size, start: Minute {
       if @could_start_at(i, start) { untried[i].from <= start < untried[i].until }
@@ -58,6 +131,8 @@ pub fn Calendar.pull_forward(edit self, deadline: MonotonicTime) -> Bool {
       if has_moved and Clock.monotonic() >= deadline { return false }
       freed = @move_up(index, start)
       has_moved = true
+      spec moves += 1
+      proof counted_moves(Moves { count: moves }, old @bookings, @bookings, @supply, @now)
       index = min(index, mark_untried(edit untried, @bookings, freed))
     } else {
       index += 1
@@ -97,6 +172,7 @@ fn Calendar.move_up(edit self, index: Int, start: Minute) -> Freed {
 
   claim @now == old @now and @supply == old @supply
   claim only_moved_up(old @bookings, @bookings, @now)
+  claim is_next_move(old @bookings, @bookings, index, @supply, @now)
 
   // Whoever can move now either could before, or would use one of those minutes.
   claim every i in 0..@bookings.size, other: Minute {
