@@ -114,11 +114,32 @@ pub fn Calendar.pull_forward(edit self, deadline: MonotonicTime) -> Bool {
   claim moved_in_order(old @bookings, @bookings, @supply, @now)
   claim @now == old @now and @supply == old @supply
 
+  // It stops short only at the deadline, and after it has got somewhere.
+  claim result or (last Clock.monotonic() returned time and time >= deadline)
+  claim result or any i in 0..@bookings.size { @bookings[i].start < old @bookings[i].start }
+
+  // It looks at the clock before each move but the first, and makes none once it's too late. For
+  // each move it searches about once for each booking at most.
+  claim before Calendar.move_up(_, _, _) {
+    Calendar.move_up.calls.size <= Clock.monotonic.calls.size
+      and every Clock.monotonic() returned time { time < deadline }
+  }
+
+  claim before Calendar.sooner_start(_, _, _) {
+    Calendar.sooner_start.calls.size < (Calendar.move_up.calls.size + 1) * (old @bookings.size + 1)
+  }
+
   var untried = List.filled(@bookings.size, all_minutes), index = 0, has_moved = false
   spec var moves = 0
   proof counted_moves(Moves { count: 0 }, old @bookings, @bookings, @supply, @now)
   while index < @bookings.size {
     invariant moves >= 0 and takes_moves(moves, old @bookings, @bookings, @supply, @now)
+    invariant moves == Calendar.move_up.calls.size and has_moved == (moves > 0)
+    invariant Clock.monotonic.calls.size == max(0, moves - 1)
+    invariant every Clock.monotonic() returned time { time < deadline }
+    invariant Calendar.sooner_start.calls.size <= moves * (@bookings.size + 1) + index
+    invariant not has_moved
+      or any i in 0..@bookings.size { @bookings[i].start < old @bookings[i].start }
     invariant moved_in_order(old @bookings, @bookings, @supply, @now)
     invariant every i in 0..index { untried[i] == no_minutes }
     invariant every i in 0..@bookings.size, start: Minute {

@@ -1,6 +1,7 @@
 // Explains why a waiting run doesn't start sooner.
 import ./amount { Amount }
 import ./calendar { Booking, Calendar, licenses_booked, machines_booked }
+import ./minutes
 
 pub type Wait = next_minute | not_before | moving_up | capacity(Shortage)
 
@@ -32,6 +33,20 @@ pub fn wait_of(calendar: Calendar, index: Int) -> Wait? {
       and amount != Amount {}
   }
 
+  // It's behind just those that end as it starts and hold something that it lacks, each once.
+  claim if result is some(:capacity(Shortage { amount, behind })) {
+    behind == range_list(0, calendar.bookings.size).filter(i => {
+      calendar.bookings.get(i) is some(other)
+        and other.start < other.end
+        and other.end == run.start
+        and ((amount.machines > 0 and other.need.machines > 0)
+          or (amount.licenses > 0 and other.need.licenses > 0))
+    })
+  }
+
+  // And there's always someone.
+  claim if result is some(:capacity(Shortage { behind, .. })) { behind.size > 0 }
+
   booking = calendar.bookings[index]
   if booking.start <= calendar.now or booking.length() == 0 { return none }
   if booking.start == calendar.now + 1 { return :next_minute }
@@ -44,7 +59,48 @@ pub fn wait_of(calendar: Calendar, index: Int) -> Wait? {
     if other.end == booking.start and holds_some_of(other, amount) { behind.push(other_index) }
   }
 
+  prove if behind.size == 0 {
+    every other in calendar.bookings {
+      not (other.end == booking.start and holds_some_of(other, amount))
+    }
+  }
+
+  prove if behind.size == 0 and amount.machines > 0 {
+    machines_booked(calendar.bookings, run.start - 1) + run.need.machines
+      <= machines_booked(calendar.bookings, run.start)
+  } by {
+    nothing_given_back(calendar.bookings, index)
+  }
+
+  prove if behind.size == 0 and amount.licenses > 0 {
+    licenses_booked(calendar.bookings, run.start - 1) + run.need.licenses
+      <= licenses_booked(calendar.bookings, run.start)
+  } by {
+    nothing_given_back(calendar.bookings, index)
+  }
+
   :capacity(Shortage { amount, behind })
+}
+
+// If nobody gives any back as a run starts, what's booked goes up by at least the run's need.
+proof fn nothing_given_back(bookings: [Booking], index: Int) {
+  require 0 <= index < bookings.size and bookings[index].start < bookings[index].end
+  require bookings[index].start > minutes.earliest
+
+  spec run = bookings[index]
+  claim if every other in bookings {
+    not (other.start < other.end and other.end == run.start and other.need.machines > 0)
+  } {
+    machines_booked(bookings, run.start - 1) + run.need.machines
+      <= machines_booked(bookings, run.start)
+  }
+
+  claim if every other in bookings {
+    not (other.start < other.end and other.end == run.start and other.need.licenses > 0)
+  } {
+    licenses_booked(bookings, run.start - 1) + run.need.licenses
+      <= licenses_booked(bookings, run.start)
+  }
 }
 
 fn holds_some_of(booking: Booking, amount: Amount) -> Bool {
