@@ -74,6 +74,7 @@ fn keeps_promise(was: Entry, is_now: Entry) -> Bool {
   is_now.promised_start == was.promised_start
     and is_now.booking.start <= was.booking.start
     and is_now.booking.need == was.booking.need
+    and is_now.booking.not_before == was.booking.not_before
     and is_now.number == was.number
     and is_now.purpose == was.purpose
     and is_now.owner == was.owner
@@ -85,6 +86,12 @@ fn changes_only_future(old_booking: Booking?, is_now: Booking, now: Minute) -> B
     and (is_now.end == was.end or min(is_now.end, was.end) > now)
 }
 
+fn takes_capacity(old_entry: Entry?, new_entry: Entry?) -> Bool {
+  is_now = new_entry else return false
+  was = old_entry else return true
+  is_now.booking.length() > was.booking.length()
+}
+
 pub State is saved_state.Stored {
   keeps_members = true
 
@@ -94,7 +101,7 @@ pub State is saved_state.Stored {
 
   fn rules(before: State, after: State, edit tx: Tx) {
     // A new field won't compile until it's listed here.
-    State { supply, entries, accepted: _, last_change: _, is_offering: _ } = after
+    State { supply, entries, accepted, last_change: _, is_offering: _ } = after
     now = before.now(tx.now)
 
     tx.guard_rule("bookings never exceed the supply", after.is_within_supply(now))
@@ -106,6 +113,28 @@ pub State is saved_state.Stored {
     })
 
     tx.guard_rule("a promise is kept", keeps_promises)
+
+    joins_at_back = accepted >= before.accepted
+      and entries.all_changes(before.entries, (_, old_entry, new_entry) => {
+        old_entry is not none or (new_entry?.number == accepted and accepted > before.accepted)
+      })
+
+    tx.guard_rule("a new entry joins the back of the queue", joins_at_back)
+
+    takes_nothing =
+      entries.all_changes(before.entries, (_, was, is_now) => { not takes_capacity(was, is_now) })
+
+    keeps_supply = before.supply.fits_in(supply)
+    tx.guard_rule(
+      "nobody takes capacity that's still being offered",
+      not before.is_offering or (takes_nothing and keeps_supply),
+    )
+
+    moves_nobody = entries.all_changes(before.entries, (_, was, is_now) => {
+      was is none or is_now?.booking.start == was?.booking.start
+    })
+
+    tx.guard_rule("a new entry or an extension moves nobody", takes_nothing or moves_nobody)
 
     leaves_past_alone = entries.all_changes(before.entries, (_, old_entry, new_entry) => {
       is_now = new_entry else return true

@@ -16,9 +16,14 @@ fn run_of(owner: Str, machines: Int, start: Minute, end: Minute) -> Entry {
 
 // Ann has all four machines and one of two licenses for minutes 10 to 19.
 fn busy_farm() -> State {
-  var state = State { supply: Amount { machines: 4, licenses: 2 } }
+  var state = State { supply: Amount { machines: 4, licenses: 2 }, accepted: 1 }
   state.entries.insert("a", run_of("ann", 4, 10, 20))
   state
+}
+
+fn accept(edit state: State, entry: Entry) {
+  state.accepted += 1
+  state.entries.insert("b", Entry { ..entry, number: state.accepted })
 }
 
 fn may_edit_run(user_id: Str, make_edit: fn(edit Entry), now: Minute = 0) -> Bool {
@@ -26,8 +31,13 @@ fn may_edit_run(user_id: Str, make_edit: fn(edit Entry), now: Minute = 0) -> Boo
 }
 
 // Returns whether the rules let this user make the edit. Only "root" is an administrator.
-fn is_allowed(user_id: Str, make_edit: fn(edit State), now: Minute = 0) -> Bool {
-  before = busy_farm()
+fn is_allowed(
+  user_id: Str,
+  make_edit: fn(edit State),
+  now: Minute = 0,
+  is_offering: Bool = false,
+) -> Bool {
+  before = State { ..busy_farm(), is_offering }
   role = if user_id == "root" { access.admin_role } else { 0 }
   var after = copy before, tx = saved_state.fake_tx(user_id, Moment.from_seconds(now * 60), role)
   make_edit(edit after)
@@ -41,8 +51,8 @@ test "only an administrator changes the supply" {
 }
 
 test "bookings never exceed the supply" {
-  expect is_allowed("bo", state => state.entries.insert("b", run_of("bo", 4, 20, 30)))
-  expect not is_allowed("bo", state => state.entries.insert("b", run_of("bo", 1, 19, 30)))
+  expect is_allowed("bo", state => accept(edit state, run_of("bo", 4, 20, 30)))
+  expect not is_allowed("bo", state => accept(edit state, run_of("bo", 1, 19, 30)))
   expect is_allowed("root", state => state.supply.licenses = 1)
   expect not is_allowed("root", state => state.supply.licenses = 0)
 }
@@ -51,6 +61,7 @@ test "a promise is kept" {
   expect not may_edit_run("root", run => run.promised_start += 1)
   expect not may_edit_run("root", run => run.booking.need.machines -= 1)
   expect not may_edit_run("root", run => run.number += 1)
+  expect not may_edit_run("root", run => run.booking.not_before += each(-1, 1))
   expect not may_edit_run("bo", run => run.owner.id = "bo")
   expect not is_allowed("root", state => state.entries.remove("a"))
   expect is_allowed("", state => state.entries.remove("a"), now: 20 + 30 * 24 * 60)
@@ -67,25 +78,58 @@ test "a run that was pulled forward isn't pushed back, even within its promise" 
   expect keeps_promise(was, pulled) and not keeps_promise(pulled, was)
 }
 
+test "a new entry joins the back of the queue" {
+  run = run_of("bo", 4, 20, 30)
+  expect is_allowed("bo", state => accept(edit state, run))
+  expect not is_allowed("bo", state => state.entries.insert("b", run))
+  expect not is_allowed("bo", state => state.entries.insert("b", Entry { ..run, number: 2 }))
+  expect not is_allowed("root", state => state.accepted -= 1)
+  expect not is_allowed("bo", state => {
+    state.accepted += 1
+    state.entries.insert("b", Entry { ..run, number: each(0, 1, 3) })
+  })
+}
+
+fn set_end(edit state: State, end: Minute) {
+  _ = state.entries.update("a", run => run.booking.end = end)
+}
+
+test "nobody takes capacity that's still being offered" {
+  is_offering = each(false, true)
+  run = run_of("bo", 4, 20, 30)
+  expect is_allowed("bo", state => accept(edit state, run), 0, is_offering) != is_offering
+  expect is_allowed("ann", state => set_end(edit state, 21), 0, is_offering) != is_offering
+  expect is_allowed("root", state => state.supply.licenses = 1, 0, is_offering) != is_offering
+  expect is_allowed("ann", state => set_end(edit state, 19), 0, is_offering)
+}
+
+test "a new entry or an extension moves nobody" {
+  expect not may_edit_run("ann", run => run.booking.start = 9)
+  expect not is_allowed("bo", state => {
+    _ = state.entries.update("a", run => move_to(edit run, 5))
+    accept(edit state, run_of("bo", 4, 20, 30))
+  })
+}
+
 test "only future minutes change" {
   expect may_edit_run("bo", run => move_to(edit run, 5), now: 4)
   expect not may_edit_run("bo", run => move_to(edit run, 5), now: 5)
   expect may_edit_run("ann", run => run.booking.end = 15, now: 14)
   expect not may_edit_run("ann", run => run.booking.end = 15, now: 15)
-  expect not is_allowed("bo", state => state.entries.insert("b", run_of("bo", 1, 0, 5)))
+  expect not is_allowed("bo", state => accept(edit state, run_of("bo", 1, 0, 5)))
 }
 
 test "others can only move a run" {
   expect may_edit_run(each("ann", "root"), run => run.booking.end = 15)
   expect not may_edit_run("bo", run => run.booking.end = 15)
   expect not may_edit_run("bo", run => run.ending = :finished)
-  expect not is_allowed("bo", state => state.entries.insert("b", run_of("ann", 1, 30, 35)))
+  expect not is_allowed("bo", state => accept(edit state, run_of("ann", 1, 30, 35)))
 }
 
 fn add_maintenance(edit state: State, owner: Str) {
   run = run_of(owner, 1, 30, 35)
   booking = Booking { ..run.booking, not_before: 30 }
-  state.entries.insert("b", Entry { ..run, purpose: :maintenance, booking })
+  accept(edit state, Entry { ..run, purpose: :maintenance, booking })
 }
 
 test "only an administrator books maintenance" {
