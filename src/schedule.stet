@@ -3,6 +3,8 @@ import settings
 import server/saved_state { Tx }
 import ./calendar { Booking, Calendar }
 import ./entry { Ending, Entry, Purpose, Title }
+import ./minutes { Minute }
+import ./queue
 import ./state { State }
 import ./access
 
@@ -11,12 +13,34 @@ import ./access
 pub type Schedule { pub readonly entries: List<(Text, Entry)>, pub calendar: Calendar }
 
 pub fn load(state: State, clock: Moment) -> Schedule {
+  claim result.calendar.now == state.now(clock) and result.calendar.supply == state.supply
+  claim queue.is_queue(state.entries, result.entries, result.calendar.now)
+  claim result.calendar.bookings == result.entries.map(((_, entry)) => entry.booking)
+
   now = state.now(clock)
   var entries = state.live_entries(now)
   entries.sort_by_int(((_, entry)) => entry.number)
-  calendar = Calendar.of(now, state.supply, entries.map(((_, entry)) => entry.booking))
-    else panic("the stored bookings fit in the supply")
+  for i in 1..entries.size {
+    invariant every a in 0..min(i, entries.size), b in 0..min(i, entries.size) {
+      if a < b { entries[a].1.number < entries[b].1.number }
+    }
+
+    if entries[i - 1].1.number == entries[i].1.number { panic("each entry has its own number") }
+  }
+
+  bookings = entries.map(((_, entry)) => entry.booking)
+  prove queue.is_queue(state.entries, entries, now)
+  proof queue.lines_up_with(state.entries, entries, bookings, now)
+  proof queue.fit_before_now(bookings, state.supply, now)
+  calendar = Calendar.of(now, state.supply, bookings) else overbooked(state, now)
   Schedule { entries, calendar }
+}
+
+// Loading gives up only if the stored bookings really don't fit in the supply.
+fn overbooked(state: State, now: Minute) -> never {
+  proved require not queue.fit_from(state.entries, state.supply, now)
+
+  panic("the stored bookings fit in the supply")
 }
 
 // Stores a booking that the calendar has just accepted from the caller, and returns its id.

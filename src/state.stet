@@ -7,6 +7,7 @@ import ./amount { Amount }
 import ./calendar { Booking }
 import ./entry { Entry, Purpose }
 import ./minutes { Minute }
+import ./queue
 
 pub data State {
   supply: Amount = Amount {},
@@ -48,6 +49,8 @@ pub fn State.find(self, purpose: Purpose, id: Str) -> Entry? {
 
 // The entries that hold part of the farm in this minute or a later one, with their ids.
 pub fn State.live_entries(self, now: Minute) -> List<(Text, Entry)> {
+  claim queue.lists_live(@entries, result, now)
+
   @entries.all_by(it => it.end).after(now).to_list()
 }
 

@@ -1,0 +1,110 @@
+// Shows that a calendar's bookings add up to as much as all of the stored ones do.
+part of queue
+
+spec fn has_each_once(rows: [(Text, Entry)]) -> Bool {
+  every i in 0..rows.size, j in 0..rows.size {
+    if i != j { rows[i].0 != rows[j].0 }
+  }
+}
+
+// Whether `bookings` are what's stored under the ids in `rows`, and no other entry is live.
+pub spec fn lines_up(
+  entries: Entries,
+  rows: [(Text, Entry)],
+  bookings: [Booking],
+  now: Minute,
+) -> Bool {
+  rows.size == bookings.size
+    and has_each_once(rows)
+    and (every i in 0..rows.size { entries.row(rows[i].0)?.booking == some(bookings[i]) })
+    and every id: Text {
+      if entries.row(id) is some(entry) and is_live(entry.booking, now) {
+        place_of(rows, id) is not none
+      }
+    }
+}
+
+pub spec fn add_up_alike(a: [Booking], b: [Booking], now: Minute) -> Bool {
+  every minute: Minute {
+    if minute >= now {
+      machines_booked(a, minute) == machines_booked(b, minute)
+        and licenses_booked(a, minute) == licenses_booked(b, minute)
+    }
+  }
+}
+
+pub proof fn lines_up_with(
+  entries: Entries,
+  rows: [(Text, Entry)],
+  bookings: [Booking],
+  now: Minute,
+) {
+  require lines_up(entries, rows, bookings, now)
+  claim add_up_alike(all_bookings(entries), bookings, now)
+
+  all = entries.entries()
+  prove has_each_once(all)
+  prove every i in 0..rows.size {
+    any j in 0..all.size { all[j].0 == rows[i].0 }
+  }
+
+  prove every i in 0..rows.size, j in 0..all.size {
+    if all[j].0 == rows[i].0 { all[j].1.booking == bookings[i] }
+  }
+
+  prove every j in 0..all.size {
+    if is_live(all[j].1.booking, now) { place_of(rows, all[j].0) is not none }
+  }
+
+  prove every minute: Minute {
+    if minute >= now {
+      machines_booked(all_bookings(entries), minute) == machines_booked(bookings, minute)
+        and licenses_booked(all_bookings(entries), minute) == licenses_booked(bookings, minute)
+    }
+  } by {
+    same_totals(all, rows, bookings, now, minute)
+  }
+}
+
+proof fn same_totals(
+  all: [(Text, Entry)],
+  rows: [(Text, Entry)],
+  bookings: [Booking],
+  now: Minute,
+  minute: Minute,
+) {
+  require rows.size == bookings.size, has_each_once(all), has_each_once(rows), minute >= now
+  require every i in 0..rows.size { place_of(all, rows[i].0) is not none }
+  require every i in 0..rows.size, j in 0..all.size {
+    if all[j].0 == rows[i].0 { all[j].1.booking == bookings[i] }
+  }
+
+  require every j in 0..all.size {
+    if is_live(all[j].1.booking, now) { place_of(rows, all[j].0) is not none }
+  }
+
+  claim machines_booked(all.map(row => row.1.booking), minute) == machines_booked(bookings, minute)
+  claim licenses_booked(all.map(row => row.1.booking), minute) == licenses_booked(bookings, minute)
+  decreases all.size
+
+  if all.last() is some(last) {
+    rest = all[..all.size - 1]
+    if place_of(rows, last.0) is some(i) {
+      same_totals(rest, rows.without(i), bookings.without(i), now, minute)
+    } else {
+      same_totals(rest, rows, bookings, now, minute)
+    }
+  } else {
+    prove rows.size == 0 by {
+      if rows.size > 0 { prove place_of(all, rows[0].0) is not none }
+    }
+  }
+}
+
+// A live booking that covers a past minute covers this one too, so the past is no fuller.
+pub proof fn fit_before_now(bookings: [Booking], supply: Amount, now: Minute) {
+  require every booking in bookings { is_live(booking, now) }
+  claim every minute: Minute {
+    if minute < now and fit_at(bookings, supply, now) { fit_at(bookings, supply, minute) }
+  }
+}

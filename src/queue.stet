@@ -1,0 +1,51 @@
+// The terms in which claims describe the stored entries. Nothing here runs.
+part proofs/totals
+
+import server/store
+import ./amount { Amount }
+import ./calendar { Booking, fit_at, licenses_booked, machines_booked }
+import ./entry { Entry }
+import ./minutes { Minute }
+import ./state { EntryIndexes }
+
+pub type Entries = store.Table<Text, Entry, store.InMemory, EntryIndexes>
+
+// Every stored booking, whether or not the calendar loads it.
+pub spec fn all_bookings(entries: Entries) -> [Booking] {
+  entries.entries().map(row => row.1.booking)
+}
+
+// Whether they fit in the supply in this minute and every later one.
+pub spec fn fit_from(entries: Entries, supply: Amount, now: Minute) -> Bool {
+  every minute: Minute {
+    if minute >= now { fit_at(all_bookings(entries), supply, minute) }
+  }
+}
+
+// Whether it holds part of the farm in this minute or a later one.
+pub spec fn is_live(booking: Booking, now: Minute) -> Bool {
+  booking.start < booking.end and now < booking.end
+}
+
+pub spec fn place_of(rows: [(Text, Entry)], id: Text) -> Int? {
+  rows.find_where(row => row.0 == id)
+}
+
+// Whether `rows` has the live entries, just as they're stored, and nothing else.
+pub spec fn lists_live(entries: Entries, rows: [(Text, Entry)], now: Minute) -> Bool {
+  (every row in rows {
+    entries.row(row.0) == some(row.1) and is_live(row.1.booking, now)
+  })
+    and every id: Text {
+      if entries.row(id) is some(entry) and is_live(entry.booking, now) {
+        place_of(rows, id) is not none
+      }
+    }
+}
+
+// The same, once each and in order of acceptance.
+pub spec fn is_queue(entries: Entries, rows: [(Text, Entry)], now: Minute) -> Bool {
+  lists_live(entries, rows, now) and every i in 0..rows.size, j in 0..rows.size {
+    if i < j { rows[i].1.number < rows[j].1.number }
+  }
+}
