@@ -9,7 +9,7 @@ pub fn is_admin(tx: Tx) -> Bool { tx.role >= admin_role }
 // The member who is making this change.
 pub fn caller(tx: Tx) -> Person {
   member = tx.members.get(tx.user_id) else panic("a caller is a member")
-  Person { id: member.id, name: member.name }
+  Person { id: tx.user_id, name: member.name }
 }
 
 // Whether the caller may end this entry, or change its length.

@@ -38,7 +38,7 @@ fn block_out(caller: Staff<Text>, request: Request, new: NewMaintenance) -> Resp
     }
 
     if not plan.calendar.hold(booking) { return refusal(plan.calendar, booking) }
-    id = schedule.add(edit state, edit tx, :maintenance, new.reason, booking)
+    id = plan.add(edit state, edit tx, :maintenance, new.reason)
     http.json_of(201, views.maintenance(id, error.found(state.entries.get(id))))
   })
 }

@@ -49,3 +49,33 @@ pub spec fn is_queue(entries: Entries, rows: [(Text, Entry)], now: Minute) -> Bo
     if i < j { rows[i].1.number < rows[j].1.number }
   }
 }
+
+pub spec fn bookings_of(rows: [(Text, Entry)]) -> [Booking] { rows.map(row => row.1.booking) }
+
+// Whether `after` is `before`, but with `bookings` in place of those that `rows` had.
+pub spec fn is_rebooked(
+  before: Entries,
+  after: Entries,
+  rows: [(Text, Entry)],
+  bookings: [Booking],
+) -> Bool {
+  every id: Text {
+    match place_of(rows, id) {
+      none => after.row(id) == before.row(id)
+      some(i) => after.row(id) is some(entry)
+        and bookings.get(i) == some(entry.booking)
+        and is_same_but_for_booking(entry, rows[i].1)
+    }
+  }
+}
+
+pub spec fn is_same_but_for_booking(a: Entry, b: Entry) -> Bool {
+  // A new field won't compile until it's listed here.
+  Entry { number, purpose, title, owner, promised_start, ending, booking: _ } = a
+  number == b.number
+    and purpose == b.purpose
+    and title == b.title
+    and owner == b.owner
+    and promised_start == b.promised_start
+    and ending == b.ending
+}

@@ -49,9 +49,9 @@ fn accept(caller: SignedIn<Text>, request: Request, new: NewRun) -> Response {
     )
 
     check_quotas(state, plan, tx.user_id)
-    booking = plan.calendar.book(need, new.minutes, not_before)
+    _ = plan.calendar.book(need, new.minutes, not_before)
       else fail error.conflict("The farm doesn't have that much.", code: "exceeds_supply")
-    id = schedule.add(edit state, edit tx, :run, new.name, booking)
+    id = plan.add(edit state, edit tx, :run, new.name)
     http.json_of(201, view(state, id, tx.now))
   })
 }

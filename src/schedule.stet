@@ -1,7 +1,7 @@
 // Turns the stored entries into a Calendar, and stores what it decides.
 import settings
 import server/saved_state { Tx }
-import ./calendar { Booking, Calendar }
+import ./calendar { Calendar }
 import ./entry { Ending, Entry, Purpose, Title }
 import ./minutes { Minute }
 import ./queue
@@ -15,7 +15,7 @@ pub type Schedule { pub readonly entries: List<(Text, Entry)>, pub calendar: Cal
 pub fn load(state: State, clock: Moment) -> Schedule {
   claim result.calendar.now == state.now(clock) and result.calendar.supply == state.supply
   claim queue.is_queue(state.entries, result.entries, result.calendar.now)
-  claim result.calendar.bookings == result.entries.map(((_, entry)) => entry.booking)
+  claim result.calendar.bookings == queue.bookings_of(result.entries)
 
   now = state.now(clock)
   var entries = state.live_entries(now)
@@ -43,14 +43,22 @@ fn overbooked(state: State, now: Minute) -> never {
   panic("the stored bookings fit in the supply")
 }
 
-// Stores a booking that the calendar has just accepted from the caller, and returns its id.
-pub fn add(
-  edit state: State,
-  edit tx: Tx,
-  purpose: Purpose,
-  title: Title,
-  booking: Booking,
-) -> Text {
+// Stores the booking that the calendar has just accepted from the caller, and returns its id.
+pub fn Schedule.add(self, edit state: State, edit tx: Tx, purpose: Purpose, title: Title) -> Text {
+  require @calendar.bookings.size == @entries.size + 1
+  claim state.accepted == old state.accepted + 1
+  claim (old state).entries.row(result) is none
+  claim state.entries.differs_only_at((old state).entries, result)
+  claim state.entries.row(result) is some(new)
+    and new.number == state.accepted
+    and new.purpose == purpose
+    and new.title == title
+    and new.owner.id == tx.user_id
+    and new.booking == @calendar.bookings[@entries.size]
+    and new.promised_start == new.booking.start
+    and new.ending is none
+
+  booking = @calendar.bookings[@entries.size]
   id = tx.new_id()
   state.accepted += 1
   state.entries.insert(id, Entry {
@@ -76,8 +84,23 @@ pub fn Schedule.index_of(self, id: Str) -> Int { @find(id) else panic("the entry
 
 // Stores the supply, and each loaded booking that the calendar has changed.
 pub fn Schedule.save(self, edit state: State) {
+  proved require queue.is_queue(state.entries, @entries, @calendar.now)
+  proved require @calendar.bookings.size == @entries.size
+  claim state.supply == @calendar.supply
+  claim queue.is_rebooked((old state).entries, state.entries, @entries, @calendar.bookings)
+
   state.supply = @calendar.supply
   for index, (id, entry) in @entries {
+    invariant every other: Text {
+      if queue.place_of(@entries, other) is some(i) and i < index {
+        state.entries.row(other) is some(saved)
+          and saved.booking == @calendar.bookings[i]
+          and queue.is_same_but_for_booking(saved, @entries[i].1)
+      } else {
+        state.entries.row(other) == (old state).entries.row(other)
+      }
+    }
+
     booking = @calendar.bookings[index]
     if booking != entry.booking { state.entries.put(id, Entry { ..entry, booking }) }
   }
@@ -88,6 +111,9 @@ pub data Turn { length: Duration }
 
 // Offers what's free to the waiting runs for one turn, and stores whether they need another.
 pub fn Schedule.offer_and_save(edit self, edit state: State) {
+  proved require queue.is_queue(state.entries, @entries, @calendar.now)
+  proved require @calendar.bookings.size == @entries.size
+
   deadline = Clock.monotonic() + settings.Given<Turn>.get().length
   state.is_offering = not @calendar.pull_forward(deadline)
   @save(edit state)
