@@ -36,7 +36,11 @@ pub fn forget_old_entries() {
   jobs.when_due(database, state => state.entries.times(it => it.forget), forget)
 }
 
-fn forget(edit state: State, edit _tx: Tx, id: Str) { state.entries.remove(id) }
+// If the clock has just been set back, the entry isn't due after all, and is tried again later.
+fn forget(edit state: State, edit tx: Tx, id: Str) {
+  entry = state.entries.get(id) else return
+  if state.now(tx.now) >= entry.kept_until() { state.entries.remove(id) }
+}
 
 // The calendar's minute. It doesn't follow a clock that's set back, since a run that has started
 // would then seem to be waiting, and its machines to be free.
@@ -115,36 +119,42 @@ pub State is saved_state.Stored {
       keeps_promise(was, is_now)
     })
 
-    tx.guard_rule("a promise is kept", keeps_promises)
+    kept_promises = tx.keeps_rule("a promise is kept", keeps_promises)
+    proved require kept_promises
 
     joins_at_back = accepted >= before.accepted
       and entries.all_changes(before.entries, (_, old_entry, new_entry) => {
         old_entry is not none or (new_entry?.number == accepted and accepted > before.accepted)
       })
 
-    tx.guard_rule("a new entry joins the back of the queue", joins_at_back)
+    kept_joins_at_back = tx.keeps_rule("a new entry joins the back of the queue", joins_at_back)
+    proved require kept_joins_at_back
 
     takes_nothing =
       entries.all_changes(before.entries, (_, was, is_now) => { not takes_capacity(was, is_now) })
 
     keeps_supply = before.supply.fits_in(supply)
-    tx.guard_rule(
+    kept_waits_its_turn = tx.keeps_rule(
       "nobody takes capacity that's still being offered",
       not before.is_offering or (takes_nothing and keeps_supply),
     )
+    proved require kept_waits_its_turn
 
     moves_nobody = entries.all_changes(before.entries, (_, was, is_now) => {
       was is none or is_now?.booking.start == was?.booking.start
     })
 
-    tx.guard_rule("a new entry or an extension moves nobody", takes_nothing or moves_nobody)
+    kept_moves_nobody =
+      tx.keeps_rule("a new entry or an extension moves nobody", takes_nothing or moves_nobody)
+    proved require kept_moves_nobody
 
     leaves_past_alone = entries.all_changes(before.entries, (_, old_entry, new_entry) => {
       is_now = new_entry else return true
       changes_only_future(old_entry?.booking, is_now.booking, now)
     })
 
-    tx.guard_rule("only future minutes change", leaves_past_alone)
+    kept_leaves_past_alone = tx.keeps_rule("only future minutes change", leaves_past_alone)
+    proved require kept_leaves_past_alone
 
     only_owner_resizes = entries.all_changes(before.entries, (_, old_entry, new_entry) => {
       is_now = new_entry else return true
@@ -153,12 +163,17 @@ pub State is saved_state.Stored {
       (is_same_length and is_now.ending == was.ending) or access.may_manage(tx, was)
     })
 
-    tx.guard_rule("others can only move a run", only_owner_resizes)
+    kept_only_owner_resizes = tx.keeps_rule("others can only move a run", only_owner_resizes)
+    proved require kept_only_owner_resizes
 
     is_admin = access.is_admin(tx)
-    tx.guard_rule("only an administrator changes the supply", is_admin or supply == before.supply)
+    kept_supply =
+      tx.keeps_rule("only an administrator changes the supply", is_admin or supply == before.supply)
+    proved require kept_supply
 
     only_runs = entries.all_changes(before.entries, (_, _, entry) => entry?.purpose != :maintenance)
-    tx.guard_rule("only an administrator books maintenance", is_admin or only_runs)
+    kept_maintenance =
+      tx.keeps_rule("only an administrator books maintenance", is_admin or only_runs)
+    proved require kept_maintenance
   }
 }

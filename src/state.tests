@@ -136,3 +136,11 @@ test "only an administrator books maintenance" {
   expect is_allowed("root", state => add_maintenance(edit state, "root"))
   expect not is_allowed("bo", state => add_maintenance(edit state, "bo"))
 }
+
+test "an entry isn't forgotten before its time" {
+  due = 20 + 30 * 24 * 60
+  now = each(due - 1, due)
+  var state = busy_farm(), tx = saved_state.fake_tx("", Moment.from_seconds(now * 60), 0)
+  forget(edit state, edit tx, "a")
+  expect state.entries.has("a") == (now < due)
+}
