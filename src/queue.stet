@@ -3,7 +3,7 @@ part proofs/totals
 
 import server/store
 import ./amount { Amount }
-import ./calendar { Booking, fit_at, licenses_booked, machines_booked }
+import ./calendar { Booking, Calendar, fit_at, licenses_booked, machines_booked }
 import ./entry { Entry }
 import ./minutes { Minute }
 import ./state { EntryIndexes }
@@ -20,6 +20,27 @@ pub spec fn fit_from(entries: Entries, supply: Amount, now: Minute) -> Bool {
   every minute: Minute {
     if minute >= now { fit_at(all_bookings(entries), supply, minute) }
   }
+}
+
+// Whether no stored run could start sooner without moving another.
+pub spec fn is_settled(entries: Entries, supply: Amount, now: Minute) -> Bool {
+  every id: Text, start: Minute {
+    if entries.row(id) is some(entry) {
+      not entry.booking.could_move_to(start, all_bookings(entries), supply, now)
+    }
+  }
+}
+
+// Whether each entry has a number of its own, and `accepted + 1` is later than all of them.
+pub spec fn is_numbered(entries: Entries, accepted: Int) -> Bool {
+  (every id: Text {
+    if entries.row(id) is some(entry) { entry.number <= accepted }
+  })
+    and every id: Text, other: Text {
+      if entries.row(id) is some(a) and entries.row(other) is some(b) and a.number == b.number {
+        id == other
+      }
+    }
 }
 
 // Whether it holds part of the farm in this minute or a later one.

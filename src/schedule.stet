@@ -12,10 +12,18 @@ import ./access
 // bookings.
 pub type Schedule { pub readonly entries: List<(Text, Entry)>, pub calendar: Calendar }
 
+// Whether the stored entries fit in the calendar's supply, and are settled just if it is.
+pub spec fn Schedule.is_stored_in(self, entries: queue.Entries) -> Bool {
+  queue.fit_from(entries, @calendar.supply, @calendar.now)
+    and queue.is_settled(entries, @calendar.supply, @calendar.now) == @calendar.is_settled()
+}
+
 pub fn load(state: State, clock: Moment) -> Schedule {
   claim result.calendar.now == state.now(clock) and result.calendar.supply == state.supply
   claim queue.is_queue(state.entries, result.entries, result.calendar.now)
   claim result.calendar.bookings == queue.bookings_of(result.entries)
+  claim result.calendar.is_settled()
+    == queue.is_settled(state.entries, state.supply, state.now(clock))
 
   now = state.now(clock)
   var entries = state.live_entries(now)
@@ -33,6 +41,7 @@ pub fn load(state: State, clock: Moment) -> Schedule {
   proof queue.lines_up_with(state.entries, entries, bookings, now)
   proof queue.fit_before_now(bookings, state.supply, now)
   calendar = Calendar.of(now, state.supply, bookings) else overbooked(state, now)
+  proof queue.stands_for(calendar, entries, state.entries)
   Schedule { entries, calendar }
 }
 
@@ -46,6 +55,9 @@ fn overbooked(state: State, now: Minute) -> never {
 // Stores the booking that the calendar has just accepted from the caller, and returns its id.
 pub fn Schedule.add(self, edit state: State, edit tx: Tx, purpose: Purpose, title: Title) -> Text {
   require @calendar.bookings.size == @entries.size + 1
+  proved require queue.is_queue(state.entries, @entries, @calendar.now)
+  proved require @calendar.bookings[..@entries.size] == queue.bookings_of(@entries)
+  claim @is_stored_in(state.entries)
   claim state.accepted == old state.accepted + 1
   claim (old state).entries.row(result) is none
   claim state.entries.differs_only_at((old state).entries, result)
@@ -70,6 +82,8 @@ pub fn Schedule.add(self, edit state: State, edit tx: Tx, purpose: Purpose, titl
     booking,
   })
 
+  spec rows = @entries + [(id, state.entries.row(id) else never)]
+  proof queue.stands_for(@calendar, rows, state.entries)
   id
 }
 
@@ -86,7 +100,7 @@ pub fn Schedule.index_of(self, id: Str) -> Int { @find(id) else panic("the entry
 pub fn Schedule.save(self, edit state: State) {
   proved require queue.is_queue(state.entries, @entries, @calendar.now)
   proved require @calendar.bookings.size == @entries.size
-  claim state.supply == @calendar.supply
+  claim state.supply == @calendar.supply and @is_stored_in(state.entries)
   claim queue.is_rebooked((old state).entries, state.entries, @entries, @calendar.bookings)
 
   state.supply = @calendar.supply
@@ -104,6 +118,8 @@ pub fn Schedule.save(self, edit state: State) {
     booking = @calendar.bookings[index]
     if booking != entry.booking { state.entries.put(id, Entry { ..entry, booking }) }
   }
+
+  proof queue.stands_for(@calendar, @entries, state.entries)
 }
 
 // How long one change may spend on pulling runs forward.
@@ -130,6 +146,7 @@ pub fn end_early(edit state: State, clock: Moment, id: Str, ending: Ending) {
   plan.calendar.release(plan.index_of(id))
   plan.offer_and_save(edit state)
   _ = state.entries.update(id, entry => { entry.ending = ending })
+  proof queue.stands_for(plan.calendar, plan.entries, state.entries)
 }
 
 pub fn cancel(edit state: State, tx: Tx, id: Str) {

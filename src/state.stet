@@ -39,7 +39,11 @@ pub fn forget_old_entries() {
 // If the clock has just been set back, the entry isn't due after all, and is tried again later.
 fn forget(edit state: State, edit tx: Tx, id: Str) {
   entry = state.entries.get(id) else return
-  if state.now(tx.now) >= entry.kept_until() { state.entries.remove(id) }
+  now = state.now(tx.now)
+  if now < entry.kept_until() { return }
+  if entry.booking.length() > 0 and now < entry.booking.end { panic("an old entry holds nothing") }
+  state.entries.remove(id)
+  proof queue.frees_nothing((old state).entries, state.entries, id, now)
 }
 
 // The calendar's minute. It doesn't follow a clock that's set back, since a run that has started
@@ -57,6 +61,17 @@ pub fn State.live_entries(self, now: Minute) -> List<(Text, Entry)> {
 
   @entries.all_by(it => it.end).after(now).to_list()
 }
+
+// What's true of all of the stored data, after any number of changes.
+spec fn State.is_valid(self) -> Bool {
+  @supply.machines >= 0
+    and @supply.licenses >= 0
+    and queue.fit_from(@entries, @supply, @last_change)
+    and (@is_offering or queue.is_settled(@entries, @supply, @last_change))
+    and queue.is_numbered(@entries, @accepted)
+}
+
+pub proof fn new_state_is_valid() { claim State {}.is_valid() }
 
 // A second opinion, which shares no code with the calendar.
 fn State.is_within_supply(self, now: Minute) -> Bool {
@@ -175,5 +190,10 @@ pub State is saved_state.Stored {
     kept_maintenance =
       tx.keeps_rule("only an administrator books maintenance", is_admin or only_runs)
     proved require kept_maintenance
+
+    // These are only proved, and never run.
+    if not tx.skips_proof {
+      proved require if before.is_valid() { after.is_valid() }
+    }
   }
 }

@@ -108,3 +108,26 @@ pub proof fn fit_before_now(bookings: [Booking], supply: Amount, now: Minute) {
     if minute < now and fit_at(bookings, supply, now) { fit_at(bookings, supply, minute) }
   }
 }
+
+// What's true of a calendar is true of the entries that it lines up with.
+pub proof fn stands_for(calendar: Calendar, rows: [(Text, Entry)], entries: Entries) {
+  require lines_up(entries, rows, calendar.bookings, calendar.now)
+  claim fit_from(entries, calendar.supply, calendar.now)
+  claim is_settled(entries, calendar.supply, calendar.now) == calendar.is_settled()
+
+  Calendar { now, supply, bookings, .. } = calendar
+  lines_up_with(entries, rows, bookings, now)
+  prove every i in 0..bookings.size, start: Minute {
+    bookings[i].could_move_to(start, all_bookings(entries), supply, now)
+      == calendar.could_start_at(i, start)
+  }
+}
+
+// Removing an entry that isn't live frees nothing.
+pub proof fn frees_nothing(before: Entries, after: Entries, id: Text, now: Minute) {
+  require after.differs_only_at(before, id) and after.row(id) is none
+  require before.row(id) is some(entry) and not is_live(entry.booking, now)
+  claim add_up_alike(all_bookings(before), all_bookings(after), now)
+
+  lines_up_with(before, after.entries(), all_bookings(after), now)
+}
