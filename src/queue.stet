@@ -3,7 +3,7 @@ part proofs/totals
 
 import server/store
 import ./amount { Amount }
-import ./calendar { Booking, Calendar, fit_at, licenses_booked, machines_booked }
+import ./calendar { Booking, Calendar, fit_at, licenses_booked, machines_booked, moved_in_order }
 import ./entry { Entry }
 import ./minutes { Minute }
 import ./state { EntryIndexes }
@@ -99,4 +99,21 @@ pub spec fn is_same_but_for_booking(a: Entry, b: Entry) -> Bool {
     and owner == b.owner
     and promised_start == b.promised_start
     and ending == b.ending
+}
+
+// Whether the starts in `after` are those that offering capacity in order of acceptance gives.
+// `offered` is the queue as it was, but for the time that was just given back.
+pub spec fn is_in_order(before: Entries, after: Entries, supply: Amount, now: Minute) -> Bool {
+  opaque
+  any rows: List<(Text, Entry)>, offered: List<Booking>, placed: List<Booking> {
+    is_queue(before, rows, now)
+      and has_same_starts(rows, offered)
+      and moved_in_order(offered, placed, supply, now)
+      and lines_up(after, rows, placed, now)
+  }
+}
+
+pub spec fn has_same_starts(rows: [(Text, Entry)], bookings: [Booking]) -> Bool {
+  bookings.size == rows.size
+    and every i in 0..rows.size { bookings[i].start == rows[i].1.booking.start }
 }

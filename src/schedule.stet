@@ -128,7 +128,8 @@ pub data Turn { length: Duration }
 // Offers what's free to the waiting runs for one turn, and stores whether they need another.
 pub fn Schedule.offer_and_save(edit self, edit state: State) {
   proved require queue.is_queue(state.entries, @entries, @calendar.now)
-  proved require @calendar.bookings.size == @entries.size
+  proved require queue.has_same_starts(@entries, @calendar.bookings)
+  claim queue.is_in_order((old state).entries, state.entries, state.supply, @calendar.now)
 
   deadline = Clock.monotonic() + settings.Given<Turn>.get().length
   state.is_offering = not @calendar.pull_forward(deadline)
@@ -142,11 +143,15 @@ pub fn offer_more(edit state: State, clock: Moment) {
 
 // Ends a live entry, and passes what it held on to the waiting runs.
 pub fn end_early(edit state: State, clock: Moment, id: Str, ending: Ending) {
+  claim queue.is_in_order((old state).entries, state.entries, state.supply, (old state).now(clock))
+
   var plan = load(state, clock)
   plan.calendar.release(plan.index_of(id))
+  spec offered = plan.calendar.bookings
   plan.offer_and_save(edit state)
   _ = state.entries.update(id, entry => { entry.ending = ending })
   proof queue.stands_for(plan.calendar, plan.entries, state.entries)
+  prove calendar.moved_in_order(offered, plan.calendar.bookings, state.supply, plan.calendar.now)
 }
 
 pub fn cancel(edit state: State, tx: Tx, id: Str) {

@@ -156,7 +156,7 @@ pub State is saved_state.Stored {
     proved require kept_waits_its_turn
 
     moves_nobody = entries.all_changes(before.entries, (_, was, is_now) => {
-      was is none or is_now?.booking.start == was?.booking.start
+      was is none or is_now is none or is_now?.booking.start == was?.booking.start
     })
 
     kept_moves_nobody =
@@ -194,6 +194,7 @@ pub State is saved_state.Stored {
     // These are only proved, and never run.
     if not tx.skips_proof {
       proved require if before.is_valid() { after.is_valid() }
+      proved require moves_nobody or queue.is_in_order(before.entries, entries, supply, now)
     }
   }
 }
