@@ -4,7 +4,11 @@ import ./entry { Entry, Person }
 
 pub const admin_role = 1
 
-pub fn is_admin(tx: Tx) -> Bool { tx.role >= admin_role }
+pub fn is_admin(tx: Tx) -> Bool {
+  claim if tx.role == 0 { not result }  // That's the role of anyone who signs up.
+
+  tx.role >= admin_role
+}
 
 // The member who is making this change.
 pub fn caller(tx: Tx) -> Person {
@@ -13,4 +17,9 @@ pub fn caller(tx: Tx) -> Person {
 }
 
 // Whether the caller may end this entry, or change its length.
-pub fn may_manage(tx: Tx, entry: Entry) -> Bool { entry.owner.id == tx.user_id or is_admin(tx) }
+pub fn may_manage(tx: Tx, entry: Entry) -> Bool {
+  // The rules and the routes both call this, so only this claim would notice a mistake in it.
+  claim result == (entry.owner.id == tx.user_id or is_admin(tx))
+
+  entry.owner.id == tx.user_id or is_admin(tx)
+}

@@ -130,6 +130,7 @@ pub fn Schedule.offer_and_save(edit self, edit state: State) {
   proved require queue.is_queue(state.entries, @entries, @calendar.now)
   proved require queue.has_same_starts(@entries, @calendar.bookings)
   claim queue.is_in_order((old state).entries, state.entries, state.supply, @calendar.now)
+  claim state.is_offering == not queue.is_settled(state.entries, state.supply, @calendar.now)
 
   deadline = Clock.monotonic() + settings.Given<Turn>.get().length
   state.is_offering = not @calendar.pull_forward(deadline)

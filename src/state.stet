@@ -48,7 +48,12 @@ fn forget(edit state: State, edit tx: Tx, id: Str) {
 
 // The calendar's minute. It doesn't follow a clock that's set back, since a run that has started
 // would then seem to be waiting, and its machines to be free.
-pub fn State.now(self, clock: Moment) -> Minute { max(@last_change, minutes.containing(clock)) }
+pub fn State.now(self, clock: Moment) -> Minute {
+  // The rules and the code both call this, so only this claim would notice a mistake in it.
+  claim result == max(@last_change, clock.seconds().floor_div(60))
+
+  max(@last_change, minutes.containing(clock))
+}
 
 pub fn State.find(self, purpose: Purpose, id: Str) -> Entry? {
   entry = try @entries.get(id)
@@ -195,6 +200,14 @@ pub State is saved_state.Stored {
     if not tx.skips_proof {
       proved require if before.is_valid() { after.is_valid() }
       proved require moves_nobody or queue.is_in_order(before.entries, entries, supply, now)
+      proved require after.last_change == now and now >= before.last_change
+
+      // However long entries are kept, one that holds part of the farm never vanishes.
+      proved require every id: Text {
+        if before.entries.row(id) is some(was) and queue.is_live(was.booking, now) {
+          entries.row(id) is not none
+        }
+      }
     }
   }
 }
