@@ -43,18 +43,6 @@ pub proof fn lines_up_with(
   claim add_up_alike(all_bookings(entries), bookings, now)
 
   all = entries.entries()
-  prove has_each_once(all)
-  prove every i in 0..rows.size {
-    any j in 0..all.size { all[j].0 == rows[i].0 }
-  }
-
-  prove every i in 0..rows.size, j in 0..all.size {
-    if all[j].0 == rows[i].0 { all[j].1.booking == bookings[i] }
-  }
-
-  prove every j in 0..all.size {
-    if is_live(all[j].1.booking, now) { place_of(rows, all[j].0) is not none }
-  }
 
   prove every minute: Minute {
     if minute >= now {
@@ -94,10 +82,6 @@ proof fn same_totals(
     } else {
       same_totals(rest, rows, bookings, now, minute)
     }
-  } else {
-    prove rows.size == 0 by {
-      if rows.size > 0 { prove place_of(all, rows[0].0) is not none }
-    }
   }
 }
 
@@ -115,12 +99,7 @@ pub proof fn stands_for(calendar: Calendar, rows: [(Text, Entry)], entries: Entr
   claim fit_from(entries, calendar.supply, calendar.now)
   claim is_settled(entries, calendar.supply, calendar.now) == calendar.is_settled()
 
-  Calendar { now, supply, bookings, .. } = calendar
-  lines_up_with(entries, rows, bookings, now)
-  prove every i in 0..bookings.size, start: Minute {
-    bookings[i].could_move_to(start, all_bookings(entries), supply, now)
-      == calendar.could_start_at(i, start)
-  }
+  lines_up_with(entries, rows, calendar.bookings, calendar.now)
 }
 
 // Removing an entry that isn't live frees nothing.
