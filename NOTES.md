@@ -11,7 +11,8 @@
   someone else by then, so it has expired and can't be extended. Stopping it is up to the farm.
 - **May a request be turned away while freed capacity is still being offered?** Yes, with a 503, if
   it would take capacity. Serving it would jump the queue, and refusing the finish or cancellation
-  would leave capacity held. It takes a contrived calendar, but someone could build one on purpose.
+  would leave capacity held. It takes a contrived calendar, but someone could build one on purpose,
+  and nothing limits how long its moves take. An administrator can cancel its runs meanwhile.
 - **Who is an engineer?** Anyone who can reach the service and signs up. So the quotas stop
   accidents, and not someone who makes several accounts.
 

@@ -82,27 +82,59 @@ maintenance or a new supply waits up to 5 s too, and gets 503 `still_offering` i
 
 ## What's proved
 
-These are proved of the calendar in memory (src/calendar.stet and src/pull_forward.stet), for every
-call that returns:
+**Of the stored data,** for every route and job, including any that's added later (src/state.stet):
 
-- Booked machines and licenses never exceed the supply at any minute.
-- Nothing that's asked of the calendar makes a booking start later, or moves one that has started.
+- Booked machines and licenses never exceed the supply, in this minute or any later one. So the
+  calendar never turns the stored bookings down as it loads them.
+- No start gets later, and a promised start, a `not_before`, a size or an owner never changes. Only
+  future minutes are rebooked, and an entry that holds part of the farm is never removed.
+- Each entry's `number` is its own, and a new entry's is later than all the others.
+- Starts change only by moves in that order. Each move is made by the first run that can start
+  sooner, and takes it to the first minute that it can.
+- No run could start sooner without moving another or starting before its `not_before`, unless
+  `is_offering` is true. While it is, no entry is added or lengthened, and the supply doesn't shrink.
+- A new entry or an extension moves nobody.
+- Only a run's owner or an administrator ends it or changes its length, and only an administrator
+  changes the supply or the maintenance.
+
+That the bookings fit, that the numbers differ and that no run is left waiting are proved of a new
+store, and of each change to a store of which they're true. Data that an earlier release saved is
+taken to be such a store. The proofs take the library's word for how rows are stored, and for who
+the caller is. A service that refused every request would meet them all, so they say nothing of
+which requests are accepted.
+
+**Of the functions that the routes call,** for every call that returns:
+
+- Loading gives the calendar every entry that holds part of the farm, in order of acceptance. Adding
+  and saving store what the calendar decided, and change no other entry (src/schedule.stet).
 - A new run gets the first future minute at which it fits, and the calendar refuses it only if it's
-  larger than the farm.
-- The step that pulls a run forward is taken only when no run that was accepted before it can move,
-  and goes as far as it can. Once freed capacity has been offered, no run could start sooner without
-  moving another, or starting before its `not_before`.
-- An extension is granted exactly when nobody has booked that capacity, and changes no other booking.
+  larger than the farm. An extension is granted exactly when nobody has booked that capacity
+  (src/calendar.stet).
+- A turn looks at the clock before every move but its first, and makes none once its time is up. It
+  stops short only then, and sets `is_offering` exactly when a run could still move
+  (src/pull_forward.stet, src/schedule.stet).
+- What a waiting run is short of is what it lacks in the minute before its start. It's behind just
+  the bookings that give some of that back as it starts, and there's at least one (src/waits.stet).
 
 ## What's checked at run time
 
-Every change to the stored data is refused unless the bookings fit in the supply, no start gets
-later, only future minutes are rebooked, only a run's owner or an administrator ends it or changes
-its length, and only an administrator changes the supply or the maintenance (src/state.stet).
+Every change is also refused if it breaks one of the rules on stored data above, except that nothing
+looks again at the order of the moves, at whether a run is left waiting, or at whether a removed
+entry is live (only at its age). Each load panics if two live entries have the same number, which
+also covers the one thing that the prover doesn't know of the store: that an index gives a row once.
 
 ## What's only tested
 
-Loading the calendar from the store in order of acceptance, saving it, the passing of time, and what
-the replies say, including what a run is waiting for. The tests compare the whole server with a slow
-model, send requests at the same time, and crash it or fail its disk as it writes. test/run.stet
-fills the built server to its limits on runs and maintenance.
+- That a route passes on what was asked for, rounds its times, applies the quotas and accepts a
+  valid request, and what its reply says. A slow model, with an administrator and three engineers,
+  is compared with every field of the plan and the runs, and with each refusal's status, most codes,
+  `available_minutes` and `earliest_start`.
+- That the turns that are left are taken, and that a turn's time is well short of the second that a
+  change may have. test/staircase.stet cancels a run in a calendar that needs a quarter of a million
+  moves, which takes about a second in all. Nothing limits how many turns a calendar needs.
+- That what was confirmed survives. The tests send requests at the same time, and crash the server
+  or fail its disk as it writes.
+- Signing in, and that no engineer can use another's runs or an administrator's routes, both on an
+  idle farm and where they wait for each other.
+
+test/run.stet fills the built server to its limits on runs and maintenance.
