@@ -89,10 +89,11 @@ maintenance or a new supply waits up to 5 s too, and gets 503 `still_offering` i
 - No start gets later, and a promised start, a `not_before`, a size or an owner never changes. Only
   future minutes are rebooked, and an entry that holds part of the farm is never removed.
 - Each entry's `number` is its own, and a new entry's is later than all the others.
-- Starts change only by moves in that order. Each move is made by the first run that can start
-  sooner, and takes it to the first minute that it can.
+- The start of an entry that holds part of the farm changes only by moves in that order. Each is
+  made by the first run that can start sooner, and takes it to the first minute that it can.
 - No run could start sooner without moving another or starting before its `not_before`, unless
-  `is_offering` is true. While it is, no entry is added or lengthened, and the supply doesn't shrink.
+  `is_offering` is true. Until it's false, no entry is added or lengthened, and the supply doesn't
+  shrink.
 - A new entry or an extension moves nobody.
 - Only a run's owner or an administrator ends it or changes its length, and only an administrator
   changes the supply or the maintenance.

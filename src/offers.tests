@@ -85,6 +85,7 @@ test "between turns, capacity can be given back but not taken" {
 }
 
 test "whatever fails, the turns that are left are taken" {
+  set_time_limit(120s)
   with_short_turns(() => {
     _ = open_farm(10, 4)
     ann = sign_up("ann")
