@@ -54,6 +54,24 @@ test "a new run that comes between turns doesn't jump the queue" {
   })
 }
 
+test "a new run that comes while a cancellation is being saved waits for its turns" {
+  with_short_turns(() => {
+    _ = open_farm(10, 4)
+    (ann, bo) = (sign_up("ann"), sign_up("bo"))
+    row = book_row(ann)
+    set_disk_fault(:slow(100ms))
+    (_, new) = tasks.all(
+      () => ann.post("{row[0]}/cancel", ""),
+      () => {
+        wait(10ms)
+        submit(bo, 10, minutes: 60, not_before: at("10:00"))
+      },
+    )
+
+    expect new.status() == 201 and new.text_at("start") == at("14:00")
+  })
+}
+
 test "between turns, capacity can be given back but not taken" {
   with_short_turns(() => {
     (admin, ann) = (open_farm(10, 4), sign_up("ann"))
