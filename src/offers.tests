@@ -1,5 +1,5 @@
 // With TURN_MS=0 each turn makes one move, so a few runs are enough to need many turns.
-import server/scenarios { TestClient, kill, move_clock, set_disk_fault, start, wait }
+import server/scenarios { Reply, TestClient, kill, move_clock, set_disk_fault, start, wait }
 import ./scenes {
   at, block, extend_by, is_refused, open_farm, path_of, set_supply, sign_up, submit,
 }
@@ -46,11 +46,7 @@ test "a new run that comes between turns doesn't jump the queue" {
     )
 
     expect starts_of(ann, row[1..]) == hours(10, 14)
-    if new.status() == 201 {
-      expect bo.get(path_of(new)).text_at("start") == at("14:00")
-    } else {
-      expect is_refused(new, 503, "still_offering")
-    }
+    expect new.status() == 201 and bo.get(path_of(new)).text_at("start") == at("14:00")
   })
 }
 
@@ -62,13 +58,53 @@ test "a new run that comes while a cancellation is being saved waits for its tur
     set_disk_fault(:slow(100ms))
     (_, new) = tasks.all(
       () => ann.post("{row[0]}/cancel", ""),
-      () => {
-        wait(10ms)
-        submit(bo, 10, minutes: 60, not_before: at("10:00"))
-      },
+      () => after(10ms, () => submit(bo, 10, minutes: 60, not_before: at("10:00"))),
     )
 
     expect new.status() == 201 and new.text_at("start") == at("14:00")
+  })
+}
+
+type Taking = run | extension | maintenance | supply
+
+fn ask_for(taking: Taking, admin: TestClient, running: Str) -> Reply {
+  match taking {
+    :run => submit(admin, machines: 1, minutes: 1)
+    :extension => extend_by(admin, running, 1)
+    :maintenance => block(admin, machines: 1, start: at("20:00"), end: at("21:00"))
+    :supply => set_supply(admin, 10, 3)
+  }
+}
+
+fn after(delay: Duration, call: fn() -> Reply) -> Reply {
+  wait(delay)
+  call()
+}
+
+type Tick = Int where 0 <= it <= 20
+
+test "however requests overlap, none is turned away if the turns end in time" (
+  taking: Taking,
+  asks_at: Tick,
+  cancels_at: Tick,
+) {
+  with_short_turns(() => {
+    (admin, ann) = (open_farm(10, 4), sign_up("ann"))
+    running = path_of(submit(ann, machines: 0, minutes: 600, licenses: 1))
+    row = book_row(ann)
+    move_clock(1m)
+
+    set_disk_fault(:slow(100ms))  // So all the turns take about a second.
+    asker = admin.with_header("idempotency-key", "once")
+    (_, _, reply) = tasks.all(
+      () => ann.post("{row[0]}/cancel", ""),
+      () => after(30ms * cancels_at, () => ann.post("{row[1]}/cancel", "")),
+      () => after(30ms * asks_at, () => ask_for(taking, asker, running)),
+    )
+
+    expect reply.status() == if taking is :run | :maintenance { 201 } else { 200 }
+    expect ask_for(taking, asker, running).body == reply.body
+    expect starts_of(ann, row[2..]) == hours(10, 13)
   })
 }
 
@@ -83,13 +119,9 @@ test "between turns, capacity can be given back but not taken" {
     expect ann.post("{row[0]}/cancel", "").status() == 200
     plan = ann.get("/plan")
     expect plan.json_at("is_offering") == "true" and plan.contains(`"reason":"moving_up"`)
-    for taking in [
-      submit(ann, machines: 1, minutes: 1),
-      extend_by(ann, running, 1),
-      block(admin, machines: 1, start: at("20:00"), end: at("21:00")),
-      set_supply(admin, 10, 3),
-    ] {
-      expect is_refused(taking, 503, "still_offering") and taking.header("retry-after") == "1"
+    for taking in Taking.all {
+      reply = ask_for(taking, admin, running)
+      expect is_refused(reply, 503, "still_offering") and reply.header("retry-after") == "1"
     }
 
     expect ann.post("{running}/finish", "").status() == 200
