@@ -28,9 +28,8 @@ data NewMaintenance is Json {
 }
 
 fn block_out(caller: Staff<Text>, request: Request, new: NewMaintenance) -> Response {
-  offers.wait_for_last_turn()
-  database.write(request, caller, (state, tx) => {
-    offers.check_is_done(state)
+  offers.when_done(() => database.write(request, caller, (state, tx) => {
+    offers.check_is_done(state, edit tx)
     var plan = schedule.load(state, tx.now)
     booking = new.booking(plan.calendar.now)
     if plan.count(:maintenance) >= limits.max_maintenance {
@@ -40,7 +39,7 @@ fn block_out(caller: Staff<Text>, request: Request, new: NewMaintenance) -> Resp
     if not plan.calendar.hold(booking) { return refusal(plan.calendar, booking) }
     id = plan.add(edit state, edit tx, :maintenance, new.reason)
     http.json_of(201, views.maintenance(id, error.found(state.entries.get(id))))
-  })
+  }))
 }
 
 // Covers every minute that the work touches.

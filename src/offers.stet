@@ -3,7 +3,9 @@
 import error
 import settings
 import tasks
+import server/http { Response }
 import server/rules
+import server/saved_state { Tx }
 import ./schedule { Turn }
 import ./state { database, State }
 
@@ -21,9 +23,12 @@ pub fn take_turns() {
   }
 }
 
+// The longest that a request waits for the last turn.
+const max_wait = 5s
+
 // Holds a request until there are no turns left, or it has waited long enough.
 pub fn wait_for_last_turn() {
-  _ = wait_for(is_offering: false, 5s) catch _ { false }
+  _ = wait_for(is_offering: false, max_wait) catch _ { false }
 }
 
 fn wait_for(is_offering: Bool, timeout: Duration) -> Bool {
@@ -36,9 +41,25 @@ fn wait_for(is_offering: Bool, timeout: Duration) -> Bool {
   true
 }
 
+// Makes a write that takes capacity, and tries it again each time that the turns end. Waiting first
+// wouldn't do, since someone may free more between the wait and the write.
+pub fn when_done(write: fn() -> Response fails error.Error) -> Response {
+  deadline = Clock.monotonic() + max_wait
+  loop {
+    return write() catch e {
+      time_left = deadline - Clock.monotonic()
+      if e.code != "still_offering" or time_left <= 0s { fail e }
+      if not wait_for(is_offering: false, time_left) { fail e }
+      continue
+    }
+  }
+}
+
 // Call this in any change that takes capacity, since the waiting runs have the first right to it.
-pub fn check_is_done(state: State) {
+// Make that change inside `when_done`.
+pub fn check_is_done(state: State, edit tx: Tx) {
   if not state.is_offering { return }
+  tx.rollback()  // This lets the request write again.
   busy = error.unavailable("freed capacity is still being offered", code: "still_offering")
   fail error.with_client_message(
     error.with_retry_after(busy, 1s),

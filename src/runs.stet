@@ -36,9 +36,8 @@ data NewRun is Json {
 fn accept(caller: SignedIn<Text>, request: Request, new: NewRun) -> Response {
   need = Amount { machines: new.machines, licenses: new.licenses }
   error.check(need != Amount {}, "A run needs a machine or a license.", code: "needs_nothing")
-  offers.wait_for_last_turn()
-  database.write(request, caller, (state, tx) => {
-    offers.check_is_done(state)
+  offers.when_done(() => database.write(request, caller, (state, tx) => {
+    offers.check_is_done(state, edit tx)
     var plan = schedule.load(state, tx.now)
     now = plan.calendar.now
     not_before = new.not_before.map(asked => minutes.rounded_up(asked.moment())) else now
@@ -53,7 +52,7 @@ fn accept(caller: SignedIn<Text>, request: Request, new: NewRun) -> Response {
       else fail error.conflict("The farm doesn't have that much.", code: "exceeds_supply")
     id = plan.add(edit state, edit tx, :run, new.name)
     http.json_of(201, view(state, id, tx.now))
-  })
+  }))
 }
 
 fn check_quotas(state: State, plan: Schedule, engineer: Str) {
@@ -91,8 +90,7 @@ data Extension is Json { minutes: RunMinutes }
 data ExtensionRefused is Json { error: Text, message: Text, available_minutes: Int }
 
 fn extend(caller: SignedIn<Text>, request: Request, id: Str, asked: Extension) -> Response {
-  offers.wait_for_last_turn()
-  database.write(request, caller, (state, tx) => {
+  offers.when_done(() => database.write(request, caller, (state, tx) => {
     run = run_to_change(state, tx, id)
     check_is_running(run, state.now(tx.now))
     error.check(
@@ -101,7 +99,7 @@ fn extend(caller: SignedIn<Text>, request: Request, id: Str, asked: Extension) -
       code: "too_long",
     )
 
-    offers.check_is_done(state)
+    offers.check_is_done(state, edit tx)
     var plan = schedule.load(state, tx.now)
     index = plan.index_of(id)
     if not plan.calendar.extend(index, asked.minutes) {
@@ -114,7 +112,7 @@ fn extend(caller: SignedIn<Text>, request: Request, id: Str, asked: Extension) -
 
     plan.save(edit state)
     http.json_of(200, view(state, id, tx.now))
-  })
+  }))
 }
 
 fn cancel(caller: SignedIn<Text>, request: Request, id: Str) -> Response {

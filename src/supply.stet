@@ -18,9 +18,8 @@ fn show(_: SignedIn<Text>) -> Amount { database.state().supply }
 data NewSupply is Json { machines: Quantity, licenses: Quantity }
 
 fn set(caller: Staff<Text>, request: Request, new: NewSupply) -> Response {
-  offers.wait_for_last_turn()
-  reply = database.write(request, caller, (state, tx) => {
-    offers.check_is_done(state)
+  reply = offers.when_done(() => database.write(request, caller, (state, tx) => {
+    offers.check_is_done(state, edit tx)
     var plan = schedule.load(state, tx.now)
     if not plan.calendar.set_supply(Amount { machines: new.machines, licenses: new.licenses }) {
       fail error.conflict("More than that is booked already.", code: "capacity_promised")
@@ -28,7 +27,7 @@ fn set(caller: Staff<Text>, request: Request, new: NewSupply) -> Response {
 
     plan.offer_and_save(edit state)
     http.json_of(200, state.supply)
-  })
+  }))
 
   offers.wait_for_last_turn()
   reply
