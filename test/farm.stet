@@ -52,6 +52,19 @@ pub fn set_supply(admin: web.Client, machines: Int, licenses: Int) {
   _ = admin.request("/supply", web.Request { method: "PUT", body: :json(body) })
 }
 
+pub fn book(
+  api: web.Client,
+  machines: Int,
+  licenses: Int,
+  minutes: Int,
+  not_before: Moment,
+) -> Text {
+  new = NewRun { name: "tests", machines, licenses, minutes, not_before }
+  api.post_json<Run>("/runs", json.encode(new)).id
+}
+
+pub fn cancel(api: web.Client, id: Str) { _ = api.post("/runs/{id}/cancel", :empty) }
+
 // The plan's runs, once freed capacity has been offered to them all.
 pub fn settled_runs(api: web.Client) -> List<Run> {
   for _ in 0..300 {

@@ -5,17 +5,10 @@
 // The steps were accepted after the row, and each is a minute shorter than the one before. So once
 // the gate has gone, each step that moves up lets the whole row move up by one minute.
 import exec
-import json
-import web
-import ./farm { NewRun, Run, set_supply, settled_runs, signed_in, start, timed }
+import ./farm { book, cancel, set_supply, settled_runs, signed_in, start, timed }
 
 const row_size = 498
 const step_count = 500
-
-fn book(api: web.Client, machines: Int, licenses: Int, minutes: Int, not_before: Moment) -> Text {
-  new = NewRun { name: "tests", machines, licenses, minutes, not_before }
-  api.post_json<Run>("/runs", json.encode(new)).id
-}
 
 fn main() {
   var server = start()
@@ -32,8 +25,8 @@ fn main() {
   }
 
   for i in 0..step_count { _ = book(engineers[i % 4], 1, 1, 1_000 - i, tonight) }
-  _ = admin.post("/runs/{spacer}/cancel", :empty)
-  timed("the cancellation", () => { _ = admin.post("/runs/{gate}/cancel", :empty) })
+  cancel(admin, spacer)
+  timed("the cancellation", () => cancel(admin, gate))
 
   runs = settled_runs(admin)
   if runs.size != step_count + row_size { panic("a run is lost") }
