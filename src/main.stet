@@ -10,12 +10,17 @@ import server/members
 import server/saved_state
 import ./access
 import ./accounts
+import ./calendar { Calendar }
 import ./maintenance
 import ./offers
 import ./plan
 import ./runs
+import ./schedule { Schedule }
 import ./state { database }
 import ./supply
+
+// Nothing gets around the limit that `offer_and_save` puts on a request's turn.
+claim never uses Calendar.pull_forward except [Schedule.offer_and_save]
 
 fn add_routes(edit router: http.Router<Text>) {
   accounts.add_routes(edit router)

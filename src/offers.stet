@@ -18,7 +18,7 @@ pub fn turn_from_settings() -> Turn {
 pub fn take_turns() {
   while not tasks.is_canceled() {
     if wait_for(is_offering: true, forever) {
-      database.change(rules.no_caller(), (state, tx) => schedule.offer_more(edit state, tx.now))
+      database.change(rules.no_caller(), (state, tx) => schedule.offer_more(edit state, tx))
     }
   }
 }

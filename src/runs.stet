@@ -78,7 +78,7 @@ fn show(_: SignedIn<Text>, request: Request, id: Str) -> RunView {
 fn finish(caller: SignedIn<Text>, request: Request, id: Str) -> Response {
   reply = database.write(request, caller, (state, tx) => {
     check_is_running(run_to_change(state, tx, id), state.now(tx.now))
-    schedule.end_early(edit state, tx.now, id, :finished)
+    schedule.end_early(edit state, tx, id, :finished)
     http.json_of(200, view(state, id, tx.now))
   })
 

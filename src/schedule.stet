@@ -126,30 +126,35 @@ pub fn Schedule.save(self, edit state: State) {
 pub data Turn { length: Duration }
 
 // Offers what's free to the waiting runs for one turn, and stores whether they need another.
-pub fn Schedule.offer_and_save(edit self, edit state: State) {
+pub fn Schedule.offer_and_save(edit self, edit state: State, tx: Tx) {
   proved require queue.is_queue(state.entries, @entries, @calendar.now)
   proved require queue.has_same_starts(@entries, @calendar.bookings)
   claim queue.is_in_order((old state).entries, state.entries, state.supply, @calendar.now)
   claim state.is_offering == not queue.is_settled(state.entries, state.supply, @calendar.now)
+
+  // Changes are made one at a time, and 512 requests may each be waiting up to 30 s to make theirs.
+  claim before Calendar.pull_forward(_, until) {
+    tx.user_id == "" or (last Clock.monotonic() returned time and until <= time + 5ms)
+  }
 
   deadline = Clock.monotonic() + settings.Given<Turn>.get().length
   state.is_offering = not @calendar.pull_forward(deadline)
   @save(edit state)
 }
 
-pub fn offer_more(edit state: State, clock: Moment) {
-  var plan = load(state, clock)
-  plan.offer_and_save(edit state)
+pub fn offer_more(edit state: State, tx: Tx) {
+  var plan = load(state, tx.now)
+  plan.offer_and_save(edit state, tx)
 }
 
 // Ends a live entry, and passes what it held on to the waiting runs.
-pub fn end_early(edit state: State, clock: Moment, id: Str, ending: Ending) {
-  claim queue.is_in_order((old state).entries, state.entries, state.supply, (old state).now(clock))
+pub fn end_early(edit state: State, tx: Tx, id: Str, ending: Ending) {
+  claim queue.is_in_order((old state).entries, state.entries, state.supply, (old state).now(tx.now))
 
-  var plan = load(state, clock)
+  var plan = load(state, tx.now)
   plan.calendar.release(plan.index_of(id))
   spec offered = plan.calendar.bookings
-  plan.offer_and_save(edit state)
+  plan.offer_and_save(edit state, tx)
   _ = state.entries.update(id, entry => { entry.ending = ending })
   proof queue.stands_for(plan.calendar, plan.entries, state.entries)
   prove calendar.moved_in_order(offered, plan.calendar.bookings, state.supply, plan.calendar.now)
@@ -157,5 +162,5 @@ pub fn end_early(edit state: State, clock: Moment, id: Str, ending: Ending) {
 
 pub fn cancel(edit state: State, tx: Tx, id: Str) {
   ending = Ending.canceled(access.caller(tx), state.now(tx.now))
-  end_early(edit state, tx.now, id, ending)
+  end_early(edit state, tx, id, ending)
 }

@@ -25,7 +25,7 @@ fn set(caller: Staff<Text>, request: Request, new: NewSupply) -> Response {
       fail error.conflict("More than that is booked already.", code: "capacity_promised")
     }
 
-    plan.offer_and_save(edit state)
+    plan.offer_and_save(edit state, tx)
     http.json_of(200, state.supply)
   }))
 
