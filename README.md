@@ -74,9 +74,9 @@ A name has up to 200 characters, and a quantity is at most a million. An entry i
 after it ends, and an engineer may have 100,000 on record.
 
 With 1,000 runs, a booking took 2 ms, and the slowest ordinary reshuffle that was tried took 0.25 s.
-A contrived one takes far longer, so one change spends at most `TURN_MS` (250, and at most 500) on
-pulling runs forward. What was given back is saved at once, and the rest of the moves follow in more
-turns, even after a restart. Meanwhile the plan's `is_offering` is true. Finishing and canceling
+A contrived one takes far longer, so a request spends at most 5 ms on pulling runs forward. What was
+given back is saved at once, and the rest of the moves follow in turns of `TURN_MS` (250, and at most
+500), even after a restart. Meanwhile the plan's `is_offering` is true. Finishing and canceling
 still work, and wait up to 5 s for the last turn before they reply. A new run, an extension,
 maintenance or a new supply waits up to 5 s too, and gets 503 `still_offering` if turns are left.
 
@@ -112,8 +112,8 @@ which requests are accepted.
   larger than the farm. An extension is granted exactly when nobody has booked that capacity
   (src/calendar.stet).
 - A turn looks at the clock before every move but its first, and makes none once its time is up. It
-  stops short only then, and sets `is_offering` exactly when a run could still move
-  (src/pull_forward.stet, src/schedule.stet).
+  stops short only then, and sets `is_offering` exactly when a run could still move. A request's
+  turn is given at most 5 ms (src/pull_forward.stet, src/schedule.stet).
 - What a waiting run is short of is what it lacks in the minute before its start. It's behind just
   the bookings that give some of that back as it starts, and there's at least one (src/waits.stet).
 
@@ -132,7 +132,8 @@ also covers the one thing that the prover doesn't know of the store: that an ind
   `available_minutes` and `earliest_start`.
 - That the turns that are left are taken, and that a turn's time is well short of the second that a
   change may have. test/staircase.stet cancels a run in a calendar that needs a quarter of a million
-  moves, which takes about a second in all. Nothing limits how many turns a calendar needs.
+  moves, which takes about a second in all. test/burst.stet cancels 200 runs at once during a far
+  longer reshuffle. Nothing limits how many turns a calendar needs.
 - That what was confirmed survives. The tests send requests at the same time, and crash the server
   or fail its disk as it writes.
 - Signing in, and that no engineer can use another's runs or an administrator's routes, both on an

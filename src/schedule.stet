@@ -125,6 +125,9 @@ pub fn Schedule.save(self, edit state: State) {
 // How long one change may spend on pulling runs forward.
 pub data Turn { length: Duration }
 
+// A request leaves any longer work to the background task, which has no user.
+const max_request_turn = 5ms
+
 // Offers what's free to the waiting runs for one turn, and stores whether they need another.
 pub fn Schedule.offer_and_save(edit self, edit state: State, tx: Tx) {
   proved require queue.is_queue(state.entries, @entries, @calendar.now)
@@ -137,7 +140,8 @@ pub fn Schedule.offer_and_save(edit self, edit state: State, tx: Tx) {
     tx.user_id == "" or (last Clock.monotonic() returned time and until <= time + 5ms)
   }
 
-  deadline = Clock.monotonic() + settings.Given<Turn>.get().length
+  turn = settings.Given<Turn>.get().length
+  deadline = Clock.monotonic() + if tx.user_id == "" { turn } else { min(turn, max_request_turn) }
   state.is_offering = not @calendar.pull_forward(deadline)
   @save(edit state)
 }
