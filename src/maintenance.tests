@@ -66,3 +66,10 @@ test "maintenance that makes no sense is refused" {
     expect is_refused(block(admin, 1, at("10:00"), "9999-12-31T23:59:59Z"), 400, "too_far_ahead")
   })
 }
+
+test "maintenance can't end before it starts, even within one minute" {
+  with_server(() => {
+    reply = block(open_farm(10, 4), 1, "2027-03-01T10:00:40Z", "2027-03-01T10:00:20Z")
+    expect is_refused(reply, 400, "ends_too_soon")
+  })
+}
