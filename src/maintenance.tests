@@ -73,3 +73,19 @@ test "maintenance can't end before it starts, even within one minute" {
     expect is_refused(reply, 400, "ends_too_soon")
   })
 }
+
+type Second = Int where 0 <= it <= 240
+
+test "maintenance is any span from the next minute on, and holds just the minutes that it touches" (
+  from: Second,
+  until: Second,
+) {
+  (start, end) = (Timestamp.of(Moment.from_seconds(from)), Timestamp.of(Moment.from_seconds(until)))
+  asked = NewMaintenance { reason: "fans", machines: 1, licenses: 0, start, end }
+  if 60 <= from < until {
+    booking = asked.booking(now: 0)
+    expect booking.start == from / 60 and booking.end - 1 == (until - 1) / 60
+  } else {
+    expect asked.booking(now: 0) fails error.Error { status: 400, .. }
+  }
+}
