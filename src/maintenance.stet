@@ -45,11 +45,12 @@ fn block_out(caller: Staff<Text>, request: Request, new: NewMaintenance) -> Resp
 // Covers every minute that the work touches.
 fn NewMaintenance.booking(self, now: Minute) -> Booking {
   need = Amount { machines: @machines, licenses: @licenses }
-  start = @start.map(asked => minutes.containing(asked.moment())) else now + 1
-  end = minutes.rounded_up(@end.moment())
+  from = @start.map(asked => asked.moment()) else minutes.start_of(now + 1)
+  until = @end.moment()
+  (start, end) = (minutes.containing(from), minutes.rounded_up(until))
   error.check(need != Amount {}, "It needs a machine or a license.", code: "needs_nothing")
   error.check(start > now, "It can't start before the next minute.", code: "too_soon")
-  error.check(end > start, "It has to end after it starts.", code: "ends_too_soon")
+  error.check(until > from, "It has to end after it starts.", code: "ends_too_soon")
   error.check(
     end <= now + limits.max_minutes_ahead,
     "It ends over a year away.",
