@@ -26,6 +26,8 @@
 5. Once my run has started it isn't moved, and only I or an administrator can cut it short.
 6. What the service has confirmed survives a crash.
 7. A finish or a cancellation is never refused for how many runs it would move.
+8. My run loses minutes only if it says that it was finished or canceled. Then all its future ones
+   are freed, and it stays ended.
 
 ## Other rules
 - A run that was pulled forward is never pushed back, not even within its promise.

@@ -95,6 +95,8 @@ maintenance or a new supply waits up to 5 s too, and gets 503 `still_offering` i
   `is_offering` is true. Until it's false, no entry is added or lengthened, and the supply doesn't
   shrink.
 - A new entry or an extension moves nobody.
+- An entry gets shorter only in the change that marks it finished or canceled, even for an
+  administrator. It then holds no future minute, and its length and that mark never change again.
 - Only a run's owner or an administrator ends it or changes its length, and only an administrator
   changes the supply or the maintenance.
 
@@ -107,7 +109,8 @@ which requests are accepted.
 **Of the functions that the routes call,** for every call that returns:
 
 - Loading gives the calendar every entry that holds part of the farm, in order of acceptance. Adding
-  and saving store what the calendar decided, and change no other entry (src/schedule.stet).
+  and saving store what the calendar decided, and change no other entry. Ending an entry marks it,
+  and ends or shortens no other (src/schedule.stet).
 - A new run gets the first future minute at which it fits, and the calendar refuses it only if it's
   larger than the farm. An extension is granted exactly when nobody has booked that capacity
   (src/calendar.stet).

@@ -155,6 +155,22 @@ pub fn offer_more(edit state: State, tx: Tx) {
 pub fn end_early(edit state: State, tx: Tx, id: Str, ending: Ending) {
   claim queue.is_in_order((old state).entries, state.entries, state.supply, (old state).now(tx.now))
 
+  // It ends this entry, which keeps no future minute. No other is ended or shortened.
+  claim every key: Text {
+    match ((old state).entries.row(key), state.entries.row(key)) {
+      (some(was), some(is_now)) => is_now.number == was.number
+        and if key == id {
+          is_now.ending == some(ending)
+            and (is_now.booking.end == is_now.booking.start
+              or is_now.booking.end - 1 <= (old state).now(tx.now))
+        } else {
+          is_now.ending == was.ending
+            and is_now.booking.end - is_now.booking.start == was.booking.end - was.booking.start
+        }
+      (was, is_now) => was is none and is_now is none
+    }
+  }
+
   var plan = load(state, tx.now)
   plan.calendar.release(plan.index_of(id))
   spec offered = plan.calendar.bookings

@@ -113,6 +113,17 @@ fn changes_only_future(old_booking: Booking?, is_now: Booking, now: Minute) -> B
     and (is_now.end == was.end or min(is_now.end, was.end) > now)
 }
 
+// An entry loses minutes only by being ended. That happens once, and frees all its future ones.
+fn ends_properly(was: Entry, is_now: Entry, now: Minute) -> Bool {
+  if was.ending is not none {
+    is_now.ending == was.ending and is_now.booking.length() == was.booking.length()
+  } else if is_now.ending is not none {
+    is_now.booking.length() == 0 or is_now.booking.end - 1 <= now
+  } else {
+    is_now.booking.length() >= was.booking.length()
+  }
+}
+
 fn takes_capacity(old_entry: Entry?, new_entry: Entry?) -> Bool {
   is_now = new_entry else return false
   was = old_entry else return true
@@ -185,6 +196,16 @@ pub State is saved_state.Stored {
 
     kept_only_owner_resizes = tx.keeps_rule("others can only move a run", only_owner_resizes)
     proved require kept_only_owner_resizes
+
+    all_end_properly = entries.all_changes(before.entries, (_, old_entry, new_entry) => {
+      was = old_entry else return true
+      is_now = new_entry else return true
+      ends_properly(was, is_now, now)
+    })
+
+    kept_end_properly =
+      tx.keeps_rule("an entry is cut short just when it's ended", all_end_properly)
+    proved require kept_end_properly
 
     is_admin = access.is_admin(tx)
     kept_supply =

@@ -94,13 +94,20 @@ fn set_end(edit state: State, end: Minute) {
   _ = state.entries.update("a", run => run.booking.end = end)
 }
 
+fn finish_at(edit run: Entry, end: Minute) {
+  run.booking.end = end
+  run.ending = :finished
+}
+
 test "nobody takes capacity that's still being offered" {
   is_offering = each(false, true)
   run = run_of("bo", 4, 20, 30)
   expect is_allowed("bo", state => accept(edit state, run), 0, is_offering) != is_offering
   expect is_allowed("ann", state => set_end(edit state, 21), 0, is_offering) != is_offering
   expect is_allowed("root", state => state.supply.licenses = 1, 0, is_offering) != is_offering
-  expect is_allowed("ann", state => set_end(edit state, 19), 0, is_offering)
+  expect is_allowed("ann", state => {
+    _ = state.entries.update("a", it => finish_at(edit it, 19))
+  }, 18, is_offering)
 }
 
 test "a new entry or an extension moves nobody" {
@@ -114,16 +121,35 @@ test "a new entry or an extension moves nobody" {
 test "only future minutes change" {
   expect may_edit_run("bo", run => move_to(edit run, 5), now: 4)
   expect not may_edit_run("bo", run => move_to(edit run, 5), now: 5)
-  expect may_edit_run("ann", run => run.booking.end = 15, now: 14)
-  expect not may_edit_run("ann", run => run.booking.end = 15, now: 15)
+  expect may_edit_run("ann", run => finish_at(edit run, 15), now: 14)
+  expect not may_edit_run("ann", run => finish_at(edit run, 15), now: 15)
   expect not is_allowed("bo", state => accept(edit state, run_of("bo", 1, 0, 5)))
 }
 
 test "others can only move a run" {
-  expect may_edit_run(each("ann", "root"), run => run.booking.end = 15)
-  expect not may_edit_run("bo", run => run.booking.end = 15)
-  expect not may_edit_run("bo", run => run.ending = :finished)
+  expect may_edit_run(each("ann", "root"), run => finish_at(edit run, 15), now: 14)
+  expect not may_edit_run("bo", run => finish_at(edit run, 15), now: 14)
+  expect not may_edit_run("bo", run => run.ending = :finished, now: 19)
+  expect not may_edit_run("bo", run => run.booking.end = 21)
   expect not is_allowed("bo", state => accept(edit state, run_of("ann", 1, 30, 35)))
+}
+
+test "an entry is cut short just when it's ended, even by an administrator" {
+  expect may_edit_run("root", run => finish_at(edit run, 15), now: 14)
+  expect not may_edit_run("root", run => finish_at(edit run, each(16, 20)), now: 14)
+  expect not may_edit_run("root", run => run.booking.end = each(10, 15))
+}
+
+test "an entry that has been ended stays as it is" {
+  var ended = run_of("ann", 4, 10, 20)
+  finish_at(edit ended, 15)
+  expect ends_properly(ended, ended, 14)
+  expect not ends_properly(ended, Entry { ..ended, ending: none }, 14)
+  expect not ends_properly(
+    ended,
+    Entry { ..ended, booking: Booking { ..ended.booking, end: 16 } },
+    14,
+  )
 }
 
 fn add_maintenance(edit state: State, owner: Str) {
