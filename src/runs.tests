@@ -68,6 +68,19 @@ test "a clock that's set back doesn't free a running job's machines" {
   })
 }
 
+test "nor does it if nothing has been changed since the job started" {
+  with_server(() => {
+    _ = open_farm(10, 4)
+    ann = sign_up("ann")
+    run = path_of(submit(ann, machines: 10, minutes: 30, not_before: at("09:10")))
+    wait(12m)
+    expect ann.get(run).text_at("status") == "running"
+    move_clock(-5m)
+    expect submit(ann, machines: 10, minutes: 2).text_at("start") == at("09:40")
+    expect ann.get(run).text_at("status") == "running"
+  })
+}
+
 test "engineers who ask at the same time get different slots" {
   with_server(() => {
     _ = open_farm(10, 4)
