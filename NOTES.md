@@ -40,6 +40,6 @@
   stays in the plan until then. One that's canceled before it starts has its `end` at its `start`.
 - An administrator may also finish or extend anyone's run.
 - A new farm has a supply of zero. A change of supply applies at once, and has no end date.
-- The calendar's time never goes back past its last change. If the machine's clock is set back, the
-  calendar stands still until the clock catches up, so don't run it with a clock that's far ahead.
+- The calendar saves each minute as it begins, and never goes back past the last that it saved. If
+  the machine's clock is set back, the calendar stands still until the clock catches up.
 - There's no route that deletes an account or changes a password.

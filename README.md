@@ -139,6 +139,7 @@ also covers the one thing that the prover doesn't know of the store: that an ind
   longer reshuffle. Nothing limits how many turns a calendar needs.
 - That what was confirmed survives. The tests send requests at the same time, and crash the server
   or fail its disk as it writes.
+- That each minute is saved, so that a clock that's set back doesn't undo a start or an end.
 - Signing in, and that no engineer can use another's runs or an administrator's routes, both on an
   idle farm and where they wait for each other.
 

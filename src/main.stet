@@ -28,6 +28,7 @@ fn add_routes(edit router: http.Router<Text>) {
   plan.add_routes(edit router)
   runs.add_routes(edit router)
   supply.add_routes(edit router)
+  router.background(() => state.keep_time())
   router.background(() => state.forget_old_entries())
   router.background(() => offers.take_turns())
   router.health("/healthz", () => true)

@@ -1,5 +1,7 @@
 // The stored data, and the rules that every change to it has to pass.
+import clock { sleep_until }
 import server/jobs
+import server/rules { no_caller }
 import server/saved_state { Tx }
 import server/store
 import ./access
@@ -53,6 +55,14 @@ pub fn State.now(self, clock: Moment) -> Minute {
   claim result == max(@last_change, clock.seconds().floor_div(60))
 
   max(@last_change, minutes.containing(clock))
+}
+
+// Saves each minute as it begins, since runs start and expire without any other change. Runs until
+// the server stops.
+pub fn keep_time() {
+  while sleep_until(minutes.start_of(database.state().last_change + 1)) is :woke {
+    database.change(no_caller(), (state, tx) => state.last_change = state.now(tx.now))
+  }
 }
 
 pub fn State.find(self, purpose: Purpose, id: Str) -> Entry? {
