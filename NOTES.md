@@ -9,12 +9,24 @@
   who canceled it.
 - **What happens to a job that passes its end without an extension?** Its capacity may belong to
   someone else by then, so it has expired and can't be extended. Stopping it is up to the farm.
+  That's so even on an idle farm, so a job has to ask before its end. The alternative is a few
+  minutes' grace, in which it can be extended if nobody has booked that capacity.
 - **May a request be turned away while freed capacity is still being offered?** Yes, with a 503, if
   it would take capacity. Serving it would jump the queue, and refusing the finish or cancellation
-  would leave capacity held. It takes a contrived calendar, but someone could build one on purpose,
-  and nothing limits how long its moves take. An administrator can cancel its runs meanwhile.
+  would leave capacity held. It takes a contrived calendar, or hundreds of cancellations at once.
+  Nothing limits how long the moves take: about 40 s for a calendar like test/burst.stet's, which
+  three accounts can build. A run that needs an extension in that time expires. An administrator can
+  cancel the runs meanwhile. The alternative is to offer capacity in one pass down the queue, which
+  would sometimes leave an earlier run waiting for room that a later one gets.
 - **Who is an engineer?** Anyone who can reach the service and signs up. So the quotas stop
-  accidents, and not someone who makes several accounts.
+  accidents, and not someone who makes several accounts. An administrator can't shut an account out.
+  The alternative is that administrators add the accounts.
+- **How much of the farm may one engineer book?** All of it, for 20 years: 250 runs of 30 days. Others
+  are then promised starts after that, and maintenance is refused until an administrator cancels
+  them. The alternative is a limit on how far ahead a run may end, or on one engineer's share.
+- **What if the machine's clock is far ahead, and is then corrected?** The runs that it passed have
+  expired, and the calendar stands still until that time really comes. Only restoring a backup undoes
+  that. The alternative is a way for an administrator to set the calendar back.
 
 ## Rules that must always hold
 1. My run never starts later than I was promised, whatever anyone else asks for.

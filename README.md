@@ -43,8 +43,8 @@ an `idempotency-key` header is done only once.
 | `GET /plan` | member | | The runs and maintenance from now on, and how much is `booked` when |
 | `POST /runs` | member | `name`, `machines`, `licenses`, `minutes`, `not_before`? | Promises a start |
 | `GET /runs/:id` | member | | One run |
-| `POST /runs/:id/finish` | owner | | Gives back the rest of a running run's time |
-| `POST /runs/:id/extend` | owner | `minutes` | Adds them all to a running run, or refuses with the `available_minutes` |
+| `POST /runs/:id/finish` | owner, admin | | Gives back the rest of a running run's time |
+| `POST /runs/:id/extend` | owner, admin | `minutes` | Adds them all to a running run, or refuses with the `available_minutes` |
 | `POST /runs/:id/cancel` | owner, admin | | Ends a waiting or running run |
 | `POST /maintenance` | admin | `reason`, `machines`, `licenses`, `start`?, `end` | Blocks them out, or refuses with the `earliest_start` that would fit |
 | `DELETE /maintenance/:id` | admin | | Calls it off, or ends it early |
