@@ -1,20 +1,45 @@
-// Machines and licenses, which are always booked and counted together.
+// An amount of each pool. A booking holds all of its pools together, but each is counted apart.
 import json { Json }
 
 // How many of one resource a request may name.
 pub type Quantity = Int where 0 <= it <= 1_000_000
 
+pub type Pool = machines | licenses
+
 pub data Amount { machines: Int = 0, licenses: Int = 0 }
 pub Amount is Json
 
-pub fn Amount.plus(self, other: Amount) -> Amount {
-  Amount { machines: @machines + other.machines, licenses: @licenses + other.licenses }
+pub fn Amount.count(self, pool: Pool) -> Int {
+  match pool {
+    :machines => @machines
+    :licenses => @licenses
+  }
 }
 
-pub fn Amount.minus(self, other: Amount) -> Amount {
-  Amount { machines: @machines - other.machines, licenses: @licenses - other.licenses }
+// The pools that an amount names are numbered, so that a loop can visit them without allocating.
+pub fn Amount.pool_count(self) -> Int { 2 }
+
+// One of those pools, and the amount's count of it.
+pub fn Amount.part(self, index: Int) -> (Pool, Int) {
+  require 0 <= index < @pool_count()
+
+  if index == 0 { (:machines, @machines) } else { (:licenses, @licenses) }
 }
 
 pub fn Amount.fits_in(self, limit: Amount) -> Bool {
+  claim result == every pool: Pool { @count(pool) <= limit.count(pool) }
+
   @machines <= limit.machines and @licenses <= limit.licenses
+}
+
+// Whether there's a pool that both have some of.
+pub fn Amount.overlaps(self, other: Amount) -> Bool {
+  claim result == any pool: Pool { @count(pool) > 0 and other.count(pool) > 0 }
+
+  (@machines > 0 and other.machines > 0) or (@licenses > 0 and other.licenses > 0)
+}
+
+// Gives each pool that it names a new count.
+pub fn Amount.recounted(self, new_count: fn(Pool) -> Int) -> Amount {
+  Amount { machines: new_count(:machines), licenses: new_count(:licenses) }
 }

@@ -4,9 +4,9 @@
 // effect from the next one, so a run gets every one of its minutes in full.
 part pull_forward
 
-import ./amount { Amount }
+import ./amount { Amount, Pool }
 import ./minutes { Minute }
-import ./usage { Gap, Usage }
+import ./usage { Search, Usage }
 
 // `need` is held for the minutes `start..end`, and `start` may be moved as early as `not_before`.
 pub data Booking { need: Amount, not_before: Minute, start: Minute, end: Minute }
@@ -22,14 +22,10 @@ pub type Calendar {
   pub readonly bookings: List<Booking>,  // In the order that they were accepted.
   pub readonly usage: Usage,
 }
-  // Booked machines and licenses never exceed the supply at any minute.
-  claim every minute: Minute {
-    machines_booked(@bookings, minute) <= @supply.machines
-      and licenses_booked(@bookings, minute) <= @supply.licenses
-  }
-  claim every minute: Minute {
-    @usage.at(minute).machines == machines_booked(@bookings, minute)
-      and @usage.at(minute).licenses == licenses_booked(@bookings, minute)
+  // What's booked of a pool never exceeds the supply of it at any minute.
+  claim every pool: Pool, minute: Minute { booked(@bookings, pool, minute) <= @supply.count(pool) }
+  claim every pool: Pool, minute: Minute {
+    @usage.at(pool, minute) == booked(@bookings, pool, minute)
   }
   // Whatever is asked of the calendar, no booking is lost or starts later than it would have.
   claim every method {
@@ -43,17 +39,12 @@ pub type Calendar {
     }
   }
 
-pub spec fn machines_booked(bookings: [Booking], minute: Minute) -> Int {
-  bookings.sum(each => if each.start <= minute < each.end { each.need.machines } else { 0 })
-}
-
-pub spec fn licenses_booked(bookings: [Booking], minute: Minute) -> Int {
-  bookings.sum(each => if each.start <= minute < each.end { each.need.licenses } else { 0 })
+pub spec fn booked(bookings: [Booking], pool: Pool, minute: Minute) -> Int {
+  bookings.sum(each => if each.start <= minute < each.end { each.need.count(pool) } else { 0 })
 }
 
 pub spec fn fit_at(bookings: [Booking], supply: Amount, minute: Minute) -> Bool {
-  machines_booked(bookings, minute) <= supply.machines
-    and licenses_booked(bookings, minute) <= supply.licenses
+  every pool: Pool { booked(bookings, pool, minute) <= supply.count(pool) }
 }
 
 // Whether these bookings leave `need` free at every minute of `from..until`.
@@ -64,10 +55,9 @@ pub spec fn leave_room(
   from: Minute,
   until: Int,
 ) -> Bool {
-  every minute: Minute {
+  every pool: Pool, minute: Minute {
     if from <= minute < until {
-      machines_booked(bookings, minute) + need.machines <= supply.machines
-        and licenses_booked(bookings, minute) + need.licenses <= supply.licenses
+      booked(bookings, pool, minute) + need.count(pool) <= supply.count(pool)
     }
   }
 }
@@ -89,12 +79,10 @@ pub fn Calendar.of(now: Minute, supply: Amount, bookings: [Booking]) -> Calendar
     invariant calendar.bookings == bookings[..i]
 
     if not calendar.hold(booking) {
-      prove every minute: Minute {
+      prove every pool: Pool, minute: Minute {
         if booking.covers(minute) {
-          machines_booked(calendar.bookings, minute) + booking.need.machines
-              <= machines_booked(bookings, minute)
-            and licenses_booked(calendar.bookings, minute) + booking.need.licenses
-              <= licenses_booked(bookings, minute)
+          booked(calendar.bookings, pool, minute) + booking.need.count(pool)
+            <= booked(bookings, pool, minute)
         }
       }
 
@@ -112,8 +100,10 @@ pub fn Calendar.hold(edit self, booking: Booking) -> Bool {
   claim @now == old @now and @supply == old @supply
   claim if (old self).is_settled() and booking.not_before == booking.start { @is_settled() }
 
-  limit = @supply.minus(booking.need)
-  if @usage.first_over(limit, booking.start, booking.end) is not none { return false }
+  if @usage.first_short(booking.need, @supply, booking.start, booking.end) is not none {
+    return false
+  }
+
   @usage.add(booking.need, booking.start, booking.end)
   @bookings.push(booking)
   true
@@ -123,7 +113,7 @@ pub fn Calendar.hold(edit self, booking: Booking) -> Bool {
 // `length` minutes. Returns none if it's more than the whole farm.
 pub fn Calendar.first_opening(self, need: Amount, length: Int, not_before: Minute) -> Minute? {
   require length > 0
-  claim (result is none) == (need.machines > @supply.machines or need.licenses > @supply.licenses)
+  claim (result is none) == any pool: Pool { need.count(pool) > @supply.count(pool) }
   claim if result is some(start) {
     start > @now and start >= not_before and @has_room(need, start, start + length)
   }
@@ -135,8 +125,8 @@ pub fn Calendar.first_opening(self, need: Amount, length: Int, not_before: Minut
   }
 
   if not need.fits_in(@supply) { return none }
-  gap = Gap { limit: @supply.minus(need), length }
-  @usage.first_gap(gap, max(not_before, @now + 1), minutes.end_of_time)
+  search = Search { need, supply: @supply, length }
+  @usage.first_gap(search, max(not_before, @now + 1), minutes.end_of_time)
     else panic("the farm is idle after its last booking")
 }
 
@@ -165,15 +155,17 @@ pub fn Calendar.book(edit self, need: Amount, length: Int, not_before: Minute) -
 // Returns false, and changes nothing, if more than `supply` is booked at some minute.
 pub fn Calendar.set_supply(edit self, supply: Amount) -> Bool {
   require supply.machines >= 0 and supply.licenses >= 0
-  claim result == every minute: Minute {
-    machines_booked(old @bookings, minute) <= supply.machines
-      and licenses_booked(old @bookings, minute) <= supply.licenses
-  }
-
+  claim result == every minute: Minute { fit_at(old @bookings, supply, minute) }
   claim @supply == if result { supply } else { old @supply }
   claim @now == old @now and @bookings == old @bookings
 
-  if @usage.first_over(supply, minutes.earliest, minutes.end_of_time) is not none { return false }
+  for index in 0..@supply.pool_count() {
+    (pool, _) = @supply.part(index)
+    over =
+      @usage.timeline(pool).first_over(supply.count(pool), minutes.earliest, minutes.end_of_time)
+    if over is not none { return false }
+  }
+
   @supply = supply
   true
 }
@@ -187,7 +179,7 @@ pub fn Calendar.release(edit self, index: Int) {
 
   was = @bookings[index]
   kept = was.cut_short(@now)
-  @usage.add(Amount {}.minus(was.need), kept.end, was.end)
+  @usage.subtract(was.need, kept.end, was.end)
   @bookings[index] = kept
 }
 
@@ -206,7 +198,7 @@ pub fn Calendar.spare_minutes(self, index: Int, wanted: Int) -> Int {
   claim result == wanted or not @has_room(booking.need, booking.end, booking.end + result + 1)
 
   Booking { need, end, .. } = @bookings[index]
-  crowded = @usage.first_over(@supply.minus(need), end, end + wanted) else return wanted
+  crowded = @usage.first_short(need, @supply, end, end + wanted) else return wanted
   crowded - end
 }
 

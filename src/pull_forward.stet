@@ -100,8 +100,12 @@ data Span { from: Minute, until: Minute }
 const no_minutes = Span { from: minutes.end_of_time, until: minutes.earliest }
 const all_minutes = Span { from: minutes.earliest, until: minutes.end_of_time }
 
-// The minutes that a run has moved out of. None of them has more than `room` to spare.
-data Freed { from: Minute, until: Minute, room: Amount }
+// The minutes that a run has moved out of. None of them has more than this to spare.
+data Freed { from: Minute, until: Minute, machines: Int, licenses: Int }
+
+fn Freed.may_have_room(self, need: Amount) -> Bool {
+  need.machines <= @machines and need.licenses <= @licenses
+}
 
 // A run that moves frees its old minutes in turn, and those have to be offered in order too. So
 // after each move this goes back to the first run that may gain. To keep that cheap, it remembers
@@ -173,13 +177,14 @@ fn Calendar.sooner_start(self, index: Int, among: Span) -> Minute? {
   from = max(among.from, max(@now + 1, booking.not_before))
   before = min(among.until, booking.start)
   if from >= before or booking.length() == 0 { return none }
-  gap = Gap {
-    limit: @supply.minus(booking.need),
+  search = Search {
+    need: booking.need,
+    supply: @supply,
     length: booking.length(),
     held_from: booking.start,
   }
 
-  @usage.first_gap(gap, from, before)
+  @usage.first_gap(search, from, before)
 }
 
 // Moves a booking, and returns the minutes that it has left. Nothing else changes a start.
@@ -204,17 +209,22 @@ fn Calendar.move_up(edit self, index: Int, start: Minute) -> Freed {
 
   was = @bookings[index]
   moved = Booking { ..was, start, end: start + was.length() }
-  @usage.add(Amount {}.minus(was.need), was.start, was.end)
+  @usage.subtract(was.need, was.start, was.end)
   @usage.add(was.need, moved.start, moved.end)
   @bookings[index] = moved
   from = max(was.start, moved.end)
-  Freed { from, until: was.end, room: @supply.minus(@usage.least(from, was.end)) }
+  Freed {
+    from,
+    until: was.end,
+    machines: @supply.machines - @usage.timeline(:machines).least(from, was.end),
+    licenses: @supply.licenses - @usage.timeline(:licenses).least(from, was.end),
+  }
 }
 
 // Whether a booking might newly take one of the freed minutes if it moved up to `start`.
 spec fn would_use(booking: Booking, start: Minute, freed: Freed) -> Bool {
   freed.from < booking.start
-    and booking.need.fits_in(freed.room)
+    and freed.may_have_room(booking.need)
     and freed.from - (booking.end - booking.start) < start < freed.until
 }
 
@@ -231,7 +241,7 @@ fn mark_untried(edit untried: List<Span>, bookings: [Booking], freed: Freed) -> 
 
   var first = bookings.size
   for i, booking in bookings {
-    if booking.start <= freed.from or not booking.need.fits_in(freed.room) { continue }
+    if booking.start <= freed.from or not freed.may_have_room(booking.need) { continue }
     first = min(first, i)
     untried[i] = Span {
       from: min(untried[i].from, freed.from - booking.length() + 1),

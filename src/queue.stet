@@ -2,8 +2,8 @@
 part proofs/totals
 
 import server/store
-import ./amount { Amount }
-import ./calendar { Booking, Calendar, fit_at, licenses_booked, machines_booked, moved_in_order }
+import ./amount { Amount, Pool }
+import ./calendar { Booking, Calendar, booked, fit_at, moved_in_order }
 import ./entry { Entry }
 import ./minutes { Minute }
 import ./state { EntryIndexes }

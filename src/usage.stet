@@ -1,251 +1,142 @@
-// How much of the farm is in use at each minute. It's kept as the minutes at which that changes, so
-// its size depends on the number of bookings and not on how far ahead they reach.
-import ./amount { Amount }
+// How much of each pool is in use at each minute. Each has a timeline of its own, so a booking or a
+// search only looks at the pools that it needs.
+import ./amount { Amount, Pool }
 import ./minutes { Minute }
+import ./timeline { Gap, Timeline }
 
-// `used` is in use from this minute until the next step begins.
-pub data Step { from: Minute, used: Amount }
-
-pub type Usage { pub readonly steps: List<Step> }
-  claim @steps.size > 0 and @steps[0].from == minutes.earliest
-  claim every i in 0..@steps.size, j in 0..@steps.size {
-    if i < j { @steps[i].from < @steps[j].from }
-  }
-
-// What's in use at a minute.
-pub spec fn Usage.at(self, minute: Minute) -> Amount { used_at(@steps, minute) }
-
-spec fn used_at(steps: [Step], minute: Minute) -> Amount {
-  last = steps.last() else return Amount {}
-  if last.from <= minute { last.used } else { used_at(steps[..steps.size - 1], minute) }
-}
-
-// Whether the usage is within `limit` at every minute of `from..until`.
-pub spec fn Usage.stays_within(self, limit: Amount, from: Minute, until: Int) -> Bool {
-  every minute: Minute {
-    if from <= minute < until { @at(minute).fits_in(limit) }
-  }
-}
-
-spec fn is_in_order(steps: [Step]) -> Bool {
-  every i in 0..steps.size, j in 0..steps.size {
-    if i < j { steps[i].from < steps[j].from }
-  }
-}
-
-spec fn is_in_step(steps: [Step], index: Int, minute: Minute) -> Bool {
-  0 <= index < steps.size
-    and steps[index].from <= minute
-    and (index + 1 == steps.size or minute < steps[index + 1].from)
-}
-
-// A step gives the usage of each of its minutes.
-proof fn step_gives_usage(steps: [Step], index: Int, minute: Minute) {
-  require is_in_order(steps), is_in_step(steps, index, minute)
-  claim used_at(steps, minute) == steps[index].used
-
-  if index + 1 < steps.size { step_gives_usage(steps[..steps.size - 1], index, minute) }
-}
-
-// The step that a minute is in.
-spec fn step_of(steps: [Step], minute: Minute) -> Int {
-  claim if steps.size > 0 and steps[0].from <= minute {
-    is_in_step(steps, result, minute) and used_at(steps, minute) == steps[result].used
-  }
-
-  last = steps.last() else return 0
-  if last.from <= minute { steps.size - 1 } else { step_of(steps[..steps.size - 1], minute) }
-}
+pub type Usage { machines: Timeline, licenses: Timeline }
 
 pub fn Usage.new() -> Usage {
-  claim every minute: Minute { result.at(minute) == Amount {} }
+  claim every pool: Pool, minute: Minute { result.at(pool, minute) == 0 }
 
-  Usage { steps: [Step { from: minutes.earliest, used: Amount {} }] }
+  Usage { machines: Timeline(), licenses: Timeline() }
 }
 
-fn Usage.index_of(self, minute: Minute) -> Int {
-  claim is_in_step(@steps, result, minute)
-
-  @steps.partition_point(step => step.from <= minute) - 1
+pub fn Usage.timeline(self, pool: Pool) -> read Timeline {
+  match pool {
+    :machines => @machines
+    :licenses => @licenses
+  }
 }
 
-pub fn Usage.used(self, minute: Minute) -> Amount {
-  claim result == @at(minute)
+pub spec fn Usage.at(self, pool: Pool, minute: Minute) -> Int { @timeline(pool).at(minute) }
 
-  index = @index_of(minute)
-  proof step_gives_usage(@steps, index, minute)
-  @steps[index].used
+// Adds `need` to each minute of `from..until`.
+pub fn Usage.add(edit self, need: Amount, from: Minute, until: Minute) {
+  claim every pool: Pool, minute: Minute {
+    @at(pool, minute)
+      == (old self).at(pool, minute) + if from <= minute < until { need.count(pool) } else { 0 }
+  }
+
+  for index in 0..need.pool_count() {
+    (pool, count) = need.part(index)
+    @add_to(pool, count, from, until)
+  }
 }
 
-// The steps from this minute on, of which the first begins at it.
-pub fn Usage.steps_from(self, minute: Minute) -> List<Step> {
-  var steps = copy @steps[@index_of(minute)..]
-  steps[0].from = minute
-  steps
+// Takes `need` from each minute of `from..until`.
+pub fn Usage.subtract(edit self, need: Amount, from: Minute, until: Minute) {
+  claim every pool: Pool, minute: Minute {
+    @at(pool, minute)
+      == (old self).at(pool, minute) - if from <= minute < until { need.count(pool) } else { 0 }
+  }
+
+  for index in 0..need.pool_count() {
+    (pool, count) = need.part(index)
+    @add_to(pool, -count, from, until)
+  }
 }
 
-// Adds `change`, which may be negative, to each minute of `from..until`.
-pub fn Usage.add(edit self, change: Amount, from: Minute, until: Minute) {
-  claim every minute: Minute {
-    if from <= minute < until {
-      @at(minute).machines == (old self).at(minute).machines + change.machines
-        and @at(minute).licenses == (old self).at(minute).licenses + change.licenses
-    } else {
-      @at(minute) == (old self).at(minute)
+fn Usage.add_to(edit self, pool: Pool, change: Int, from: Minute, until: Minute) {
+  claim every other: Pool, minute: Minute {
+    @at(other, minute)
+      == (old self).at(other, minute)
+        + if other == pool and from <= minute < until { change } else { 0 }
+  }
+
+  if change == 0 { return }
+  match pool {
+    :machines => @machines.add(change, from, until)
+    :licenses => @licenses.add(change, from, until)
+  }
+}
+
+// Whether each pool that `need` has some of has that much to spare throughout `from..until`.
+pub spec fn Usage.has_room(self, need: Amount, supply: Amount, from: Minute, until: Int) -> Bool {
+  every pool: Pool, minute: Minute {
+    if from <= minute < until and need.count(pool) > 0 {
+      @at(pool, minute) + need.count(pool) <= supply.count(pool)
     }
   }
-
-  if until <= from { return }
-  first = @split_at(from)
-  last = @split_at(until)
-  @add_to_steps(change, first, last)
-  @join_at(last)
-  @join_at(first)
 }
 
-// Makes a step begin at this minute, and returns its index.
-fn Usage.split_at(edit self, boundary: Minute) -> Int {
-  claim 0 <= result < @steps.size and @steps[result].from == boundary
-  claim every i in 0..old @steps.size {
-    if old @steps[i].from <= boundary { i <= result and @steps[i] == old @steps[i] }
+// Returns the first minute of `from..until` at which there's no room for `need`.
+pub fn Usage.first_short(
+  self,
+  need: Amount,
+  supply: Amount,
+  from: Minute,
+  until: Minute,
+) -> Minute? {
+  claim @has_room(need, supply, from, result else until)
+  claim if result is some(minute) {
+    from <= minute < until and not @has_room(need, supply, minute, minute + 1)
   }
 
-  claim every minute: Minute { @at(minute) == (old self).at(minute) }
-
-  index = @index_of(boundary)
-  if @steps[index].from == boundary { return index }
-  @steps.insert(index + 1, Step { from: boundary, used: @steps[index].used })
-  prove every minute: Minute { @at(minute) == (old self).at(minute) } by {
-    step = step_of(@steps, minute)
-    step_gives_usage(old @steps, if step > index { step - 1 } else { step }, minute)
+  var first = until
+  for index in 0..need.pool_count() {
+    (pool, count) = need.part(index)
+    if count <= 0 { continue }
+    first = @timeline(pool).first_over(supply.count(pool) - count, from, first) else first
   }
 
-  index + 1
+  if first < until { first } else { none }
 }
 
-fn Usage.add_to_steps(edit self, change: Amount, first: Int, last: Int) {
-  require 0 <= first <= last < @steps.size
-  claim @steps.size == old @steps.size
-  claim every minute: Minute {
-    if old @steps[first].from <= minute < old @steps[last].from {
-      @at(minute).machines == (old self).at(minute).machines + change.machines
-        and @at(minute).licenses == (old self).at(minute).licenses + change.licenses
-    } else {
-      @at(minute) == (old self).at(minute)
-    }
-  }
-
-  for i in first..last { @steps[i].used = @steps[i].used.plus(change) }
-  prove every minute: Minute { @at(minute) == @steps[step_of(old @steps, minute)].used } by {
-    step_gives_usage(@steps, step_of(old @steps, minute), minute)
-  }
+// A search for `length` minutes in a row at which there's room for `need`.
+pub data Search {
+  need: read Amount,
+  supply: read Amount,
+  length: Int,
+  held_from: Minute = minutes.end_of_time,  // The searcher has its room from here on already.
 }
 
-// Removes this step if it's no different from the one before it.
-fn Usage.join_at(edit self, index: Int) {
-  require 0 <= index < @steps.size
-  claim @steps.size >= index
-  claim every minute: Minute { @at(minute) == (old self).at(minute) }
-
-  if index == 0 or @steps[index - 1].used != @steps[index].used { return }
-  @steps.remove(index)
-  prove every minute: Minute { @at(minute) == (old self).at(minute) } by {
-    step = step_of(old @steps, minute)
-    step_gives_usage(@steps, if step >= index { step - 1 } else { step }, minute)
-  }
+pub spec fn Usage.has_gap(self, search: Search, start: Minute) -> Bool {
+  @has_room(search.need, search.supply, start, min(start + search.length, search.held_from))
 }
 
-// Returns the first minute of `from..until` at which more than `limit` is in use.
-pub fn Usage.first_over(self, limit: Amount, from: Minute, until: Minute) -> Minute? {
-  claim @stays_within(limit, from, result else until)
-  claim if result is some(minute) { from <= minute < until and not @at(minute).fits_in(limit) }
+// Returns the first minute of `from..before` at which such a gap starts in every pool at once.
+pub fn Usage.first_gap(self, search: Search, from: Minute, before: Minute) -> Minute? {
+  require search.length > 0, before <= search.held_from
+  claim if result is some(start) { from <= start < before and @has_gap(search, start) }
+  claim every start in from..(result else before) { not @has_gap(search, start) }
 
-  for i in @index_of(from)..@steps.size {
-    invariant @stays_within(limit, from, if i < @steps.size { @steps[i].from } else { until })
-
-    first = max(from, @steps[i].from)
-    if first >= until { return none }
-    prove every minute: Minute {
-      if is_in_step(@steps, i, minute) { @at(minute) == @steps[i].used }
-    } by {
-      step_gives_usage(@steps, i, minute)
+  // Each pool in turn puts the start off until its own next gap, until none of them has to.
+  Search { need, supply, length, held_from } = search
+  var start = from
+  while start < before {
+    proposed = start
+    for index in 0..need.pool_count() {
+      (pool, count) = need.part(index)
+      if count <= 0 { continue }
+      gap = Gap { limit: supply.count(pool) - count, length, held_from }
+      start = try @timeline(pool).first_gap(gap, start, before)
     }
 
-    if not @steps[i].used.fits_in(limit) { return first }
+    if start == proposed { return start }
   }
 
   none
 }
 
-// Returns the fewest machines, and the fewest licenses, in use at any minute of `from..until`.
-pub fn Usage.least(self, from: Minute, until: Minute) -> Amount {
-  claim every minute in from..until { result.fits_in(@at(minute)) }
-
-  var least = @used(from)
-  for i in @index_of(from)..@steps.size {
-    invariant every minute in from..until {
-      if i == @steps.size or minute < @steps[i].from { least.fits_in(@at(minute)) }
-    }
-
-    step = @steps[i]
-    if step.from >= until { break }
-    prove every minute: Minute {
-      if is_in_step(@steps, i, minute) { @at(minute) == step.used }
-    } by {
-      step_gives_usage(@steps, i, minute)
-    }
-
-    least.machines = min(least.machines, step.used.machines)
-    least.licenses = min(least.licenses, step.used.licenses)
+// What's in use of each pool of the supply, at this minute and at each later one where it changes.
+pub fn Usage.steps_from(self, minute: Minute, supply: Amount) -> List<(Minute, Amount)> {
+  var changes: List<Minute> = [minute]
+  for index in 0..supply.pool_count() {
+    changes.append(@timeline(supply.part(index).0).changes_after(minute))
   }
 
-  least
-}
-
-// A search for `length` minutes in a row at which no more than `limit` is in use.
-pub data Gap {
-  limit: Amount,
-  length: Int,
-  held_from: Minute = minutes.end_of_time,  // The searcher has its room from here on already.
-}
-
-pub spec fn Usage.has_gap(self, gap: Gap, start: Minute) -> Bool {
-  @stays_within(gap.limit, start, min(start + gap.length, gap.held_from))
-}
-
-// Returns the first minute of `from..before` at which such a gap starts.
-pub fn Usage.first_gap(self, gap: Gap, from: Minute, before: Minute) -> Minute? {
-  require gap.length > 0, before <= gap.held_from
-  claim if result is some(start) { from <= start < before and @has_gap(gap, start) }
-  claim every start in from..(result else before) { not @has_gap(gap, start) }
-
-  var start = from
-  for i in @index_of(from)..@steps.size {
-    invariant @stays_within(
-      gap.limit,
-      start,
-      if i < @steps.size { @steps[i].from } else { minutes.end_of_time },
-    )
-    invariant every earlier in from..min(start, before) { not @has_gap(gap, earlier) }
-
-    if start >= before { return none }
-    step = @steps[i]
-    if step.from >= min(start + gap.length, gap.held_from) { return start }
-    prove every minute: Minute {
-      if is_in_step(@steps, i, minute) { @at(minute) == step.used }
-    } by {
-      step_gives_usage(@steps, i, minute)
-    }
-
-    if not step.used.fits_in(gap.limit) {
-      next = @steps.get(i + 1)?.from else minutes.end_of_time
-      prove every earlier in start..min(next, before) { not @has_gap(gap, earlier) } by {
-        prove not @at(max(earlier, step.from)).fits_in(gap.limit)
-      }
-
-      start = next
-    }
-  }
-
-  if start < before { start } else { none }
+  changes.sort()
+  changes.dedup()
+  changes.map(from => (from, supply.recounted(pool => @timeline(pool).used(from))))
 }

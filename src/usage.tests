@@ -1,38 +1,35 @@
-fn machines(count: Int) -> Amount { Amount { machines: count } }
+const farm = Amount { machines: 2, licenses: 2 }
+const one_of_each = Amount { machines: 1, licenses: 1 }
 
-// Two machines are in use for minutes 10 to 19, and three for 25 to 29.
-fn two_humps() -> Usage {
+// The machines are all in use for minutes 10 to 19 and 30 to 39, and the licenses for 20 to 29.
+fn taking_turns() -> Usage {
   var usage = Usage()
-  usage.add(machines(2), 10, 20)
-  usage.add(machines(3), 25, 30)
+  usage.add(Amount { machines: 2 }, 10, 20)
+  usage.add(Amount { licenses: 2 }, 20, 30)
+  usage.add(Amount { machines: 2 }, 30, 40)
   usage
 }
 
-test "an amount is in use from its first minute, and not at its end" {
-  expect [9, 10, 19, 20].map(minute => two_humps().used(minute).machines) == [0, 2, 2, 0]
+test "a gap has to be in every pool that's needed, at once" {
+  for (need, start) in [
+    (Amount { machines: 1 }, 20),
+    (Amount { licenses: 1 }, 8),
+    (one_of_each, 40),
+  ] {
+    expect taking_turns().first_gap(Search { need, supply: farm, length: 5 }, 8, 99) == start
+  }
 }
 
-test "what's taken back leaves no steps behind" {
-  var usage = two_humps()
-  usage.add(machines(1), 15, 27)
-  usage.add(machines(-1), 15, 27)
-  expect usage.steps == two_humps().steps
+test "the first short minute may be in any pool" {
+  expect [0, 20, 30, 40].map(from => taking_turns().first_short(one_of_each, farm, from, 99))
+    == [10, 20, 30, none]
 }
 
-test "the first minute over a limit is found" {
-  usage = two_humps()
-  expect usage.first_over(machines(1), 12, 40) == 12
-  expect usage.first_over(machines(2), 0, 40) == 25
-  expect usage.first_over(machines(2), 0, 25) is none
-}
-
-test "a gap has to be long enough" {
-  usage = two_humps()
-  expect usage.first_gap(Gap { limit: machines(1), length: 5 }, 8, 99) == 20
-  expect usage.first_gap(Gap { limit: machines(1), length: 6 }, 8, 99) == 30
-  expect usage.first_gap(Gap { limit: machines(1), length: 6 }, 8, 30) is none
-}
-
-test "a gap may run into the room that's held already" {
-  expect two_humps().first_gap(Gap { limit: machines(1), length: 6, held_from: 25 }, 8, 25) == 20
+test "there's one step for each minute at which some pool changes" {
+  expect taking_turns().steps_from(15, farm) == [
+    (15, Amount { machines: 2 }),
+    (20, Amount { licenses: 2 }),
+    (30, Amount { machines: 2 }),
+    (40, Amount {}),
+  ]
 }

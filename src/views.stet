@@ -125,10 +125,10 @@ pub fn plan(schedule: Schedule, is_offering: Bool) -> PlanView {
   }
 
   calendar = schedule.calendar
-  booked = calendar.usage.steps_from(calendar.now).map(step => Booked {
-    from: timestamp(step.from),
-    machines: step.used.machines,
-    licenses: step.used.licenses,
+  booked = calendar.usage.steps_from(calendar.now, calendar.supply).map(((from, used)) => Booked {
+    from: timestamp(from),
+    machines: used.machines,
+    licenses: used.licenses,
   })
 
   PlanView {

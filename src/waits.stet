@@ -1,6 +1,6 @@
 // Explains why a waiting run doesn't start sooner.
-import ./amount { Amount }
-import ./calendar { Booking, Calendar, licenses_booked, machines_booked }
+import ./amount { Amount, Pool }
+import ./calendar { Booking, Calendar, booked }
 import ./minutes
 
 pub type Wait = next_minute | not_before | moving_up | capacity(Shortage)
@@ -18,19 +18,14 @@ pub fn wait_of(calendar: Calendar, index: Int) -> Wait? {
   claim if result is some(:not_before) { run.start == run.not_before }
   claim if result is some(:moving_up) { calendar.could_start_at(index, run.start - 1) }
   claim if result is some(:capacity(Shortage { amount, .. })) {
-    amount.machines == max(
-      0,
-      machines_booked(calendar.bookings, run.start - 1)
-        + run.need.machines
-        - calendar.supply.machines,
-    )
-      and amount.licenses == max(
+    (every pool: Pool {
+      amount.count(pool) == max(
         0,
-        licenses_booked(calendar.bookings, run.start - 1)
-          + run.need.licenses
-          - calendar.supply.licenses,
+        booked(calendar.bookings, pool, run.start - 1)
+          + run.need.count(pool)
+          - calendar.supply.count(pool),
       )
-      and amount != Amount {}
+    }) and amount != Amount {}
   }
 
   // It's behind just those that end as it starts and hold something that it lacks, each once.
@@ -39,8 +34,7 @@ pub fn wait_of(calendar: Calendar, index: Int) -> Wait? {
       calendar.bookings.get(i) is some(other)
         and other.start < other.end
         and other.end == run.start
-        and ((amount.machines > 0 and other.need.machines > 0)
-          or (amount.licenses > 0 and other.need.licenses > 0))
+        and any pool: Pool { amount.count(pool) > 0 and other.need.count(pool) > 0 }
     })
   }
 
@@ -51,8 +45,11 @@ pub fn wait_of(calendar: Calendar, index: Int) -> Wait? {
   if booking.start <= calendar.now or booking.length() == 0 { return none }
   if booking.start == calendar.now + 1 { return :next_minute }
   if booking.start == booking.not_before { return :not_before }
-  excess = calendar.usage.used(booking.start - 1).plus(booking.need).minus(calendar.supply)
-  amount = Amount { machines: max(excess.machines, 0), licenses: max(excess.licenses, 0) }
+  amount = booking.need.recounted(pool => {
+    used = calendar.usage.timeline(pool).used(booking.start - 1)
+    max(0, used + booking.need.count(pool) - calendar.supply.count(pool))
+  })
+
   if amount == Amount {} { return :moving_up }
   var behind = List<Int>()
   for other_index, other in calendar.bookings {
@@ -65,46 +62,32 @@ pub fn wait_of(calendar: Calendar, index: Int) -> Wait? {
     }
   }
 
-  prove if behind.size == 0 and amount.machines > 0 {
-    machines_booked(calendar.bookings, run.start - 1) + run.need.machines
-      <= machines_booked(calendar.bookings, run.start)
+  prove every pool: Pool {
+    if behind.size == 0 and amount.count(pool) > 0 {
+      booked(calendar.bookings, pool, run.start - 1) + run.need.count(pool)
+        <= booked(calendar.bookings, pool, run.start)
+    }
   } by {
-    nothing_given_back(calendar.bookings, index)
-  }
-
-  prove if behind.size == 0 and amount.licenses > 0 {
-    licenses_booked(calendar.bookings, run.start - 1) + run.need.licenses
-      <= licenses_booked(calendar.bookings, run.start)
-  } by {
-    nothing_given_back(calendar.bookings, index)
+    nothing_given_back(calendar.bookings, index, pool)
   }
 
   :capacity(Shortage { amount, behind })
 }
 
 // If nobody gives any back as a run starts, what's booked goes up by at least the run's need.
-proof fn nothing_given_back(bookings: [Booking], index: Int) {
+proof fn nothing_given_back(bookings: [Booking], index: Int, pool: Pool) {
   require 0 <= index < bookings.size and bookings[index].start < bookings[index].end
   require bookings[index].start > minutes.earliest
 
   spec run = bookings[index]
   claim if every other in bookings {
-    not (other.start < other.end and other.end == run.start and other.need.machines > 0)
+    not (other.start < other.end and other.end == run.start and other.need.count(pool) > 0)
   } {
-    machines_booked(bookings, run.start - 1) + run.need.machines
-      <= machines_booked(bookings, run.start)
-  }
-
-  claim if every other in bookings {
-    not (other.start < other.end and other.end == run.start and other.need.licenses > 0)
-  } {
-    licenses_booked(bookings, run.start - 1) + run.need.licenses
-      <= licenses_booked(bookings, run.start)
+    booked(bookings, pool, run.start - 1) + run.need.count(pool)
+      <= booked(bookings, pool, run.start)
   }
 }
 
 fn holds_some_of(booking: Booking, amount: Amount) -> Bool {
-  holds_machines = amount.machines > 0 and booking.need.machines > 0
-  holds_licenses = amount.licenses > 0 and booking.need.licenses > 0
-  booking.length() > 0 and (holds_machines or holds_licenses)
+  booking.length() > 0 and amount.overlaps(booking.need)
 }

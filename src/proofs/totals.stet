@@ -25,11 +25,8 @@ pub spec fn lines_up(
 }
 
 pub spec fn add_up_alike(a: [Booking], b: [Booking], now: Minute) -> Bool {
-  every minute: Minute {
-    if minute >= now {
-      machines_booked(a, minute) == machines_booked(b, minute)
-        and licenses_booked(a, minute) == licenses_booked(b, minute)
-    }
+  every pool: Pool, minute: Minute {
+    if minute >= now { booked(a, pool, minute) == booked(b, pool, minute) }
   }
 }
 
@@ -44,13 +41,12 @@ pub proof fn lines_up_with(
 
   all = entries.entries()
 
-  prove every minute: Minute {
+  prove every pool: Pool, minute: Minute {
     if minute >= now {
-      machines_booked(all_bookings(entries), minute) == machines_booked(bookings, minute)
-        and licenses_booked(all_bookings(entries), minute) == licenses_booked(bookings, minute)
+      booked(all_bookings(entries), pool, minute) == booked(bookings, pool, minute)
     }
   } by {
-    same_totals(all, rows, bookings, now, minute)
+    same_totals(all, rows, bookings, now, pool, minute)
   }
 }
 
@@ -59,6 +55,7 @@ proof fn same_totals(
   rows: [(Text, Entry)],
   bookings: [Booking],
   now: Minute,
+  pool: Pool,
   minute: Minute,
 ) {
   require rows.size == bookings.size, has_each_once(all), has_each_once(rows), minute >= now
@@ -71,16 +68,15 @@ proof fn same_totals(
     if is_live(all[j].1.booking, now) { place_of(rows, all[j].0) is not none }
   }
 
-  claim machines_booked(all.map(row => row.1.booking), minute) == machines_booked(bookings, minute)
-  claim licenses_booked(all.map(row => row.1.booking), minute) == licenses_booked(bookings, minute)
+  claim booked(all.map(row => row.1.booking), pool, minute) == booked(bookings, pool, minute)
   decreases all.size
 
   if all.last() is some(last) {
     rest = all[..all.size - 1]
     if place_of(rows, last.0) is some(i) {
-      same_totals(rest, rows.without(i), bookings.without(i), now, minute)
+      same_totals(rest, rows.without(i), bookings.without(i), now, pool, minute)
     } else {
-      same_totals(rest, rows, bookings, now, minute)
+      same_totals(rest, rows, bookings, now, pool, minute)
     }
   }
 }
