@@ -1,45 +1,57 @@
 // An amount of each pool. A booking holds all of its pools together, but each is counted apart.
 import json { Json }
+import ./tools { Tools, no_tools }
 
-// How many of one resource a request may name.
-pub type Quantity = Int where 0 <= it <= 1_000_000
+// `licenses` is a general pool of its own, and not the total of the tools.
+pub type Pool = machines | licenses | tool(Str)
 
-pub type Pool = machines | licenses
-
-pub data Amount { machines: Int = 0, licenses: Int = 0 }
+pub data Amount { machines: Int = 0, licenses: Int = 0, tools: Tools = no_tools }
 pub Amount is Json
 
 pub fn Amount.count(self, pool: Pool) -> Int {
   match pool {
     :machines => @machines
     :licenses => @licenses
+    :tool(name) => @tools.count(name)
   }
 }
 
 // The pools that an amount names are numbered, so that a loop can visit them without allocating.
-pub fn Amount.pool_count(self) -> Int { 2 }
+pub fn Amount.pool_count(self) -> Int { 2 + @tools.list.size }
 
 // One of those pools, and the amount's count of it.
 pub fn Amount.part(self, index: Int) -> (Pool, Int) {
   require 0 <= index < @pool_count()
 
-  if index == 0 { (:machines, @machines) } else { (:licenses, @licenses) }
+  match index {
+    0 => (:machines, @machines)
+    1 => (:licenses, @licenses)
+    else => (:tool(@tools.list[index - 2].name), @tools.list[index - 2].count)
+  }
 }
 
 pub fn Amount.fits_in(self, limit: Amount) -> Bool {
   claim result == every pool: Pool { @count(pool) <= limit.count(pool) }
 
-  @machines <= limit.machines and @licenses <= limit.licenses
+  @machines <= limit.machines
+    and @licenses <= limit.licenses
+    and @tools.list.all(tool => tool.count <= limit.tools.count(tool.name))
 }
 
 // Whether there's a pool that both have some of.
 pub fn Amount.overlaps(self, other: Amount) -> Bool {
   claim result == any pool: Pool { @count(pool) > 0 and other.count(pool) > 0 }
 
-  (@machines > 0 and other.machines > 0) or (@licenses > 0 and other.licenses > 0)
+  (@machines > 0 and other.machines > 0)
+    or (@licenses > 0 and other.licenses > 0)
+    or @tools.list.any(tool => other.tools.count(tool.name) > 0)
 }
 
 // Gives each pool that it names a new count.
 pub fn Amount.recounted(self, new_count: fn(Pool) -> Int) -> Amount {
-  Amount { machines: new_count(:machines), licenses: new_count(:licenses) }
+  Amount {
+    machines: new_count(:machines),
+    licenses: new_count(:licenses),
+    tools: @tools.recounted(name => new_count(:tool(name))),
+  }
 }

@@ -1,3 +1,5 @@
+import ./tools { Tools }
+
 // An empty farm at minute 0, so the first minute that can be booked is 1.
 fn farm(machines: Int, licenses: Int = 0) -> Calendar {
   Calendar.of(0, Amount { machines, licenses }, []) else panic("nothing is booked")
@@ -141,4 +143,30 @@ test "an extension stops where someone else's booking needs the room" {
   expect not calendar.extend(0, 31) and calendar.bookings[0].end == 31
   expect calendar.extend(0, 30) and calendar.bookings[0].end == 61
   expect calendar.starts() == [1, 1, 61]
+}
+
+fn licenses_of(sim: Int = 0, formal: Int = 0) -> Amount {
+  Amount { tools: Tools.of(Map.of_pairs([("sim", sim), ("formal", formal)])) }
+}
+
+fn farm_with_tools() -> Calendar {
+  supply = Amount { ..licenses_of(sim: 4, formal: 2), licenses: 9 }
+  Calendar.of(0, supply, []) else panic("nothing is booked")
+}
+
+test "a run waits for its own tools, and no pool stands in for another" {
+  var calendar = farm_with_tools()
+  expect calendar.book(licenses_of(sim: 4), 60, 0)?.start == 1
+  expect calendar.book(licenses_of(formal: 2), 30, 0)?.start == 1
+  expect calendar.book(licenses_of(formal: 1), 10, 0)?.start == 31
+  expect calendar.book(licenses_of(sim: 1, formal: 1), 10, 0)?.start == 61
+  expect calendar.book(licenses_of(formal: 3), 10, 0) is none
+  expect calendar.ask(0, length: 10, licenses: 9) == 1
+}
+
+test "a tool can't be lowered or removed while it's booked" {
+  var calendar = farm_with_tools()
+  _ = calendar.book(licenses_of(sim: 3), 60, 600)
+  expect not calendar.set_supply(licenses_of(sim: each(0, 2), formal: 9))
+  expect calendar.set_supply(licenses_of(sim: 3))
 }

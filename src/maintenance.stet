@@ -4,7 +4,8 @@ import json { Json }
 import time { Timestamp }
 import server/http { Request, Response, Staff }
 import server/verbs { Verbs }
-import ./amount { Amount, Quantity }
+import ./amount { Amount }
+import ./tools { Quantity }
 import ./calendar { Booking, Calendar }
 import ./entry { Title }
 import ./limits

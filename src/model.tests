@@ -8,7 +8,7 @@ import ./scenes {
   block, extend_by, is_refused, open_farm, set_supply, sign_up, submit, with_turns_of,
 }
 
-data Pair is Json { machines: Int, licenses: Int }
+data Pair is Json { machines: Int, licenses: Int, tools: Map<Text, Int> = Map() }
 
 // Times are in minutes from 09:00.
 data Slot {
@@ -216,7 +216,7 @@ fn Model.plan_seen(self) -> PlanSeen {
     .sorted_by(i => @slots[i].start)
   var booked = List<BookedSeen>()
   for minute in @now..=@last_end() {
-    Pair { machines, licenses } = @booked_at(minute)
+    Pair { machines, licenses, .. } = @booked_at(minute)
     if minute == @now or @booked_at(minute) != @booked_at(minute - 1) {
       booked.push(BookedSeen { from: time_of(minute), machines, licenses })
     }
@@ -249,7 +249,7 @@ fn any_slot(edit rng: random.Rng, now: Int) -> Slot {
 }
 
 fn Model.submit(edit self, user: User, slot: Slot) {
-  Pair { machines, licenses } = slot.need
+  Pair { machines, licenses, .. } = slot.need
   reply = submit(user.client, machines, slot.length, licenses, time_of(slot.not_before))
   if not @can_supply(slot.need) {
     expect is_refused(reply, 409, "exceeds_supply")
@@ -262,7 +262,7 @@ fn Model.submit(edit self, user: User, slot: Slot) {
 }
 
 fn Model.block(edit self, admin: TestClient, slot: Slot) {
-  Pair { machines, licenses } = slot.need
+  Pair { machines, licenses, .. } = slot.need
   reply = block(admin, machines, time_of(slot.start), time_of(slot.end()), licenses)
   if not @can_supply(slot.need) {
     expect is_refused(reply, 409, "exceeds_supply")

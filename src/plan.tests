@@ -42,7 +42,7 @@ test "a waiting run says what it's short of, and who has that" {
 
     for_licenses = submit(bo, machines: 1, minutes: 10, licenses: 2)
     expect for_licenses.text_at("waiting_for.reason") == "licenses"
-    expect for_licenses.json_at("waiting_for.short_by") == `{"machines":0,"licenses":1}`
+    expect for_licenses.json_at("waiting_for.short_by") == `{"machines":0,"licenses":1,"tools":{}}`
     expect for_licenses.int_at("waiting_for.behind.size") == 1
     expect for_licenses.text_at("waiting_for.behind.0.id") == first.text_at("id")
 

@@ -6,7 +6,8 @@ import server/http { Request, Response, SignedIn }
 import server/saved_state { Tx }
 import server/verbs { Verbs }
 import ./access
-import ./amount { Amount, Quantity }
+import ./amount { Amount }
+import ./tools { Quantity }
 import ./entry { Entry, Title }
 import ./limits
 import ./minutes { Minute }

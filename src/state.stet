@@ -90,21 +90,39 @@ pub proof fn new_state_is_valid() { claim State {}.is_valid() }
 
 // A second opinion, which shares no code with the calendar.
 fn State.is_within_supply(self, now: Minute) -> Bool {
-  var changes = List<(Minute, Int, Int)>(), machines = 0, licenses = 0
+  var machines = Tally {}, licenses = Tally {}, by_tool = Map<Text, Tally>()
   for (_, entry) in @live_entries(now) {
     booking = entry.booking
-    changes.push((booking.start, booking.need.machines, booking.need.licenses))
-    changes.push((booking.end, -booking.need.machines, -booking.need.licenses))
+    machines.add(booking, booking.need.machines)
+    licenses.add(booking, booking.need.licenses)
+    for tool in booking.need.tools.list {
+      by_tool.get_or_insert(tool.name, Tally {}).add(booking, tool.count)
+    }
   }
 
-  changes.sort()  // Within a minute, what's given back comes before what's taken.
-  for (_, more_machines, more_licenses) in changes {
-    machines += more_machines
-    licenses += more_licenses
-    if machines > @supply.machines or licenses > @supply.licenses { return false }
+  machines.peak() <= @supply.machines
+    and licenses.peak() <= @supply.licenses
+    and by_tool.all((name, tally) => tally.peak() <= @supply.tools.count(name))
+}
+
+// When each count of one pool is taken and given back.
+data Tally { changes: List<(Minute, Int)> = [] }
+
+fn Tally.add(edit self, booking: Booking, count: Int) {
+  @changes.push((booking.start, count))
+  @changes.push((booking.end, -count))
+}
+
+fn Tally.peak(self) -> Int {
+  var total = 0, peak = 0
+
+  // Within a minute, what's given back comes before what's taken.
+  for (_, change) in @changes.sorted() {
+    total += change
+    peak = max(peak, total)
   }
 
-  true
+  peak
 }
 
 fn keeps_promise(was: Entry, is_now: Entry) -> Bool {

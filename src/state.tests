@@ -2,6 +2,7 @@
 // would notice if a rule were weakened or removed.
 
 import ./entry { Person }
+import ./tools { Tools }
 
 fn run_of(owner: Str, machines: Int, start: Minute, end: Minute) -> Entry {
   Entry {
@@ -14,10 +15,21 @@ fn run_of(owner: Str, machines: Int, start: Minute, end: Minute) -> Entry {
   }
 }
 
-// Ann has all four machines and one of two licenses for minutes 10 to 19.
+fn only(tool: Str, count: Int) -> Tools { Tools.of(Map.of_pairs([(tool, count)])) }
+
+fn with_tool(take run: Entry, tool: Str, count: Int) -> Entry {
+  run.booking.need.tools = only(tool, count)
+  run
+}
+
+// Ann has all four machines, one of two licenses and two of three of sim for minutes 10 to 19.
 fn busy_farm() -> State {
-  var state = State { supply: Amount { machines: 4, licenses: 2 }, accepted: 1 }
-  state.entries.insert("a", run_of("ann", 4, 10, 20))
+  var state = State {
+    supply: Amount { machines: 4, licenses: 2, tools: only("sim", 3) },
+    accepted: 1,
+  }
+
+  state.entries.insert("a", with_tool(run_of("ann", 4, 10, 20), "sim", 2))
   state
 }
 
@@ -48,6 +60,7 @@ fn is_allowed(
 test "only an administrator changes the supply" {
   expect is_allowed("root", state => state.supply.machines += 1)
   expect not is_allowed("ann", state => state.supply.machines += 1)
+  expect not is_allowed("ann", state => state.supply.tools = only("sim", 4))
 }
 
 test "bookings never exceed the supply" {
@@ -57,7 +70,18 @@ test "bookings never exceed the supply" {
   expect not is_allowed("root", state => state.supply.licenses = 0)
 }
 
+test "nor do they exceed the supply of any tool" {
+  beside = run_of("bo", 0, 19, 30)
+  expect is_allowed("bo", state => accept(edit state, with_tool(beside, "sim", 1)))
+  expect not is_allowed("bo", state => accept(edit state, with_tool(beside, "sim", 2)))
+  expect not is_allowed("bo", state => accept(edit state, with_tool(beside, "lint", 1)))
+  expect is_allowed("bo", state => accept(edit state, with_tool(run_of("bo", 0, 20, 30), "sim", 3)))
+  expect is_allowed("root", state => state.supply.tools = only("sim", 2))
+  expect not is_allowed("root", state => state.supply.tools = each(only("sim", 1), only("lint", 9)))
+}
+
 test "a promise is kept" {
+  expect not may_edit_run("root", run => run.booking.need.tools = only("sim", 1))
   expect not may_edit_run("root", run => run.promised_start += 1)
   expect not may_edit_run("root", run => run.booking.need.machines -= 1)
   expect not may_edit_run("root", run => run.number += 1)
@@ -105,6 +129,8 @@ test "nobody takes capacity that's still being offered" {
   expect is_allowed("bo", state => accept(edit state, run), 0, is_offering) != is_offering
   expect is_allowed("ann", state => set_end(edit state, 21), 0, is_offering) != is_offering
   expect is_allowed("root", state => state.supply.licenses = 1, 0, is_offering) != is_offering
+  expect is_allowed("root", state => state.supply.tools = only("sim", 2), 0, is_offering)
+    != is_offering
   expect is_allowed("ann", state => {
     _ = state.entries.update("a", it => finish_at(edit it, 19))
   }, 18, is_offering)

@@ -3,7 +3,8 @@ import error
 import json { Json }
 import server/http { Request, Response, SignedIn, Staff }
 import server/verbs { Verbs }
-import ./amount { Amount, Quantity }
+import ./amount { Amount }
+import ./tools { Quantity }
 import ./offers
 import ./state { database }
 import ./schedule

@@ -6,11 +6,11 @@ with scenarios
 test "an administrator sets the supply, and every member sees it, even after a crash" {
   with_server(() => {
     ann = sign_up("ann")
-    expect ann.get("/supply").body == `{"machines":0,"licenses":0}`
+    expect ann.get("/supply").body == `{"machines":0,"licenses":0,"tools":{}}`
     _ = open_farm(10, 4)
     kill()
     start([])
-    expect ann.get("/supply").body == `{"machines":10,"licenses":4}`
+    expect ann.get("/supply").body == `{"machines":10,"licenses":4,"tools":{}}`
     expect anonymous().get("/supply").status() == 401
   })
 }

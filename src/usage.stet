@@ -4,18 +4,21 @@ import ./amount { Amount, Pool }
 import ./minutes { Minute }
 import ./timeline { Gap, Timeline }
 
-pub type Usage { machines: Timeline, licenses: Timeline }
+pub type Usage { machines: Timeline, licenses: Timeline, tools: Map<Text, Timeline> }
+
+const never_booked = Timeline()
 
 pub fn Usage.new() -> Usage {
   claim every pool: Pool, minute: Minute { result.at(pool, minute) == 0 }
 
-  Usage { machines: Timeline(), licenses: Timeline() }
+  Usage { machines: Timeline(), licenses: Timeline(), tools: Map() }
 }
 
 pub fn Usage.timeline(self, pool: Pool) -> read Timeline {
   match pool {
     :machines => @machines
     :licenses => @licenses
+    :tool(name) => @tools.get(name) else never_booked
   }
 }
 
@@ -58,6 +61,7 @@ fn Usage.add_to(edit self, pool: Pool, change: Int, from: Minute, until: Minute)
   match pool {
     :machines => @machines.add(change, from, until)
     :licenses => @licenses.add(change, from, until)
+    :tool(name) => @tools.get_or_insert_by(name, () => Timeline()).add(change, from, until)
   }
 }
 
