@@ -5,7 +5,6 @@ import time { Timestamp }
 import server/http { Request, Response, Staff }
 import server/verbs { Verbs }
 import ./amount { Amount }
-import ./tools { Quantity }
 import ./calendar { Booking, Calendar }
 import ./entry { Title }
 import ./limits
@@ -13,6 +12,8 @@ import ./minutes { Minute }
 import ./offers
 import ./schedule
 import ./state { database }
+import ./supply
+import ./tools { Quantity, Tools, no_tools }
 import ./views
 
 pub fn add_routes(edit router: http.Router<Text>) {
@@ -24,6 +25,7 @@ data NewMaintenance is Json {
   reason: Title,
   machines: Quantity,
   licenses: Quantity,
+  tools: Tools = no_tools,
   start: Timestamp? = none,
   end: Timestamp,
 }
@@ -37,6 +39,10 @@ fn block_out(caller: Staff<Text>, request: Request, new: NewMaintenance) -> Resp
       fail error.conflict("The calendar has too much maintenance.", code: "calendar_full")
     }
 
+    if new.tools.first_unknown(state.supply.tools) is some(tool) {
+      return supply.unknown_tool(tool)
+    }
+
     if not plan.calendar.hold(booking) { return refusal(plan.calendar, booking) }
     id = plan.add(edit state, edit tx, :maintenance, new.reason)
     http.json_of(201, views.maintenance(id, error.found(state.entries.get(id))))
@@ -45,7 +51,7 @@ fn block_out(caller: Staff<Text>, request: Request, new: NewMaintenance) -> Resp
 
 // Covers every minute that the work touches.
 fn NewMaintenance.booking(self, now: Minute) -> Booking {
-  need = Amount { machines: @machines, licenses: @licenses }
+  need = Amount { machines: @machines, licenses: @licenses, tools: @tools }
   from = @start.map(asked => asked.moment()) else minutes.start_of(now + 1)
   until = @end.moment()
   (start, end) = (minutes.containing(from), minutes.rounded_up(until))

@@ -8,11 +8,22 @@ import ./scenes {
   block, extend_by, is_refused, open_farm, set_supply, sign_up, submit, with_turns_of,
 }
 
-data Pair is Json { machines: Int, licenses: Int, tools: Map<Text, Int> = Map() }
+// A tool that's left out has 0.
+type ByTool = Map<Text, Int>
+
+data Counts is Json { machines: Int, licenses: Int, tools: ByTool }
+
+const tool_names: List<Text> = ["formal", "lint", "sim"]
+
+fn by_tool(count: fn(Str) -> Int) -> ByTool {
+  Map.of(tool_names, tool => (tool, count(tool))).filter((_, each) => each > 0)
+}
+
+fn Counts.of_tool(self, tool: Str) -> Int { @tools.get(tool) else 0 }
 
 // Times are in minutes from 09:00.
 data Slot {
-  need: Pair,
+  need: Counts,
   not_before: Int,
   start: Int,
   length: Int,
@@ -25,8 +36,9 @@ data Slot {
 }
 
 data Model {
+  has_tools: Bool,  // Whether anyone names a tool on this night.
   now: Int = 0,
-  supply: Pair = Pair { machines: 4, licenses: 2 },
+  supply: Counts = Counts { machines: 4, licenses: 2, tools: Map() },
   slots: List<Slot> = [],
 }
 
@@ -40,12 +52,13 @@ fn Slot.status(self, now: Int) -> Text {
 
 fn Slot.is_open(self, now: Int) -> Bool { @status(now) is "waiting" | "running" }
 
-fn Model.booked_at(self, minute: Int) -> Pair {
-  var booked = Pair { machines: 0, licenses: 0 }
+fn Model.booked_at(self, minute: Int) -> Counts {
+  var booked = Counts { machines: 0, licenses: 0, tools: Map() }
   for slot in @slots {
     if slot.start <= minute < slot.end() {
       booked.machines += slot.need.machines
       booked.licenses += slot.need.licenses
+      for tool, count in slot.need.tools { booked.tools.get_or_insert(tool, 0) += count }
     }
   }
 
@@ -54,8 +67,14 @@ fn Model.booked_at(self, minute: Int) -> Pair {
 
 fn Model.last_end(self) -> Int { max(@now, @slots.map(slot => slot.end()).max() else 0) }
 
-fn Model.can_supply(self, need: Pair) -> Bool {
-  need.machines <= @supply.machines and need.licenses <= @supply.licenses
+fn Model.can_supply(self, need: Counts) -> Bool {
+  need.machines <= @supply.machines
+    and need.licenses <= @supply.licenses
+    and need.tools.all((tool, count) => count <= @supply.of_tool(tool))
+}
+
+fn Model.unknown_tool(self, need: Counts) -> Text? {
+  tool_names.first_where(tool => need.tools.has(tool) and not @supply.tools.has(tool))
 }
 
 fn Model.allows(self, change: fn(edit Model)) -> Bool {
@@ -103,6 +122,7 @@ data RunSeen is Json {
   owner: Text,
   machines: Int,
   licenses: Int,
+  tools: ByTool,
   status: Text,
   promised_start: Text,
   start: Text,
@@ -113,13 +133,13 @@ data RunSeen is Json {
 
 data WaitSeen {
   reason: Text,
-  short_by: Pair? = none,
+  short_by: Counts? = none,
   behind: List<HolderSeen>? = none,
   behind_count: Int? = none,
 }
 
 data HolderSeen { kind: Text, id: Text, name: Text, owner: Text }
-data BookedSeen { from: Text, machines: Int, licenses: Int }
+data BookedSeen { from: Text, machines: Int, licenses: Int, tools: ByTool }
 
 data WorkSeen is Json {
   id: Text,
@@ -127,13 +147,14 @@ data WorkSeen is Json {
   owner: Text,
   machines: Int,
   licenses: Int,
+  tools: ByTool,
   start: Text,
   end: Text,
 }
 
 data PlanSeen is Json {
   now: Text,
-  supply: Pair,
+  supply: Counts,
   is_offering: Bool,
   runs: List<RunSeen>,
   maintenance: List<WorkSeen>,
@@ -159,20 +180,22 @@ fn Model.wait_seen(self, run: Slot) -> WaitSeen? {
   booked = @booked_at(run.start - 1)
   machines = max(0, booked.machines + run.need.machines - @supply.machines)
   licenses = max(0, booked.licenses + run.need.licenses - @supply.licenses)
+  tools = by_tool(tool => booked.of_tool(tool) + run.need.of_tool(tool) - @supply.of_tool(tool))
   behind = @slots.filter(other => {
+    holds_a_tool = tools.any((tool, _) => other.need.tools.has(tool))
     other.start < other.end()
       and other.end() == run.start
-      and machines * other.need.machines + licenses * other.need.licenses > 0
+      and (holds_a_tool or machines * other.need.machines + licenses * other.need.licenses > 0)
   })
 
   expect not behind.is_empty()
   WaitSeen {
-    reason: match (machines, licenses) {
+    reason: match (machines, licenses + tools.size) {
       (_, 0) => "machines"
       (0, _) => "licenses"
       else => "machines_and_licenses"
     },
-    short_by: Pair { machines, licenses },
+    short_by: Counts { machines, licenses, tools },
     behind: behind.first_items(5).map(other => other.as_holder()),
     behind_count: behind.size,
   }
@@ -187,6 +210,7 @@ fn Model.run_seen(self, i: Int) -> RunSeen {
     owner: run.owner,
     machines: run.need.machines,
     licenses: run.need.licenses,
+    tools: run.need.tools,
     status: run.status(@now),
     promised_start: time_of(run.promised),
     start: time_of(run.start),
@@ -203,6 +227,7 @@ fn Slot.work_seen(self) -> WorkSeen {
     owner: @owner,
     machines: @need.machines,
     licenses: @need.licenses,
+    tools: @need.tools,
     start: time_of(@start),
     end: time_of(@end()),
   }
@@ -216,9 +241,9 @@ fn Model.plan_seen(self) -> PlanSeen {
     .sorted_by(i => @slots[i].start)
   var booked = List<BookedSeen>()
   for minute in @now..=@last_end() {
-    Pair { machines, licenses, .. } = @booked_at(minute)
+    Counts { machines, licenses, tools } = @booked_at(minute)
     if minute == @now or @booked_at(minute) != @booked_at(minute - 1) {
-      booked.push(BookedSeen { from: time_of(minute), machines, licenses })
+      booked.push(BookedSeen { from: time_of(minute), machines, licenses, tools })
     }
   }
 
@@ -240,17 +265,47 @@ fn Model.expect_run(self, reply: Reply, status: Int, i: Int) {
 
 data User { name: Text, client: TestClient }
 
-fn any_slot(edit rng: random.Rng, now: Int) -> Slot {
+// The farm seldom has lint, so that's usually refused.
+fn any_tools(edit rng: random.Rng) -> ByTool {
+  by_tool(tool => if rng.below(if tool == "lint" { 12 } else { 2 }) == 0 {
+    1 + rng.below(3)
+  } else {
+    0
+  })
+}
+
+fn Model.any_slot(self, edit rng: random.Rng, now: Int) -> Slot {
   first = now + 1 + if rng.below(4) == 0 { rng.below(12) } else { 0 }
-  machines = rng.below(5)
-  licenses = if machines == 0 { 1 + rng.below(2) } else { rng.below(3) }
-  need = Pair { machines, licenses }
+  tools = if @has_tools { any_tools(edit rng) } else { Map() }
+  need = if not tools.is_empty() and rng.below(3) > 0 {
+    Counts { machines: rng.below(2), licenses: 0, tools }
+  } else {
+    machines = rng.below(5)
+    licenses = if machines == 0 { 1 + rng.below(2) } else { rng.below(3) }
+    Counts { machines, licenses, tools }
+  }
+
   Slot { need, not_before: first, start: first, length: 1 + rng.below(8) }
 }
 
+// Zeros and the order of the names shouldn't matter, so this has both wrong.
+fn with_zeros(tools: ByTool) -> Text {
+  json.encode(Map.of(tool_names.reversed(), tool => (tool, tools.get(tool) else 0)))
+}
+
+fn as_sent(tools: ByTool) -> Text {
+  if tools.is_empty() { "" } else { with_zeros(tools) }
+}
+
 fn Model.submit(edit self, user: User, slot: Slot) {
-  Pair { machines, licenses, .. } = slot.need
-  reply = submit(user.client, machines, slot.length, licenses, time_of(slot.not_before))
+  Counts { machines, licenses, tools } = slot.need
+  reply =
+    submit(user.client, machines, slot.length, licenses, time_of(slot.not_before), as_sent(tools))
+  if @unknown_tool(slot.need) is some(tool) {
+    expect is_refused(reply, 409, "unknown_tool") and reply.text_at("tool") == tool
+    return
+  }
+
   if not @can_supply(slot.need) {
     expect is_refused(reply, 409, "exceeds_supply")
     return
@@ -262,9 +317,11 @@ fn Model.submit(edit self, user: User, slot: Slot) {
 }
 
 fn Model.block(edit self, admin: TestClient, slot: Slot) {
-  Pair { machines, licenses, .. } = slot.need
-  reply = block(admin, machines, time_of(slot.start), time_of(slot.end()), licenses)
-  if not @can_supply(slot.need) {
+  Counts { machines, licenses, tools } = slot.need
+  reply = block(admin, machines, time_of(slot.start), time_of(slot.end()), licenses, as_sent(tools))
+  if @unknown_tool(slot.need) is some(tool) {
+    expect is_refused(reply, 409, "unknown_tool") and reply.text_at("tool") == tool
+  } else if not @can_supply(slot.need) {
     expect is_refused(reply, 409, "exceeds_supply")
   } else if @first_fit(slot) > slot.start {
     expect is_refused(reply, 409, "capacity_promised")
@@ -276,10 +333,11 @@ fn Model.block(edit self, admin: TestClient, slot: Slot) {
   }
 }
 
-fn Model.set_supply(edit self, admin: TestClient, supply: Pair) {
-  reply = set_supply(admin, supply.machines, supply.licenses)
+fn Model.set_supply(edit self, admin: TestClient, machines: Int, licenses: Int, tools: ByTool?) {
+  reply = set_supply(admin, machines, licenses, tools.map(each => with_zeros(each)) else "")
+  supply = Counts { machines, licenses, tools: tools else @supply.tools }
   if @allows(model => model.supply = supply) {
-    expect reply.status() == 200 and json.decode_strict<Pair>(reply.body) == supply
+    expect reply.status() == 200 and json.decode_strict<Counts>(reply.body) == supply
     @supply = supply
     while @move_one() {}
   } else {
@@ -354,9 +412,19 @@ fn Model.change_one(edit self, users: [User], edit rng: random.Rng) {
   @change_run(user, i, changes[rng.below(changes.size)])
 }
 
-fn play_night(seed: u32) {
-  var rng = random.new(seed), model = Model {}
+fn Model.change_supply(edit self, admin: TestClient, edit rng: random.Rng) {
+  names_tools = @has_tools and rng.below(4) > 0
+  tools = by_tool(_ => if rng.below(4) == 0 { 0 } else { 2 + rng.below(4) })
+  @set_supply(admin, 3 + rng.below(4), 1 + rng.below(4), if names_tools { tools } else { none })
+}
+
+fn play_night(seed: u32, has_tools: Bool) {
+  var rng = random.new(seed), model = Model { has_tools }
   admin = open_farm(model.supply.machines, model.supply.licenses)
+  if has_tools {
+    model.set_supply(admin, 4, 2, Map.of_pairs([("sim", 4), ("formal", 3)]))
+  }
+
   users = [
     User { name: "root", client: admin },
     User { name: "ann", client: sign_up("ann") },
@@ -367,10 +435,10 @@ fn play_night(seed: u32) {
   for _ in 0..60 {
     user = users[rng.below(users.size)]
     match rng.below(22) {
-      0..=6 => model.submit(user, any_slot(edit rng, max(0, model.now - rng.below(3))))
+      0..=6 => model.submit(user, model.any_slot(edit rng, max(0, model.now - rng.below(3))))
       7..=14 => model.change_one(users, edit rng)
-      15 | 16 => model.block(admin, any_slot(edit rng, model.now + rng.below(30)))
-      17 => model.set_supply(admin, Pair { machines: 3 + rng.below(4), licenses: 1 + rng.below(4) })
+      15 | 16 => model.block(admin, model.any_slot(edit rng, model.now + rng.below(30)))
+      17 => model.change_supply(admin, edit rng)
       18 => {
         kill()
         start([])
@@ -396,5 +464,10 @@ fn play_night(seed: u32) {
 // With turns of 0 ms, each move is a change of its own.
 test "the server agrees with a slow model through a busy night" (seed: u32) with scenarios {
   set_time_limit(120s)
-  with_turns_of(if seed % 2 == 0 { 250 } else { 0 }, () => play_night(seed))
+  with_turns_of(if seed % 2 == 0 { 250 } else { 0 }, () => play_night(seed, has_tools: false))
+}
+
+test "and through one with tools" (seed: u32) with scenarios {
+  set_time_limit(120s)
+  with_turns_of(if seed % 2 == 0 { 250 } else { 0 }, () => play_night(seed, has_tools: true))
 }

@@ -7,13 +7,14 @@ import server/saved_state { Tx }
 import server/verbs { Verbs }
 import ./access
 import ./amount { Amount }
-import ./tools { Quantity }
 import ./entry { Entry, Title }
 import ./limits
 import ./minutes { Minute }
 import ./offers
 import ./schedule { Schedule }
 import ./state { database, State }
+import ./supply
+import ./tools { Quantity, Tools, no_tools }
 import ./views { RunView }
 
 pub fn add_routes(edit router: http.Router<Text>) {
@@ -30,12 +31,13 @@ data NewRun is Json {
   name: Title,
   machines: Quantity,
   licenses: Quantity,
+  tools: Tools = no_tools,
   minutes: RunMinutes,
   not_before: Timestamp? = none,
 }
 
 fn accept(caller: SignedIn<Text>, request: Request, new: NewRun) -> Response {
-  need = Amount { machines: new.machines, licenses: new.licenses }
+  need = Amount { machines: new.machines, licenses: new.licenses, tools: new.tools }
   error.check(need != Amount {}, "A run needs a machine or a license.", code: "needs_nothing")
   offers.when_done(() => database.write(request, caller, (state, tx) => {
     offers.check_is_done(state, edit tx)
@@ -49,6 +51,10 @@ fn accept(caller: SignedIn<Text>, request: Request, new: NewRun) -> Response {
     )
 
     check_quotas(state, plan, tx.user_id)
+    if new.tools.first_unknown(state.supply.tools) is some(tool) {
+      return supply.unknown_tool(tool)
+    }
+
     _ = plan.calendar.book(need, new.minutes, not_before)
       else fail error.conflict("The farm doesn't have that much.", code: "exceeds_supply")
     id = plan.add(edit state, edit tx, :run, new.name)

@@ -24,14 +24,24 @@ pub fn log_in(name: Str) -> TestClient {
     .with_login(anonymous().post("/login", "name={name}&password={name}+password", :form))
 }
 
-pub fn set_supply(client: TestClient, machines: Int, licenses: Int) -> Reply {
-  client.put("/supply", json.object().put("machines", machines).put("licenses", licenses).finish())
+// Begins a request's body. `tools` is JSON, and is left out if it's empty.
+fn counts(machines: Int, licenses: Int, tools: Str) -> json.Writer {
+  body = json.object().put("machines", machines).put("licenses", licenses)
+  if tools.is_empty() {
+    body
+  } else {
+    body.put("tools", json.RawJson.read_json(tools) else panic("it's JSON"))
+  }
+}
+
+pub fn set_supply(client: TestClient, machines: Int, licenses: Int, tools: Str = "") -> Reply {
+  client.put("/supply", counts(machines, licenses, tools).finish())
 }
 
 // Gives the farm its size, and returns its administrator.
-pub fn open_farm(machines: Int, licenses: Int) -> TestClient {
+pub fn open_farm(machines: Int, licenses: Int, tools: Str = "") -> TestClient {
   admin = log_in("root")
-  expect set_supply(admin, machines, licenses).status() == 200
+  expect set_supply(admin, machines, licenses, tools).status() == 200
   admin
 }
 
@@ -44,11 +54,10 @@ pub fn submit(
   minutes: Int,
   licenses: Int = 0,
   not_before: Str = "2000-01-01T00:00:00Z",
+  tools: Str = "",
 ) -> Reply {
-  body = json.object()
+  body = counts(machines, licenses, tools)
     .put("name", "tests")
-    .put("machines", machines)
-    .put("licenses", licenses)
     .put("minutes", minutes)
     .put("not_before", not_before)
   client.post("/runs", body.finish())
@@ -65,7 +74,14 @@ pub fn extend_by(client: TestClient, run: Str, minutes: Int) -> Reply {
   client.post("{run}/extend", json.object().put("minutes", minutes).finish())
 }
 
-pub fn block(client: TestClient, machines: Int, start: Str, end: Str, licenses: Int = 0) -> Reply {
-  body = json.object().put("reason", "repairs").put("machines", machines).put("licenses", licenses)
+pub fn block(
+  client: TestClient,
+  machines: Int,
+  start: Str,
+  end: Str,
+  licenses: Int = 0,
+  tools: Str = "",
+) -> Reply {
+  body = counts(machines, licenses, tools).put("reason", "repairs")
   client.post("/maintenance", body.put("start", start).put("end", end).finish())
 }

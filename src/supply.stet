@@ -4,10 +4,10 @@ import json { Json }
 import server/http { Request, Response, SignedIn, Staff }
 import server/verbs { Verbs }
 import ./amount { Amount }
-import ./tools { Quantity }
 import ./offers
 import ./state { database }
 import ./schedule
+import ./tools { Quantity, Tools }
 
 pub fn add_routes(edit router: http.Router<Text>) {
   router.read("GET /supply", show)
@@ -16,13 +16,21 @@ pub fn add_routes(edit router: http.Router<Text>) {
 
 fn show(_: SignedIn<Text>) -> Amount { database.state().supply }
 
-data NewSupply is Json { machines: Quantity, licenses: Quantity }
+// Without `tools`, the farm keeps the ones that it has.
+data NewSupply { machines: Quantity, licenses: Quantity, tools: Tools? = none }
+NewSupply is Json { null_is_none = false }
 
 fn set(caller: Staff<Text>, request: Request, new: NewSupply) -> Response {
   reply = offers.when_done(() => database.write(request, caller, (state, tx) => {
     offers.check_is_done(state, edit tx)
     var plan = schedule.load(state, tx.now)
-    if not plan.calendar.set_supply(Amount { machines: new.machines, licenses: new.licenses }) {
+    supply = Amount {
+      machines: new.machines,
+      licenses: new.licenses,
+      tools: new.tools else state.supply.tools,
+    }
+
+    if not plan.calendar.set_supply(supply) {
       fail error.conflict("More than that is booked already.", code: "capacity_promised")
     }
 
@@ -32,4 +40,12 @@ fn set(caller: Staff<Text>, request: Request, new: NewSupply) -> Response {
 
   offers.wait_for_last_turn()
   reply
+}
+
+data UnknownTool is Json { error: Text, message: Text, tool: Text }
+
+// The reply to a request for a tool that the farm doesn't have.
+pub fn unknown_tool(tool: Str) -> Response {
+  refusal = UnknownTool { error: "unknown_tool", message: "The farm doesn't have that tool.", tool }
+  http.json(409, json.encode(refusal))
 }

@@ -5,6 +5,7 @@ import ./amount { Amount }
 import ./entry { Entry, Purpose, Status }
 import ./minutes { timestamp }
 import ./schedule { Schedule }
+import ./tools { Tools, no_tools }
 import ./waits { Shortage }
 
 pub data RunView is Json {
@@ -14,6 +15,7 @@ pub data RunView is Json {
   owner: Text,
   machines: Int,
   licenses: Int,
+  tools: Tools,
   status: Status,
   promised_start: Timestamp,
   start: Timestamp,
@@ -30,6 +32,7 @@ pub fn run(schedule: Schedule, id: Str, entry: Entry) -> RunView {
     owner: entry.owner.name,
     machines: entry.booking.need.machines,
     licenses: entry.booking.need.licenses,
+    tools: entry.booking.need.tools,
     status: entry.status(schedule.calendar.now),
     promised_start: timestamp(entry.promised_start),
     start: timestamp(entry.booking.start),
@@ -68,7 +71,7 @@ fn wait(schedule: Schedule, id: Str) -> WaitView? {
 }
 
 fn lacking(amount: Amount) -> Reason {
-  match (amount.machines > 0, amount.licenses > 0) {
+  match (amount.machines > 0, amount.licenses > 0 or amount.tools != no_tools) {
     (true, true) => :machines_and_licenses
     (true, false) => :machines
     (false, true) => :licenses
@@ -87,6 +90,7 @@ pub data MaintenanceView is Json {
   owner: Text,
   machines: Int,
   licenses: Int,
+  tools: Tools,
   start: Timestamp,
   end: Timestamp,
 }
@@ -98,6 +102,7 @@ pub fn maintenance(id: Str, entry: Entry) -> MaintenanceView {
     owner: entry.owner.name,
     machines: entry.booking.need.machines,
     licenses: entry.booking.need.licenses,
+    tools: entry.booking.need.tools,
     start: timestamp(entry.booking.start),
     end: timestamp(entry.booking.end),
   }
@@ -113,7 +118,7 @@ pub data PlanView is Json {
 }
 
 // This much is booked from this minute until the next in the list.
-pub data Booked { from: Timestamp, machines: Int, licenses: Int }
+pub data Booked { from: Timestamp, machines: Int, licenses: Int, tools: Tools }
 
 pub fn plan(schedule: Schedule, is_offering: Bool) -> PlanView {
   var runs = List<RunView>(), work = List<MaintenanceView>()
@@ -129,6 +134,7 @@ pub fn plan(schedule: Schedule, is_offering: Bool) -> PlanView {
     from: timestamp(from),
     machines: used.machines,
     licenses: used.licenses,
+    tools: used.tools,
   })
 
   PlanView {
