@@ -261,6 +261,19 @@ fn Model.expect_run(self, reply: Reply, status: Int, i: Int) {
   expect reply.status() == status and json.decode_strict<RunSeen>(reply.body) == @run_seen(i)
 }
 
+fn Model.expect_plan_for(self, tool: Str, client: TestClient) {
+  reply = client.get("/plan?tool={tool}")
+  if not @supply.tools.has(tool) {
+    expect is_refused(reply, 404, "unknown_tool")
+    return
+  }
+
+  var plan = @plan_seen()
+  plan.runs.retain(run => run.tools.has(tool))
+  plan.maintenance.retain(work => work.tools.has(tool))
+  expect json.decode_strict<PlanSeen>(reply.body) == plan
+}
+
 // The requests, each of which is made of both the server and the model.
 
 data User { name: Text, client: TestClient }
@@ -453,6 +466,9 @@ fn play_night(seed: u32, has_tools: Bool) {
     // Only freeing capacity moved runs above, so this says that nothing else leaves room for one.
     expect not model.move_one()
     expect json.decode_strict<PlanSeen>(user.client.get("/plan").body) == model.plan_seen()
+    if has_tools {
+      model.expect_plan_for(tool_names[rng.below(tool_names.size)], user.client)
+    }
   }
 
   // This includes the runs that have left the plan.

@@ -1,4 +1,5 @@
 // The route for the plan, which every member can see.
+import error
 import server/http { Request, SignedIn }
 import server/verbs { Verbs }
 import ./schedule
@@ -7,7 +8,17 @@ import ./views { PlanView }
 
 pub fn add_routes(edit router: http.Router<Text>) { router.read("GET /plan", show) }
 
-fn show(_: SignedIn<Text>, request: Request) -> PlanView {
+// An empty name is one that the farm doesn't have, and doesn't ask for the whole plan.
+data Filter { tool: Text? = none }
+Filter is http.Query { null_is_none = false }
+
+fn show(_: SignedIn<Text>, request: Request, filter: Filter) -> PlanView {
   clock = Clock.now()
-  database.read(request, state => views.plan(schedule.load(state, clock), state.is_offering))
+  database.read(request, state => {
+    if filter.tool is some(tool) and state.supply.tools.count(tool) == 0 {
+      fail error.new(404, "The farm doesn't have that tool.", code: "unknown_tool")
+    }
+
+    views.plan(schedule.load(state, clock), state.is_offering, filter.tool)
+  })
 }

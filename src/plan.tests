@@ -1,5 +1,5 @@
 import server/scenarios { anonymous, kill, move_clock, start, wait }
-import ./scenes { at, block, open_farm, path_of, sign_up, submit, with_server }
+import ./scenes { at, block, is_refused, open_farm, path_of, sign_up, submit, with_server }
 
 with scenarios
 
@@ -65,6 +65,16 @@ test "a run that's behind many others names the first five" {
     large = submit(ann, machines: 7, minutes: 10)
     expect large.int_at("waiting_for.behind.size") == 5
       and large.int_at("waiting_for.behind_count") == 7
+  })
+}
+
+test "the plan for a tool that the farm doesn't have isn't found, whatever its name" {
+  with_server(() => {
+    admin = open_farm(10, 4, `{"sim":1,"formal":0}`)
+    expect admin.get("/plan?tool=sim").status() == 200
+    for tool in ["formal", "Sim", "", "sim%20", "machines", "licenses"] {
+      expect is_refused(admin.get("/plan?tool={tool}"), 404, "unknown_tool")
+    }
   })
 }
 

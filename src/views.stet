@@ -120,9 +120,12 @@ pub data PlanView is Json {
 // This much is booked from this minute until the next in the list.
 pub data Booked { from: Timestamp, machines: Int, licenses: Int, tools: Tools }
 
-pub fn plan(schedule: Schedule, is_offering: Bool) -> PlanView {
+// Given a tool, it lists only the runs and maintenance that hold it. All else is as in the whole
+// plan.
+pub fn plan(schedule: Schedule, is_offering: Bool, only_tool: Str?) -> PlanView {
   var runs = List<RunView>(), work = List<MaintenanceView>()
   for (id, entry) in schedule.entries.sorted_by(((_, entry)) => entry.booking.start) {
+    if only_tool is some(tool) and entry.booking.need.tools.count(tool) == 0 { continue }
     match entry.purpose {
       :run => runs.push(run(schedule, id, entry))
       :maintenance => work.push(maintenance(id, entry))
