@@ -7,20 +7,20 @@ import ./scenes { at, block, extend_by, log_in, open_farm, path_of, sign_up, sub
 
 with scenarios
 
-const farm_tools = `{"sim":1000}`
-const one_sim = `{"sim":1}`
+const farm_tools = `{"sim":1000,"formal":1000}`
+const two_tools = `{"sim":1,"formal":1}`
 
 fn set_up_engineer(name: Str, farm_licenses: Int) -> Customer {
   admin = open_farm(1_000, farm_licenses, farm_tools)
   (engineer, spare) = (sign_up(name), log_in(name))
   runs = [1, 1, 3, 4].map(
-    licenses => path_of(submit(engineer, 1, minutes: 30, licenses, tools: one_sim))
+    licenses => path_of(submit(engineer, 1, minutes: 30, licenses, tools: two_tools))
   )
   move_clock(1m)
   _ = extend_by(engineer, runs[0], 1)
   _ = engineer.post("{runs[0]}/finish", "")
   _ = engineer.post("{runs[2]}/cancel", "")
-  _ = block(admin, machines: 1, start: at("10:00"), end: at("10:30"), tools: one_sim)
+  _ = block(admin, machines: 1, start: at("10:00"), end: at("10:30"), tools: two_tools)
   Customer {
     people: [engineer],
     staff: [admin],
@@ -56,15 +56,16 @@ fn with_queue(scene: fn()) {
 // Each of these runs is behind exactly one other, so both engineers' replies have as many ids. The
 // second engineer's first run is behind the first engineer's last.
 fn set_up_waiting_engineer(name: Str) -> Customer {
-  (admin, engineer) = (log_in("root"), sign_up(name))
-  running = [1, 2].map(machines => path_of(submit(engineer, machines, minutes: 30, tools: one_sim)))
+  (admin, engineer) = (open_farm(1_000, 6, farm_tools), sign_up(name))
+  running =
+    [1, 2].map(machines => path_of(submit(engineer, machines, minutes: 30, tools: two_tools)))
   waiting = [1, 2, 3].map(machines => submit(engineer, machines, 30, 6, not_before: at("22:00")))
   expect waiting.all(run => run.int_at("waiting_for.behind_count") == 1)
   move_clock(1m)
   _ = extend_by(engineer, running[0], 1)
   _ = engineer.post("{running[0]}/finish", "")
   _ = engineer.post("{path_of(waiting[0])}/cancel", "")
-  _ = block(admin, machines: 1, start: at("10:00"), end: at("10:30"), tools: one_sim)
+  _ = block(admin, machines: 1, start: at("10:00"), end: at("10:30"), tools: two_tools)
   Customer { people: [engineer], staff: [admin], staff_only: ["PUT /supply", "/maintenance/*"] }
 }
 

@@ -1,4 +1,9 @@
 import json
+import tasks
+import server/scenarios { Reply, TestClient, kill, move_clock, start }
+import ./scenes {
+  at, block, extend_by, is_refused, open_farm, path_of, set_supply, sign_up, submit, with_server,
+}
 
 fn read(text: Str) -> Tools? { json.try_decode<Tools>(text) }
 
@@ -26,4 +31,215 @@ test "a name has 1 to 40 characters, from a-z, 0-9, - and _" {
 
 test "a count is a whole number from 0 to a million" {
   expect read("\{\"sim\":{each("-1", "1.5", "1000001", "null", `"1"`)}}") is none
+}
+
+// Each of these scenes begins at 09:00, on a farm of 10 machines, 2 general licenses, 4 of sim and
+// 2 of formal. It's given the administrator and an engineer.
+fn on_farm(scene: fn(TestClient, TestClient)) {
+  with_server(() => scene(open_farm(10, 2, `{"sim":4,"formal":2}`), sign_up("ann")))
+}
+
+// Books a run of one machine, checks its promise, and returns its path.
+fn book(
+  client: TestClient,
+  tools: Str,
+  minutes: Int,
+  promised: Str,
+  not_before: Str = "09:00",
+) -> Text {
+  reply = submit(client, 1, minutes, not_before: at(not_before), tools: tools)
+  expect reply.status() == 201 and reply.text_at("promised_start") == at(promised)
+  path_of(reply)
+}
+
+fn is_behind_only(waiting: Reply, holder: Str) -> Bool {
+  waiting.int_at("waiting_for.behind_count") == 1
+    and waiting.int_at("waiting_for.behind.size") == 1
+    and holder.ends_with("/{waiting.text_at("waiting_for.behind.0.id")}")
+}
+
+test "each tool is a pool of its own" with scenarios {
+  on_farm((_, ann) => {
+    a = book(ann, `{"sim":4}`, 60, promised: "09:01")
+    _ = book(ann, `{"formal":2}`, 60, promised: "09:01")
+    c = book(ann, `{"sim":1}`, 30, promised: "10:01")
+    waiting = ann.get(c)
+    expect waiting.text_at("waiting_for.reason") == "licenses" and is_behind_only(waiting, a)
+    expect waiting.json_at("waiting_for.short_by")
+      == `{"machines":0,"licenses":0,"tools":{"sim":1}}`
+    d = submit(ann, 1, minutes: 10, licenses: 2)
+    expect d.text_at("promised_start") == at("09:01") and d.json_at("tools") == `{}`
+
+    for_sim = ann.get("/plan?tool=sim")
+    expect List.filled_by(
+      for_sim.int_at("runs.size"),
+      i => "/runs/{for_sim.text_at("runs.{i}.id")}",
+    ) == [a, c]
+    expect for_sim.json_at("booked") == ann.get("/plan").json_at("booked")
+    expect is_refused(ann.get("/plan?tool=lint"), 404, "unknown_tool")
+  })
+}
+
+test "a tool's freed licenses are offered in order of acceptance" with scenarios {
+  on_farm((_, ann) => {
+    a = book(ann, `{"sim":4}`, 60, promised: "09:01")
+    b = book(ann, `{"formal":2}`, 30, promised: "09:01")
+    c = book(ann, `{"sim":3,"formal":1}`, 20, promised: "10:01")
+    d = book(ann, `{"sim":2}`, 15, promised: "10:21")
+    e = book(ann, `{"sim":3}`, 30, promised: "10:36")
+    move_clock(10m)
+    expect ann.post("{a}/finish", "").status() == 200
+    for (run, start, promised) in [
+      (c, "09:31", "10:01"),
+      (d, "09:11", "10:21"),
+      (e, "09:51", "10:36"),
+    ] {
+      expect ann.get(run).text_at("start") == at(start)
+      expect ann.get(run).text_at("promised_start") == at(promised)
+    }
+
+    expect ann.get(c).json_at("waiting_for.short_by")
+      == `{"machines":0,"licenses":0,"tools":{"formal":1}}`
+    expect is_behind_only(ann.get(c), b)
+  })
+}
+
+test "an extension stops where one of its own tools is booked" with scenarios {
+  on_farm((_, ann) => {
+    a = book(ann, `{"sim":4}`, 30, promised: "09:01")
+    b = book(ann, `{"sim":1}`, 10, promised: "09:41", not_before: "09:41")
+    c = book(ann, `{"formal":2}`, 30, promised: "09:31", not_before: "09:31")
+    move_clock(5m)
+    refused = extend_by(ann, a, 15)
+    expect is_refused(refused, 409, "capacity_promised")
+      and refused.int_at("available_minutes") == 10
+    expect extend_by(ann, a, 10).text_at("end") == at("09:41")
+    expect [b, c].map(run => ann.get(run).text_at("start")) == [at("09:41"), at("09:31")]
+  })
+}
+
+test "one tool can be blocked out while other work goes on" with scenarios {
+  on_farm((admin, ann) => {
+    accepted = block(admin, 0, at("09:30"), at("10:00"), tools: `{"sim":4}`)
+    expect accepted.status() == 201 and accepted.json_at("tools") == `{"sim":4}`
+    work = "/maintenance/{accepted.text_at("id")}"
+    a = book(ann, `{"sim":1}`, 45, promised: "10:00")
+    expect is_behind_only(ann.get(a), work)
+    _ = book(ann, `{"formal":1}`, 45, promised: "09:01")
+    refused = block(admin, 0, at("09:30"), at("10:00"), tools: `{"formal":2}`)
+    expect is_refused(refused, 409, "capacity_promised")
+    expect refused.text_at("earliest_start") == at("09:46")
+    expect admin.delete(work).status() == 204 and ann.get(a).text_at("start") == at("09:01")
+  })
+}
+
+test "a supply's tools replace the farm's, unless more are booked" with scenarios {
+  on_farm((admin, ann) => {
+    a = book(ann, `{"sim":4}`, 60, promised: "09:01")
+    b = book(ann, `{"sim":2}`, 30, promised: "10:01")
+    for tools in [`{"sim":3,"formal":9}`, `{"formal":2}`] {
+      expect is_refused(set_supply(admin, 12, 2, tools), 409, "capacity_promised")
+      expect ann.get("/supply").body == `{"machines":10,"licenses":2,"tools":{"formal":2,"sim":4}}`
+    }
+
+    expect set_supply(admin, 12, 2).body
+      == `{"machines":12,"licenses":2,"tools":{"formal":2,"sim":4}}`
+    expect set_supply(admin, 12, 2, `{"sim":6,"formal":0}`).json_at("tools") == `{"sim":6}`
+    expect ann.get(b).text_at("start") == at("09:01")
+    move_clock(1h)
+    expect is_refused(set_supply(admin, 12, 2, `{}`), 409, "capacity_promised")
+    move_clock(1m)
+    expect set_supply(admin, 12, 2, `{}`).json_at("tools") == `{}`
+    expect ann.get(a).json_at("tools") == `{"sim":4}`
+  })
+}
+
+test "a removed tool doesn't count toward the 32" with scenarios {
+  on_farm((admin, ann) => {
+    run = book(ann, `{"sim":4}`, 60, promised: "09:01")
+    _ = ann.post("{run}/cancel", "")
+    expect set_supply(admin, 10, 2, naming(32, 1)).status() == 200
+    _ = book(ann, naming(32, 1), 60, promised: "09:01")
+    expect ann.get(run).json_at("tools") == `{"sim":4}`
+  })
+}
+
+test "a run that asks for what the farm doesn't have is refused" with scenarios {
+  on_farm((_, ann) => {
+    expect is_refused(submit(ann, 1, 10, tools: `{"sim":5}`), 409, "exceeds_supply")
+    unknown = submit(ann, 1, 10, tools: `{"sim":5,"synth":1,"lint":1}`)
+    expect is_refused(unknown, 409, "unknown_tool") and unknown.text_at("tool") == "lint"
+    expect is_refused(submit(ann, 0, 10, tools: `{"sim":0}`), 400, "needs_nothing")
+    run = submit(ann, 0, 10, tools: `{"sim":1,"lint":0}`)
+    expect run.text_at("promised_start") == at("09:01") and run.json_at("tools") == `{"sim":1}`
+  })
+}
+
+test "a refusal for an unknown tool doesn't use up an idempotency key" with scenarios {
+  on_farm((admin, ann) => {
+    asker = ann.with_header("idempotency-key", "once")
+    expect is_refused(submit(asker, 1, 10, tools: `{"lint":1}`), 409, "unknown_tool")
+    _ = set_supply(admin, 10, 2, `{"lint":1}`)
+    expect submit(asker, 1, 10, tools: `{"lint":1}`).status() == 201
+  })
+}
+
+test "every route refuses tools of the wrong form" with scenarios {
+  on_farm((admin, _) => {
+    wrong: List<Text> = [
+      `{"Sim":1}`,
+      `{"":1}`,
+      `{"sim":-1}`,
+      `{"sim":1.5}`,
+      `{"sim":1000001}`,
+      `{"sim":null}`,
+      `{"sim":1,"sim":2}`,
+      naming(33, 0),
+      naming(33, 1),
+      "null",
+      "[]",
+      `[["sim",1]]`,
+      `"sim"`,
+    ]
+
+    for tools in wrong {
+      expect submit(admin, 1, 10, tools: tools).status() == 400
+      expect block(admin, 1, at("10:00"), at("11:00"), tools: tools).status() == 400
+      expect set_supply(admin, 10, 2, tools).status() == 400
+    }
+  })
+}
+
+test "what's booked has a step when only the tool changes, and survives a crash" with scenarios {
+  on_farm((_, ann) => {
+    _ = book(ann, `{"sim":2}`, 10, promised: "09:01")
+    _ = book(ann, `{"formal":2}`, 10, promised: "09:11", not_before: "09:11")
+    plan = ann.get("/plan")
+    steps = List.filled_by(plan.int_at("booked.size"), i => plan.json_at("booked.{i}"))
+    expect steps == [
+      `{"from":"2027-03-01T09:00:00Z","machines":0,"licenses":0,"tools":{}}`,
+      `{"from":"2027-03-01T09:01:00Z","machines":1,"licenses":0,"tools":{"sim":2}}`,
+      `{"from":"2027-03-01T09:11:00Z","machines":1,"licenses":0,"tools":{"formal":2}}`,
+      `{"from":"2027-03-01T09:21:00Z","machines":0,"licenses":0,"tools":{}}`,
+    ]
+
+    kill()
+    start([])
+    expect ann.get("/plan").body == plan.body
+  })
+}
+
+test "when a tool is removed as a run asks for it, only one of them succeeds" with scenarios {
+  on_farm((admin, ann) => {
+    (run, removal) = simulate(
+      only: [],
+      () => tasks.all(
+        () => submit(ann, 1, 10, tools: `{"sim":1}`),
+        () => set_supply(admin, 10, 2, `{}`),
+      ),
+    )
+
+    expect (run.status() == 201 and is_refused(removal, 409, "capacity_promised"))
+      or (removal.status() == 200 and is_refused(run, 409, "unknown_tool"))
+  })
 }
