@@ -15,6 +15,15 @@ pub fn with_turns_of(ms: Int, scene: fn()) {
   scenarios.run(main.main, settings: [admin_name, admin_password, "TURN_MS={ms}"], scene)
 }
 
+// The data folder begins with these files, each a name and its contents.
+pub fn with_saved_data(files: [(Str, [u8])], scene: fn()) {
+  scenarios.run(main.main, autostart: false, settings: [admin_name, admin_password], () => {
+    for (name, contents) in files { scenarios.write_file("data/{name}", contents) }
+    scenarios.start([])
+    scene()
+  })
+}
+
 pub fn sign_up(name: Str) -> TestClient {
   as_user(name).with_login(anonymous().post("/join", "name={name}&password={name}+password", :form))
 }

@@ -243,3 +243,25 @@ test "when a tool is removed as a run asks for it, only one of them succeeds" wi
       or (removal.status() == 200 and is_refused(run, 409, "unknown_tool"))
   })
 }
+
+// The release before tools saved these files in a scene, and gave this plan at 09:05. It has a
+// running run, a waiting run and maintenance. The zeros at the end of state.1 are left off.
+const old_files: [(Str, [u8])] = embed "before_tools/data/"
+const old_plan: Str = embed "before_tools/plan.json"
+
+test "a calendar that was saved before tools opens with the same plan, and can be given some"
+    with scenarios {
+  scenes.with_saved_data(old_files, () => {
+    (admin, ann) = (scenes.log_in("root"), scenes.log_in("ann"))
+    move_clock(5m)
+    plan = ann.get("/plan").body
+    expect plan.replace(`,"tools":{}`, "") == old_plan.trim()
+    expect plan.count(`"tools":{}`) == old_plan.count(`"licenses":`)
+
+    expect set_supply(admin, 10, 2, `{"sim":4}`).status() == 200
+    run = book(ann, `{"sim":4}`, 60, promised: "09:06")
+    kill()
+    start([])
+    expect ann.get(run).json_at("tools") == `{"sim":4}`
+  })
+}
