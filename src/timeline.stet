@@ -68,6 +68,16 @@ fn Timeline.index_of(self, minute: Minute) -> Int {
   @steps.partition_point(step => step.from <= minute) - 1
 }
 
+// The same, but it walks on from `last` if that step is no later.
+fn Timeline.index_near(self, minute: Minute, last: Int?) -> Int {
+  claim is_in_step(@steps, result, minute)
+
+  var index = last else return @index_of(minute)
+  if not (0 <= index < @steps.size and @steps[index].from <= minute) { return @index_of(minute) }
+  while index + 1 < @steps.size and @steps[index + 1].from <= minute { index += 1 }
+  index
+}
+
 pub fn Timeline.used(self, minute: Minute) -> Int {
   claim result == @at(minute)
 
@@ -207,14 +217,23 @@ pub spec fn Timeline.has_gap(self, gap: Gap, start: Minute) -> Bool {
   @stays_within(gap.limit, start, min(start + gap.length, gap.held_from))
 }
 
-// Returns the first minute of `from..before` at which such a gap starts.
-pub fn Timeline.first_gap(self, gap: Gap, from: Minute, before: Minute) -> Minute? {
+// Returns the first minute of `from..before` at which such a gap starts. `place` is none at first,
+// and lets a later call carry on from where this one began.
+pub fn Timeline.first_gap(
+  self,
+  gap: Gap,
+  from: Minute,
+  before: Minute,
+  edit place: Int?,
+) -> Minute? {
   require gap.length > 0, before <= gap.held_from
   claim if result is some(start) { from <= start < before and @has_gap(gap, start) }
   claim every start in from..(result else before) { not @has_gap(gap, start) }
 
+  first = @index_near(from, place)
+  place = first
   var start = from
-  for i in @index_of(from)..@steps.size {
+  for i in first..@steps.size {
     invariant @stays_within(
       gap.limit,
       start,

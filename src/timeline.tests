@@ -24,13 +24,18 @@ test "the first minute over a limit is found" {
   expect timeline.first_over(2, 0, 25) is none
 }
 
+fn Timeline.find_gap(self, gap: Gap, from: Minute, before: Minute) -> Minute? {
+  var place: Int? = each(none, 0, 1, 4, 99)  // It makes no difference to the answer.
+  @first_gap(gap, from, before, edit place)
+}
+
 test "a gap has to be long enough" {
   timeline = two_humps()
-  expect timeline.first_gap(Gap { limit: 1, length: 5 }, 8, 99) == 20
-  expect timeline.first_gap(Gap { limit: 1, length: 6 }, 8, 99) == 30
-  expect timeline.first_gap(Gap { limit: 1, length: 6 }, 8, 30) is none
+  expect timeline.find_gap(Gap { limit: 1, length: 5 }, 8, 99) == 20
+  expect timeline.find_gap(Gap { limit: 1, length: 6 }, 8, 99) == 30
+  expect timeline.find_gap(Gap { limit: 1, length: 6 }, 8, 30) is none
 }
 
 test "a gap may run into the room that's held already" {
-  expect two_humps().first_gap(Gap { limit: 1, length: 6, held_from: 25 }, 8, 25) == 20
+  expect two_humps().find_gap(Gap { limit: 1, length: 6, held_from: 25 }, 8, 25) == 20
 }

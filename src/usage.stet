@@ -109,22 +109,32 @@ pub spec fn Usage.has_gap(self, search: Search, start: Minute) -> Bool {
   @has_room(search.need, search.supply, start, min(start + search.length, search.held_from))
 }
 
+// One pool's part in a search.
+data Lane { timeline: read Timeline, limit: Int, place: Int? = none }
+
 // Returns the first minute of `from..before` at which such a gap starts in every pool at once.
 pub fn Usage.first_gap(self, search: Search, from: Minute, before: Minute) -> Minute? {
   require search.length > 0, before <= search.held_from
   claim if result is some(start) { from <= start < before and @has_gap(search, start) }
   claim every start in from..(result else before) { not @has_gap(search, start) }
 
-  // Each pool in turn puts the start off until its own next gap, until none of them has to.
+  // Each pool in turn puts the start off until its own next gap, until none of them has to. That
+  // can take a round for each booking, and no deadline stops a pass over the queue. So each pool is
+  // looked up once, and keeps its place (test/tools.stet has the worst case).
   Search { need, supply, length, held_from } = search
-  var start = from
+  var start = from, lanes = List<Lane>()
   while start < before {
     proposed = start
     for index in 0..need.pool_count() {
       (pool, count) = need.part(index)
+      if index == lanes.size {
+        lanes.push(Lane { timeline: @timeline(pool), limit: supply.count(pool) - count })
+      }
+
       if count <= 0 { continue }
-      gap = Gap { limit: supply.count(pool) - count, length, held_from }
-      start = try @timeline(pool).first_gap(gap, start, before)
+      edit lane = lanes[index]
+      gap = Gap { limit: lane.limit, length, held_from }
+      start = try lane.timeline.first_gap(gap, start, before, edit lane.place)
     }
 
     if start == proposed { return start }

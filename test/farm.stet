@@ -8,10 +8,30 @@ import web
 data Login is Json { name: Text, password: Text }
 data Session is Json { token: Text }
 
-pub data NewRun { name: Text, machines: Int, licenses: Int, minutes: Int, not_before: Moment }
+pub type Tools = Map<Text, Int>
+
+pub data NewRun {
+  name: Text,
+  machines: Int,
+  licenses: Int,
+  tools: Tools = Map(),
+  minutes: Int,
+  not_before: Moment,
+}
+
+pub data NewMaintenance {
+  reason: Text,
+  machines: Int,
+  licenses: Int,
+  tools: Tools = Map(),
+  start: Moment,
+  end: Moment,
+}
+
 pub data Run { id: Text, machines: Int, promised_start: Moment, start: Moment }
 pub data Plan { is_offering: Bool, runs: List<Run> }
 pub NewRun is Json
+pub NewMaintenance is Json
 pub Run is Json
 pub Plan is Json
 
@@ -47,8 +67,9 @@ pub fn timed<E>(what: Str, action: fn() fails E) {
   Console.print("{what}: {Clock.monotonic() - began}")
 }
 
-pub fn set_supply(admin: web.Client, machines: Int, licenses: Int) {
-  body = json.object().put("machines", machines).put("licenses", licenses).finish()
+pub fn set_supply(admin: web.Client, machines: Int, licenses: Int, tools: Tools = Map()) {
+  body =
+    json.object().put("machines", machines).put("licenses", licenses).put("tools", tools).finish()
   _ = admin.request("/supply", web.Request { method: "PUT", body: :json(body) })
 }
 

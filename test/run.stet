@@ -4,17 +4,9 @@ import json { Json }
 import random
 import unix
 import web
-import ./farm { NewRun, Run, set_supply, settled_runs, signed_in, start, timed }
+import ./farm { NewMaintenance, NewRun, Run, set_supply, settled_runs, signed_in, start, timed }
 
 data Refusal is Json { error: Text }
-
-data NewMaintenance is Json {
-  reason: Text,
-  machines: Int,
-  licenses: Int,
-  start: Moment,
-  end: Moment,
-}
 
 fn expect_refusal(api: web.Client, path: Url, body: json.Whole, code: Str) {
   :response(response) = api.send(path, web.Request { method: "POST", body: :json(body) })
