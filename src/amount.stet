@@ -19,9 +19,25 @@ pub fn Amount.count(self, pool: Pool) -> Int {
 // The pools that an amount names are numbered, so that a loop can visit them without allocating.
 pub fn Amount.pool_count(self) -> Int { 2 + @tools.list.size }
 
+// A pool that it doesn't name comes after them all.
+pub spec fn Amount.index_of(self, pool: Pool) -> Int {
+  claim 0 <= result <= 2 + @tools.list.size
+  claim result < 2 + @tools.list.size or @count(pool) == 0
+
+  match pool {
+    :machines => 0
+    :licenses => 1
+    :tool(name) => 2 + (@tools.list.find_where(tool => tool.name == name) else @tools.list.size)
+  }
+}
+
 // One of those pools, and the amount's count of it.
 pub fn Amount.part(self, index: Int) -> (Pool, Int) {
   require 0 <= index < @pool_count()
+  claim result.1 == @count(result.0) and @index_of(result.0) == index
+  claim every pool: Pool {
+    if @index_of(pool) == index { pool == result.0 }
+  }
 
   match index {
     0 => (:machines, @machines)
@@ -33,6 +49,13 @@ pub fn Amount.part(self, index: Int) -> (Pool, Int) {
 pub fn Amount.fits_in(self, limit: Amount) -> Bool {
   claim result == every pool: Pool { @count(pool) <= limit.count(pool) }
 
+  prove @count(:machines) == @machines and limit.count(:machines) == limit.machines
+  prove @count(:licenses) == @licenses and limit.count(:licenses) == limit.licenses
+  prove every tool in @tools.list {
+    @count(:tool(tool.name)) == tool.count
+      and limit.count(:tool(tool.name)) == limit.tools.count(tool.name)
+  }
+
   @machines <= limit.machines
     and @licenses <= limit.licenses
     and @tools.list.all(tool => tool.count <= limit.tools.count(tool.name))
@@ -41,6 +64,13 @@ pub fn Amount.fits_in(self, limit: Amount) -> Bool {
 // Whether there's a pool that both have some of.
 pub fn Amount.overlaps(self, other: Amount) -> Bool {
   claim result == any pool: Pool { @count(pool) > 0 and other.count(pool) > 0 }
+
+  prove @count(:machines) == @machines and other.count(:machines) == other.machines
+  prove @count(:licenses) == @licenses and other.count(:licenses) == other.licenses
+  prove every tool in @tools.list {
+    @count(:tool(tool.name)) == tool.count
+      and other.count(:tool(tool.name)) == other.tools.count(tool.name)
+  }
 
   (@machines > 0 and other.machines > 0)
     or (@licenses > 0 and other.licenses > 0)

@@ -66,6 +66,20 @@ pub spec fn Calendar.has_room(self, need: Amount, from: Minute, until: Int) -> B
   leave_room(@bookings, @supply, need, from, until)
 }
 
+// No run waits for a tool that it didn't ask for, however much of that is booked.
+pub proof fn only_needed_pools_matter(
+  calendar: Calendar,
+  need: Amount,
+  from: Minute,
+  until: Minute,
+) {
+  claim calendar.has_room(need, from, until) == every pool: Pool, minute: Minute {
+    if from <= minute < until and need.count(pool) > 0 {
+      booked(calendar.bookings, pool, minute) + need.count(pool) <= calendar.supply.count(pool)
+    }
+  }
+}
+
 // Returns none if the bookings don't fit in the supply.
 pub fn Calendar.of(now: Minute, supply: Amount, bookings: [Booking]) -> Calendar? {
   require supply.machines >= 0 and supply.licenses >= 0
@@ -160,10 +174,20 @@ pub fn Calendar.set_supply(edit self, supply: Amount) -> Bool {
   claim @now == old @now and @bookings == old @bookings
 
   for index in 0..@supply.pool_count() {
+    invariant every pool: Pool, minute: Minute {
+      if @supply.index_of(pool) < index { booked(@bookings, pool, minute) <= supply.count(pool) }
+    }
+
     (pool, _) = @supply.part(index)
     over =
       @usage.timeline(pool).first_over(supply.count(pool), minutes.earliest, minutes.end_of_time)
     if over is not none { return false }
+  }
+
+  prove every pool: Pool, minute: Minute {
+    booked(@bookings, pool, minute) <= supply.count(pool)
+  } by {
+    cases @supply.index_of(pool) < @supply.pool_count()
   }
 
   @supply = supply

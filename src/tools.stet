@@ -23,6 +23,8 @@ pub type Tools { pub readonly list: List<ToolCount> }
 pub const no_tools = Tools { list: [] }
 
 pub fn Tools.of(counts: Map<ToolName, Quantity>) -> Tools {
+  claim every name: ToolName { result.count(name) == (counts.get(name) else 0) }
+
   var list = counts.map((name, count) => ToolCount { name, count }).filter(tool => tool.count > 0)
   list.sort_by(tool => tool.name[..])
   Tools { list }
@@ -40,13 +42,34 @@ pub Tools is StandIn {
 }
 
 pub fn Tools.count(self, name: Str) -> Quantity {
+  // The claims and the code both call this, so only these would notice a mistake in it.
+  claim every tool in @list {
+    if tool.name == name { result == tool.count }
+  }
+
+  claim result == 0 or any tool in @list { tool.name == name }
+
   @list.first_where(tool => tool.name == name)?.count else 0
 }
 
 // Gives each tool a new count, and leaves out those that get 0.
 pub fn Tools.recounted(self, new_count: fn(Str) -> Int) -> Tools {
+  claim every name: Str {
+    result.count(name) == if @count(name) > 0 { new_count(name) } else { 0 }
+  }
+
   var list = List<ToolCount>()
-  for tool in @list {
+  for index, tool in @list {
+    invariant every new in list {
+      any i in 0..index {
+        new.name == @list[i].name and new.count == new_count(new.name)
+      }
+    }
+
+    invariant every i in 0..index {
+      new_count(@list[i].name) == 0 or any new in list { new.name == @list[i].name }
+    }
+
     count = new_count(tool.name)
     if count != 0 { list.push(ToolCount { name: tool.name, count }) }
   }
@@ -56,5 +79,10 @@ pub fn Tools.recounted(self, new_count: fn(Str) -> Int) -> Tools {
 
 // The first of these tools, in ASCII order, that `farm` has none of.
 pub fn Tools.first_unknown(self, farm: Tools) -> Str? {
+  claim if result is some(name) { @count(name) > 0 and farm.count(name) == 0 }
+  claim every name: Str {
+    if @count(name) > 0 and farm.count(name) == 0 { result is some(first) and first <= name }
+  }
+
   @list.first_where(tool => farm.count(tool.name) == 0)?.name
 }

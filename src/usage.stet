@@ -32,6 +32,16 @@ pub fn Usage.add(edit self, need: Amount, from: Minute, until: Minute) {
   }
 
   for index in 0..need.pool_count() {
+    invariant every pool: Pool, minute: Minute {
+      @at(pool, minute)
+        == (old self).at(pool, minute)
+          + if from <= minute < until and need.index_of(pool) < index {
+            need.count(pool)
+          } else {
+            0
+          }
+    }
+
     (pool, count) = need.part(index)
     @add_to(pool, count, from, until)
   }
@@ -45,6 +55,16 @@ pub fn Usage.subtract(edit self, need: Amount, from: Minute, until: Minute) {
   }
 
   for index in 0..need.pool_count() {
+    invariant every pool: Pool, minute: Minute {
+      @at(pool, minute)
+        == (old self).at(pool, minute)
+          - if from <= minute < until and need.index_of(pool) < index {
+            need.count(pool)
+          } else {
+            0
+          }
+    }
+
     (pool, count) = need.part(index)
     @add_to(pool, -count, from, until)
   }
@@ -67,8 +87,20 @@ fn Usage.add_to(edit self, pool: Pool, change: Int, from: Minute, until: Minute)
 
 // Whether each pool that `need` has some of has that much to spare throughout `from..until`.
 pub spec fn Usage.has_room(self, need: Amount, supply: Amount, from: Minute, until: Int) -> Bool {
+  @has_room_in_first(need.pool_count(), need, supply, from, until)
+}
+
+// The same, for its first so many pools.
+spec fn Usage.has_room_in_first(
+  self,
+  pools: Int,
+  need: Amount,
+  supply: Amount,
+  from: Minute,
+  until: Int,
+) -> Bool {
   every pool: Pool, minute: Minute {
-    if from <= minute < until and need.count(pool) > 0 {
+    if from <= minute < until and need.count(pool) > 0 and need.index_of(pool) < pools {
       @at(pool, minute) + need.count(pool) <= supply.count(pool)
     }
   }
@@ -89,6 +121,10 @@ pub fn Usage.first_short(
 
   var first = until
   for index in 0..need.pool_count() {
+    invariant @has_room_in_first(index, need, supply, from, first)
+    invariant first == until
+      or (from <= first < until and not @has_room(need, supply, first, first + 1))
+
     (pool, count) = need.part(index)
     if count <= 0 { continue }
     first = @timeline(pool).first_over(supply.count(pool) - count, from, first) else first
@@ -112,6 +148,15 @@ pub spec fn Usage.has_gap(self, search: Search, start: Minute) -> Bool {
 // One pool's part in a search.
 data Lane { timeline: read Timeline, limit: Int, place: Int? = none }
 
+spec fn Usage.are_lanes_of(self, search: Search, lanes: [Lane]) -> Bool {
+  every pool: Pool {
+    if lanes.get(search.need.index_of(pool)) is some(lane) and search.need.count(pool) > 0 {
+      lane.timeline == @timeline(pool)
+        and lane.limit == search.supply.count(pool) - search.need.count(pool)
+    }
+  }
+}
+
 // Returns the first minute of `from..before` at which such a gap starts in every pool at once.
 pub fn Usage.first_gap(self, search: Search, from: Minute, before: Minute) -> Minute? {
   require search.length > 0, before <= search.held_from
@@ -124,8 +169,18 @@ pub fn Usage.first_gap(self, search: Search, from: Minute, before: Minute) -> Mi
   Search { need, supply, length, held_from } = search
   var start = from, lanes = List<Lane>()
   while start < before {
+    invariant from <= start
+    invariant every sooner in from..start { not @has_gap(search, sooner) }
+    invariant @are_lanes_of(search, lanes)
+
     proposed = start
     for index in 0..need.pool_count() {
+      invariant proposed <= start < before and index <= lanes.size
+      invariant every sooner in from..start { not @has_gap(search, sooner) }
+      invariant @are_lanes_of(search, lanes)
+      invariant start > proposed
+        or @has_room_in_first(index, need, supply, start, min(start + length, held_from))
+
       (pool, count) = need.part(index)
       if index == lanes.size {
         lanes.push(Lane { timeline: @timeline(pool), limit: supply.count(pool) - count })

@@ -28,6 +28,11 @@ pub fn wait_of(calendar: Calendar, index: Int) -> Wait? {
     }) and amount != Amount {}
   }
 
+  // It's never said to be short of something that it didn't ask for, or of more than it asked for.
+  claim if result is some(:capacity(Shortage { amount, .. })) {
+    every pool: Pool { amount.count(pool) <= run.need.count(pool) }
+  }
+
   // It's behind just those that end as it starts and hold something that it lacks, each once.
   claim if result is some(:capacity(Shortage { amount, behind })) {
     behind == range_list(0, calendar.bookings.size).filter(i => {
@@ -51,6 +56,7 @@ pub fn wait_of(calendar: Calendar, index: Int) -> Wait? {
   })
 
   if amount == Amount {} { return :moving_up }
+  prove any pool: Pool { amount.count(pool) > 0 } by { has_some_pool(amount) }
   var behind = List<Int>()
   for other_index, other in calendar.bookings {
     if other.end == booking.start and holds_some_of(other, amount) { behind.push(other_index) }
@@ -68,10 +74,21 @@ pub fn wait_of(calendar: Calendar, index: Int) -> Wait? {
         <= booked(calendar.bookings, pool, run.start)
     }
   } by {
+    prove every other in calendar.bookings {
+      not (other.start < other.end and other.end == run.start and other.need.count(pool) > 0)
+    }
+
     nothing_given_back(calendar.bookings, index, pool)
   }
 
   :capacity(Shortage { amount, behind })
+}
+
+proof fn has_some_pool(amount: Amount) {
+  require amount != Amount {} and amount.count(:machines) >= 0 and amount.count(:licenses) >= 0
+  claim any pool: Pool { amount.count(pool) > 0 }
+
+  if amount.tools.list.first() is some(tool) { prove amount.count(:tool(tool.name)) > 0 }
 }
 
 // If nobody gives any back as a run starts, what's booked goes up by at least the run's need.
@@ -89,5 +106,9 @@ proof fn nothing_given_back(bookings: [Booking], index: Int, pool: Pool) {
 }
 
 fn holds_some_of(booking: Booking, amount: Amount) -> Bool {
+  claim result
+    == (booking.start < booking.end
+      and any pool: Pool { amount.count(pool) > 0 and booking.need.count(pool) > 0 })
+
   booking.length() > 0 and amount.overlaps(booking.need)
 }
