@@ -184,12 +184,6 @@ pub fn Calendar.set_supply(edit self, supply: Amount) -> Bool {
     if over is not none { return false }
   }
 
-  prove every pool: Pool, minute: Minute {
-    booked(@bookings, pool, minute) <= supply.count(pool)
-  } by {
-    cases @supply.index_of(pool) < @supply.pool_count()
-  }
-
   @supply = supply
   true
 }

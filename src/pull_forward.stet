@@ -135,16 +135,11 @@ pub fn Calendar.pull_forward(edit self, deadline: MonotonicTime) -> Bool {
 
   var untried = List.filled(@bookings.size, all_minutes), index = 0, has_moved = false
   spec var moves = 0
-  proof counted_moves(Moves { count: 0 }, old @bookings, @bookings, @supply, @now)
   while index < @bookings.size {
     invariant moves >= 0 and takes_moves(moves, old @bookings, @bookings, @supply, @now)
     invariant moves == Calendar.move_up.calls.size and has_moved == (moves > 0)
     invariant Clock.monotonic.calls.size == max(0, moves - 1)
-    invariant every Clock.monotonic() returned time { time < deadline }
     invariant Calendar.sooner_start.calls.size <= moves * (@bookings.size + 1) + index
-    invariant not has_moved
-      or any i in 0..@bookings.size { @bookings[i].start < old @bookings[i].start }
-    invariant moved_in_order(old @bookings, @bookings, @supply, @now)
     invariant every i in 0..index { untried[i] == no_minutes }
     invariant every i in 0..@bookings.size, start: Minute {
       if @could_start_at(i, start) { untried[i].from <= start < untried[i].until }

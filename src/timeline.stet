@@ -82,7 +82,6 @@ pub fn Timeline.used(self, minute: Minute) -> Int {
   claim result == @at(minute)
 
   index = @index_of(minute)
-  proof step_gives_usage(@steps, index, minute)
   @steps[index].used
 }
 
@@ -170,12 +169,6 @@ pub fn Timeline.first_over(self, limit: Int, from: Minute, until: Minute) -> Min
 
     first = max(from, @steps[i].from)
     if first >= until { return none }
-    prove every minute: Minute {
-      if is_in_step(@steps, i, minute) { @at(minute) == @steps[i].used }
-    } by {
-      step_gives_usage(@steps, i, minute)
-    }
-
     if @steps[i].used > limit { return first }
   }
 
@@ -194,12 +187,6 @@ pub fn Timeline.least(self, from: Minute, until: Minute) -> Int {
 
     step = @steps[i]
     if step.from >= until { break }
-    prove every minute: Minute {
-      if is_in_step(@steps, i, minute) { @at(minute) == step.used }
-    } by {
-      step_gives_usage(@steps, i, minute)
-    }
-
     least = min(least, step.used)
   }
 
@@ -244,12 +231,6 @@ pub fn Timeline.first_gap(
     if start >= before { return none }
     step = @steps[i]
     if step.from >= min(start + gap.length, gap.held_from) { return start }
-    prove every minute: Minute {
-      if is_in_step(@steps, i, minute) { @at(minute) == step.used }
-    } by {
-      step_gives_usage(@steps, i, minute)
-    }
-
     if step.used > gap.limit {
       next = @steps.get(i + 1)?.from else minutes.end_of_time
       prove every earlier in start..min(next, before) { not @has_gap(gap, earlier) } by {

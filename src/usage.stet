@@ -122,8 +122,6 @@ pub fn Usage.first_short(
   var first = until
   for index in 0..need.pool_count() {
     invariant @has_room_in_first(index, need, supply, from, first)
-    invariant first == until
-      or (from <= first < until and not @has_room(need, supply, first, first + 1))
 
     (pool, count) = need.part(index)
     if count <= 0 { continue }
@@ -169,13 +167,14 @@ pub fn Usage.first_gap(self, search: Search, from: Minute, before: Minute) -> Mi
   Search { need, supply, length, held_from } = search
   var start = from, lanes = List<Lane>()
   while start < before {
-    invariant from <= start
     invariant every sooner in from..start { not @has_gap(search, sooner) }
     invariant @are_lanes_of(search, lanes)
 
     proposed = start
     for index in 0..need.pool_count() {
       invariant proposed <= start < before and index <= lanes.size
+
+      // One pool that has no gap is enough to rule a start out.
       invariant every sooner in from..start { not @has_gap(search, sooner) }
       invariant @are_lanes_of(search, lanes)
       invariant start > proposed

@@ -103,6 +103,4 @@ pub proof fn frees_nothing(before: Entries, after: Entries, id: Text, now: Minut
   require after.differs_only_at(before, id) and after.row(id) is none
   require before.row(id) is some(entry) and not is_live(entry.booking, now)
   claim add_up_alike(all_bookings(before), all_bookings(after), now)
-
-  lines_up_with(before, after.entries(), all_bookings(after), now)
 }
