@@ -7,6 +7,9 @@ An engineer asks for machines and licenses for a number of minutes, and is promi
 at which they're free. When capacity is given back, the waiting runs move up in the order that they
 were accepted. Every change takes effect from the next whole minute.
 
+Each tool's licenses are counted separately, in `tools`. `licenses` is a general pool of its own,
+and not their total. No pool stands in for another.
+
 The service only keeps the calendar. Whatever launches a run should poll it, start it when its
 status is `running`, and report when it finishes. A `start` can move up to as soon as the next
 minute, so poll several times a minute.
@@ -23,34 +26,39 @@ and `DATA` change those. In another shell:
     root="Authorization: Bearer $(token login root)"
     ann="Authorization: Bearer $(token join ann)"
 
-    curl -X PUT 127.0.0.1:8080/supply -H "$root" --json '{"machines":100,"licenses":20}'
+    curl -X PUT 127.0.0.1:8080/supply -H "$root" --json '{"machines":100,"licenses":20,"tools":{"sim":24}}'
     curl 127.0.0.1:8080/runs -H "$ann" --json '{"name":"lint","machines":60,"licenses":5,"minutes":60}'
     curl 127.0.0.1:8080/runs -H "$ann" --json '{"name":"full chip","machines":100,"licenses":20,"minutes":480}'
-    curl 127.0.0.1:8080/runs -H "$ann" --json '{"name":"smoke","machines":40,"licenses":5,"minutes":30}'
+    curl 127.0.0.1:8080/runs -H "$ann" --json '{"name":"smoke","machines":40,"licenses":0,"tools":{"sim":4},"minutes":30}'
     curl 127.0.0.1:8080/plan -H "$ann"
 
 "full chip" waits an hour for "lint", and "smoke" slips in ahead of it.
 
 ## Routes
 
-Bodies are JSON, times are RFC 3339, and `?` marks a field that can be left out. A write that repeats
-an `idempotency-key` header is done only once.
+Bodies are JSON, times are RFC 3339, and `?` marks a field that can be left out. A write that
+repeats an `idempotency-key` header is done only once.
 
 | Route | Who | Body | What it does |
 |-|-|-|-|
 | `POST /join`, `POST /login` | anyone | `name`, `password` | Returns a bearer `token` |
 | `POST /logout` | member | | Ends the session |
 | `GET /plan` | member | | The runs and maintenance from now on, and how much is `booked` when |
-| `POST /runs` | member | `name`, `machines`, `licenses`, `minutes`, `not_before`? | Promises a start |
+| `GET /plan?tool=sim` | member | | The same, but lists only the runs and maintenance that hold that tool |
+| `POST /runs` | member | `name`, `machines`, `licenses`, `tools`?, `minutes`, `not_before`? | Promises a start |
 | `GET /runs/:id` | member | | One run |
 | `POST /runs/:id/finish` | owner, admin | | Gives back the rest of a running run's time |
 | `POST /runs/:id/extend` | owner, admin | `minutes` | Adds them all to a running run, or refuses with the `available_minutes` |
 | `POST /runs/:id/cancel` | owner, admin | | Ends a waiting or running run |
-| `POST /maintenance` | admin | `reason`, `machines`, `licenses`, `start`?, `end` | Blocks them out, or refuses with the `earliest_start` that would fit |
+| `POST /maintenance` | admin | `reason`, `machines`, `licenses`, `tools`?, `start`?, `end` | Blocks them out, or refuses with the `earliest_start` that would fit |
 | `DELETE /maintenance/:id` | admin | | Calls it off, or ends it early |
 | `GET /supply` | member | | The farm's size |
-| `PUT /supply` | admin | `machines`, `licenses` | Sets it, unless more is booked |
+| `PUT /supply` | admin | `machines`, `licenses`, `tools`? | Sets it, unless more is booked. `tools` replaces the whole list, which is kept if it's left out |
 | `GET /healthz` | anyone | | Says that the service is up |
+
+`tools` is an object such as `{"sim":24,"formal":16}`, where a count of 0 is the same as leaving
+that tool out. The supply, each run, each spell of maintenance, each step of `booked` and `short_by`
+show it, with only the counts above zero and the names in ASCII order.
 
 A run has its `promised_start`, which never changes, and its planned `start` and `end`. Its `status`
 is `waiting`, `running`, `finished`, `canceled` or `expired`. While it waits, `waiting_for.reason`
@@ -58,42 +66,52 @@ is one of these:
 
 - `machines`, `licenses` or `machines_and_licenses`. `short_by` is what it lacks in the minute
   before its start. `behind` lists the first five of the `behind_count` runs and maintenance that
-  give some of that back as it starts.
+  give some of that back as it starts. A shortage of a tool counts as one of licenses, and
+  `short_by.tools` says which.
 - `not_before`, when it's waiting for the time that it asked for.
 - `next_minute`, when it's about to start.
 - `moving_up`, when there's room for it sooner and it's about to be offered that (see Limits).
 
 A refusal has an `error` code and a `message`. `capacity_promised` means that someone has booked
-what was asked for, and `exceeds_supply` that the farm is too small for it.
+what was asked for, and `exceeds_supply` that the farm is too small for it. `unknown_tool` means
+that the farm doesn't have a tool. For a run or maintenance it's a 409, whose `tool` is the first
+such name in ASCII order, and for the plan it's a 404.
 
 ## Limits
 
 The calendar holds 1,000 runs that haven't ended, of which 250 may be one engineer's, and 250 spells
 of maintenance. A run lasts up to 30 days. `not_before` and maintenance may be up to 366 days ahead.
 A name has up to 200 characters, and a quantity is at most a million. An entry is forgotten 30 days
-after it ends, and an engineer may have 100,000 on record.
+after it ends, and an engineer may have 100,000 on record. A `tools` has at most 32 names, each of 1
+to 40 characters from `a-z`, `0-9`, `-` and `_`.
 
-With 1,000 runs, a booking took 2 ms, and the slowest ordinary reshuffle that was tried took 0.25 s.
-A contrived one takes far longer, so a request spends at most 5 ms on pulling runs forward. What was
-given back is saved at once, and the rest of the moves follow in turns of `TURN_MS` (250, and at most
-500), even after a restart. Meanwhile the plan's `is_offering` is true. Finishing and canceling
-still work, and wait up to 5 s for the last turn before they reply. A new run, an extension,
-maintenance or a new supply waits up to 5 s too, and gets 503 `still_offering` if turns are left.
+With 1,000 runs that each name a few of 32 tools, a booking took about 10 ms, the plan 20 ms, and
+the slowest ordinary finish or cancellation 0.13 s. If every run names all 32, those were 0.14 s,
+0.09 s and 0.5 s.
+
+With 1,000 runs and no tools, a booking took 2 ms, and the slowest ordinary reshuffle that was tried
+took 0.25 s. A contrived one takes far longer, so a request spends at most 5 ms on pulling runs
+forward. What was given back is saved at once, and the rest of the moves follow in turns of
+`TURN_MS` (250, and at most 500), even after a restart. Meanwhile the plan's `is_offering` is true.
+Finishing and canceling still work, and wait up to 5 s for the last turn before they reply. A new
+run, an extension, maintenance or a new supply waits up to 5 s too, and gets 503 `still_offering` if
+turns are left.
 
 ## What's proved
 
 **Of the stored data,** for every route and job, including any that's added later (src/state.stet):
 
-- Booked machines and licenses never exceed the supply, in this minute or any later one. So the
-  calendar never turns the stored bookings down as it loads them.
+- Booked machines, general licenses and licenses of each tool never exceed the supply of them, in
+  this minute or any later one. So the calendar never turns the stored bookings down as it loads
+  them.
 - No start gets later, and a promised start, a `not_before`, a size or an owner never changes. Only
   future minutes are rebooked, and an entry that holds part of the farm is never removed.
 - Each entry's `number` is its own, and a new entry's is later than all the others.
 - The start of an entry that holds part of the farm changes only by moves in that order. Each is
   made by the first run that can start sooner, and takes it to the first minute that it can.
 - No run could start sooner without moving another or starting before its `not_before`, unless
-  `is_offering` is true. Until it's false, no entry is added or lengthened, and the supply doesn't
-  shrink.
+  `is_offering` is true. Until it's false, no entry is added or lengthened, and no pool's supply
+  shrinks.
 - A new entry or an extension moves nobody.
 - An entry gets shorter only in the change that marks it finished or canceled, even for an
   administrator. It then holds no future minute, and its length and that mark never change again.
@@ -114,6 +132,10 @@ which requests are accepted.
 - A new run gets the first future minute at which it fits, and the calendar refuses it only if it's
   larger than the farm. An extension is granted exactly when nobody has booked that capacity
   (src/calendar.stet).
+- Whether there's room for a run depends only on the pools that it asked for, so it never waits for
+  another tool (src/calendar.stet). Nor is it said to be short of one (src/waits.stet).
+- A list of tools has just the counts that it was made from, without zeros and in ASCII order. The
+  tool that's called unknown is the first of them that the farm has none of (src/tools.stet).
 - A turn looks at the clock before every move but its first, and makes none once its time is up. It
   stops short only then, and sets `is_offering` exactly when a run could still move. A request's
   turn is given at most 5 ms (src/pull_forward.stet, src/schedule.stet).
@@ -132,7 +154,9 @@ also covers the one thing that the prover doesn't know of the store: that an ind
 - That a route passes on what was asked for, rounds its times, applies the quotas and accepts a
   valid request, and what its reply says. A slow model, with an administrator and three engineers,
   is compared with every field of the plan and the runs, and with each refusal's status, most codes,
-  `available_minutes` and `earliest_start`.
+  `available_minutes` and `earliest_start`. It plays nights with and without tools.
+- Which forms of `tools` are refused, where `booked` has its steps, what one tool's plan lists, and
+  that a calendar saved before tools opens with the same plan.
 - That the turns that are left are taken, and that a turn's time is well short of the second that a
   change may have. test/staircase.stet cancels a run in a calendar that needs a quarter of a million
   moves, which takes about a second in all. test/burst.stet cancels 200 runs at once during a far
@@ -143,4 +167,7 @@ also covers the one thing that the prover doesn't know of the store: that an ind
 - Signing in, and that no engineer can use another's runs or an administrator's routes, both on an
   idle farm and where they wait for each other.
 
-test/run.stet fills the built server to its limits on runs and maintenance.
+test/run.stet fills the built server to its limits on runs and maintenance. test/tools.stet does
+that with 32 tools. It checks that a booking, the plan and a cancellation each take under a second
+on an ordinary night, and that a cancellation isn't refused on one that's built to make searching
+slow.
