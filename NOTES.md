@@ -1,10 +1,10 @@
 # Notes
 
 ## Open questions
-- **Is `"tools": null` the same as leaving `tools` out?** No, it gets 400, like anything else that
-  isn't an object of counts. In a supply it could mean either "keep them" or "remove them".
-- **What does `GET /plan?tool=` give for an empty or malformed name?** 404 `unknown_tool`, since the
-  farm has no such tool. The alternatives are a 400, or the whole plan for an empty name.
+- **May a run be rescheduled to start after its `promised_start`?** No, it gets 409 `past_promise`,
+  whether its owner or an administrator asks. The ticket lets the new time be later, but it keeps
+  the promise and doesn't lift rule 1. So a build that's later than its promise still has to cancel
+  and book again. The alternative is to let an owner give up the promise, or get a new one.
 
 ## Rules that must always hold
 1. My run never starts later than I was promised, whatever anyone else asks for.
@@ -20,11 +20,13 @@
 8. My run loses minutes only if it says that it was finished or canceled. Then all its future ones
    are freed, and it stays ended.
 9. My run never waits for a tool that it didn't ask for.
+10. My run never starts before the `not_before` that was last accepted for it.
+11. Rescheduling one run never delays another.
 
 ## Other rules
 - Maintenance never takes promised capacity, and nor does a smaller supply. The request is refused.
-- An administrator may cancel, finish or extend any run. Canceling is the one way to lose a promise.
-  It's never a side effect, and the run says who canceled it.
+- An administrator may cancel, finish, extend or reschedule any run. Canceling is the one way to
+  lose a promise. It's never a side effect, and the run says who canceled it.
 - An expired run gets no grace. It can't be extended, even on an idle farm, and stopping the job is
   up to the farm.
 - Sign-up is open to anyone who can reach the service, and an administrator can't shut an account
@@ -38,7 +40,12 @@
   removed. It still counts toward the 32 names of that request, and its name has to be valid.
 - A tool can be removed once nothing holds it in this minute or a later one. Runs that have ended
   still show it.
-- A run that was pulled forward is never pushed back, not even within its promise.
+- `"tools": null` gets 400, like anything else that isn't an object of counts.
+- The plan for an empty or malformed tool name gets 404 `unknown_tool`.
+- A run that was pulled forward is pushed back only by rescheduling that run.
+- A rescheduled run takes its first opening with all others where they are, and what it leaves is
+  then offered to the waiting runs, itself included. It's the start that it has after those moves
+  that has to be within its promise.
 - A run that can't use freed capacity doesn't hold it: it goes on to the next run in order. What a
   run frees by moving is offered from the first run again.
 - `not_before` is rounded up to a whole minute, and one in the past has no effect. Maintenance is
