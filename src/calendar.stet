@@ -27,10 +27,13 @@ pub type Calendar {
   claim every pool: Pool, minute: Minute {
     @usage.at(pool, minute) == booked(@bookings, pool, minute)
   }
-  // Whatever is asked of the calendar, no booking is lost or starts later than it would have.
+  // Whatever is asked of the calendar, no booking is lost. None starts later than it would have,
+  // unless its own new `not_before` rules that start out.
   claim every method {
-    @bookings.size >= old @bookings.size
-      and every i in 0..old @bookings.size { @bookings[i].start <= old @bookings[i].start }
+    @bookings.size >= old @bookings.size and every i in 0..old @bookings.size {
+      @bookings[i].start <= old @bookings[i].start
+        or old @bookings[i].start < @bookings[i].not_before
+    }
   }
   // Nor is one moved once it has started.
   claim every method {
@@ -164,6 +167,44 @@ pub fn Calendar.book(edit self, need: Amount, length: Int, not_before: Minute) -
   booking = Booking { need, not_before, start, end: start + length }
   if not @hold(booking) { panic("an opening has room") }
   booking
+}
+
+// Whether `after` is `before`, but with the waiting booking at `index` at the first future minute
+// from its new `not_before` on at which the others leave room for it.
+pub spec fn is_rescheduled(
+  before: [Booking],
+  after: [Booking],
+  index: Int,
+  supply: Amount,
+  now: Minute,
+) -> Bool {
+  was = before.get(index) else return false
+  moved = after.get(index) else return false
+  length = was.end - was.start
+  after == before.with_item_at(index, moved)
+    and moved.need == was.need
+    and moved.end - moved.start == length
+    and now < min(was.start, moved.start)
+    and every sooner in moved.not_before..moved.start {
+      sooner <= now
+        or not leave_room(before.without(index), supply, was.need, sooner, sooner + length)
+    }
+}
+
+// Gives a waiting booking a new `not_before`, and moves it to its first opening. Nobody else moves,
+// so what it leaves is for `pull_forward` to offer.
+pub fn Calendar.reschedule(edit self, index: Int, not_before: Minute) {
+  require 0 <= index < @bookings.size, @now < @bookings[index].start < @bookings[index].end
+  claim is_rescheduled(old @bookings, @bookings, index, @supply, @now)
+  claim @bookings[index].not_before == not_before
+  claim @now == old @now and @supply == old @supply
+
+  was = @bookings[index]
+  @release(index)
+  start = @first_opening(was.need, was.length(), not_before) else panic("it fitted where it was")
+  moved = Booking { ..was, not_before, start, end: start + was.length() }
+  @usage.add(moved.need, moved.start, moved.end)
+  @bookings[index] = moved
 }
 
 // Returns false, and changes nothing, if more than `supply` is booked at some minute.

@@ -126,6 +126,25 @@ test "a run isn't pulled ahead of its not_before" {
   expect calendar.bookings[1].start == 45
 }
 
+test "a rescheduled run may overlap its own old minutes, and moves nobody" {
+  var calendar = farm(10)
+  _ = calendar.ask(10, length: 30, not_before: 50)
+  _ = calendar.ask(10, length: 30, not_before: 90)
+  for (not_before, start) in [(60, 60), (61, 120), (119, 120), (40, 40), (-600, 1)] {
+    calendar.reschedule(0, not_before)
+    expect calendar.starts() == [start, 90] and calendar.bookings[0].length() == 30
+  }
+}
+
+test "what a rescheduled run leaves is offered to the others, and then to itself" {
+  var calendar = farm(10)
+  for length in [20, 10, 15] { _ = calendar.ask(10, length) }
+  calendar.reschedule(0, 25)
+  expect calendar.starts() == [46, 21, 31]
+  calendar.settle()
+  expect calendar.starts() == [26, 1, 11]
+}
+
 test "new machines are offered to the waiting runs" {
   var calendar = farm(10)
   for _ in 0..3 { _ = calendar.ask(10, length: 60) }
