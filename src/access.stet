@@ -16,7 +16,7 @@ pub fn caller(tx: Tx) -> Person {
   Person { id: tx.user_id, name: member.name }
 }
 
-// Whether the caller may end this entry, or change its length.
+// Whether the caller may end this entry, reschedule it or change its length.
 pub fn may_manage(tx: Tx, entry: Entry) -> Bool {
   // The rules and the routes both call this, so they'd share a mistake in it.
   claim if tx.role == 0 { result == (entry.owner.id == tx.user_id) }

@@ -125,11 +125,12 @@ fn Tally.peak(self) -> Int {
   peak
 }
 
+// A run goes back only if it has a new `not_before` that rules its old start out.
 fn keeps_promise(was: Entry, is_now: Entry) -> Bool {
   is_now.promised_start == was.promised_start
-    and is_now.booking.start <= was.booking.start
+    and is_now.booking.start <= was.promised_start
+    and (is_now.booking.start <= was.booking.start or was.booking.start < is_now.booking.not_before)
     and is_now.booking.need == was.booking.need
-    and is_now.booking.not_before == was.booking.not_before
     and is_now.number == was.number
     and is_now.purpose == was.purpose
     and is_now.owner == was.owner
@@ -156,6 +157,12 @@ fn takes_capacity(old_entry: Entry?, new_entry: Entry?) -> Bool {
   is_now = new_entry else return false
   was = old_entry else return true
   is_now.booking.length() > was.booking.length()
+}
+
+fn reschedules(old_entry: Entry?, new_entry: Entry?) -> Bool {
+  was = old_entry else return false
+  is_now = new_entry else return false
+  is_now.booking.not_before != was.booking.not_before
 }
 
 pub State is saved_state.Stored {
@@ -192,10 +199,13 @@ pub State is saved_state.Stored {
     takes_nothing =
       entries.all_changes(before.entries, (_, was, is_now) => { not takes_capacity(was, is_now) })
 
+    reschedules_nothing =
+      entries.all_changes(before.entries, (_, was, is_now) => { not reschedules(was, is_now) })
+
     keeps_supply = before.supply.fits_in(supply)
     kept_waits_its_turn = tx.keeps_rule(
       "nobody takes capacity that's still being offered",
-      not before.is_offering or (takes_nothing and keeps_supply),
+      not before.is_offering or (takes_nothing and reschedules_nothing and keeps_supply),
     )
     proved require kept_waits_its_turn
 
@@ -225,6 +235,16 @@ pub State is saved_state.Stored {
     kept_only_owner_resizes = tx.keeps_rule("others can only move a run", only_owner_resizes)
     proved require kept_only_owner_resizes
 
+    only_owner_reschedules = entries.all_changes(before.entries, (_, old_entry, new_entry) => {
+      was = old_entry else return true
+      is_waiting_run = was.purpose is :run and was.status(now) is :waiting
+      not reschedules(old_entry, new_entry) or (is_waiting_run and access.may_manage(tx, was))
+    })
+
+    kept_only_owner_reschedules =
+      tx.keeps_rule("only a waiting run is rescheduled, and not by others", only_owner_reschedules)
+    proved require kept_only_owner_reschedules
+
     all_end_properly = entries.all_changes(before.entries, (_, old_entry, new_entry) => {
       was = old_entry else return true
       is_now = new_entry else return true
@@ -250,6 +270,17 @@ pub State is saved_state.Stored {
       proved require if before.is_valid() { after.is_valid() }
       proved require moves_nobody or queue.is_in_order(before.entries, entries, supply, now)
       proved require after.last_change == now and now >= before.last_change
+
+      // Rescheduling one run never delays another.
+      proved require every id: Text, other: Text {
+        if other != id
+            and reschedules(before.entries.row(id), entries.row(id))
+            and before.entries.row(other) is some(was)
+            and entries.row(other) is some(is_now) {
+          is_now.booking.start <= was.booking.start
+            and is_now.booking.not_before == was.booking.not_before
+        }
+      }
 
       // However long entries are kept, one that holds part of the farm never vanishes.
       proved require every id: Text {

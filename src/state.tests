@@ -85,7 +85,6 @@ test "a promise is kept" {
   expect not may_edit_run("root", run => run.promised_start += 1)
   expect not may_edit_run("root", run => run.booking.need.machines -= 1)
   expect not may_edit_run("root", run => run.number += 1)
-  expect not may_edit_run("root", run => run.booking.not_before += each(-1, 1))
   expect not may_edit_run("bo", run => run.owner.id = "bo")
   expect not is_allowed("root", state => state.entries.remove("a"))
   expect is_allowed("", state => state.entries.remove("a"), now: 20 + 30 * 24 * 60)
@@ -100,6 +99,26 @@ test "a run that was pulled forward isn't pushed back, even within its promise" 
   var pulled = copy was
   move_to(edit pulled, 5)
   expect keeps_promise(was, pulled) and not keeps_promise(pulled, was)
+}
+
+test "unless its new not_before rules its old start out" {
+  var pulled = run_of("ann", 4, 10, 20)
+  move_to(edit pulled, 5)
+  var later = copy pulled
+  move_to(edit later, 10)
+  later.booking.not_before = each(5, 6)
+  expect keeps_promise(pulled, later) == (later.booking.not_before == 6)
+}
+
+fn set_not_before(edit state: State, id: Str, not_before: Minute) {
+  _ = state.entries.update(id, entry => entry.booking.not_before = not_before)
+}
+
+test "only a waiting run is rescheduled, and not by others" {
+  not_before = each(-1, 1)
+  expect is_allowed(each("ann", "root"), state => set_not_before(edit state, "a", not_before), 9)
+  expect not is_allowed(each("bo", ""), state => set_not_before(edit state, "a", not_before), 9)
+  expect not is_allowed("root", state => set_not_before(edit state, "a", not_before), each(10, 20))
 }
 
 test "a new entry joins the back of the queue" {
@@ -128,6 +147,8 @@ test "nobody takes capacity that's still being offered" {
   run = run_of("bo", 4, 20, 30)
   expect is_allowed("bo", state => accept(edit state, run), 0, is_offering) != is_offering
   expect is_allowed("ann", state => set_end(edit state, 21), 0, is_offering) != is_offering
+  expect is_allowed("ann", state => set_not_before(edit state, "a", 1), 0, is_offering)
+    != is_offering
   expect is_allowed("root", state => state.supply.licenses = 1, 0, is_offering) != is_offering
   expect is_allowed("root", state => state.supply.tools = only("sim", 2), 0, is_offering)
     != is_offering
