@@ -15,12 +15,12 @@ import ./maintenance
 import ./offers
 import ./plan
 import ./runs
-import ./schedule { Schedule }
+import ./schedule
 import ./state { database }
 import ./supply
 
-// Nothing gets around the limit that `offer_and_save` puts on a request's turn.
-claim never uses Calendar.pull_forward except [Schedule.offer_and_save]
+// Nothing gets around the limit that `take_turn` puts on a request's turn.
+claim never uses Calendar.pull_forward except [schedule.take_turn]
 
 fn add_routes(edit router: http.Router<Text>) {
   accounts.add_routes(edit router)

@@ -3,7 +3,9 @@ import tasks
 import server/access_test { Customer }
 import server/request_search
 import server/scenarios { Reply, TestClient, move_clock }
-import ./scenes { at, block, extend_by, log_in, open_farm, path_of, sign_up, submit, with_server }
+import ./scenes {
+  at, block, extend_by, log_in, open_farm, path_of, reschedule, sign_up, submit, with_server,
+}
 
 with scenarios
 
@@ -20,6 +22,8 @@ fn set_up_engineer(name: Str, farm_licenses: Int) -> Customer {
   _ = extend_by(engineer, runs[0], 1)
   _ = engineer.post("{runs[0]}/finish", "")
   _ = engineer.post("{runs[2]}/cancel", "")
+  later = path_of(submit(engineer, 1, minutes: 30, not_before: at("12:00")))
+  _ = reschedule(engineer, later, at("11:00"))
   _ = block(admin, machines: 1, start: at("10:00"), end: at("10:30"), tools: two_tools)
   Customer {
     people: [engineer],
@@ -65,6 +69,7 @@ fn set_up_waiting_engineer(name: Str) -> Customer {
   _ = extend_by(engineer, running[0], 1)
   _ = engineer.post("{running[0]}/finish", "")
   _ = engineer.post("{path_of(waiting[0])}/cancel", "")
+  _ = reschedule(engineer, path_of(waiting[2]), at("22:10"))
   _ = block(admin, machines: 1, start: at("10:00"), end: at("10:30"), tools: two_tools)
   Customer { people: [engineer], staff: [admin], staff_only: ["PUT /supply", "/maintenance/*"] }
 }
@@ -93,6 +98,7 @@ test "a session that has logged out can't see or change its owner's run" {
       gone.post("{run}/finish", ""),
       gone.post("{run}/cancel", ""),
       extend_by(gone, run, 1),
+      reschedule(gone, run, at("09:00")),
       submit(gone, machines: 1, minutes: 30),
     ] {
       expect reply.status() == 401

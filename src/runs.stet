@@ -22,6 +22,7 @@ pub fn add_routes(edit router: http.Router<Text>) {
   router.read("GET /runs/:id", show)
   router.write("POST /runs/:id/finish", finish)
   router.write("POST /runs/:id/extend", extend)
+  router.write("POST /runs/:id/reschedule", reschedule)
   router.write("POST /runs/:id/cancel", cancel)
 }
 
@@ -44,12 +45,7 @@ fn accept(caller: SignedIn<Text>, request: Request, new: NewRun) -> Response {
     var plan = schedule.load(state, tx.now)
     now = plan.calendar.now
     not_before = new.not_before.map(asked => minutes.rounded_up(asked.moment())) else now
-    error.check(
-      not_before <= now + limits.max_minutes_ahead,
-      "not_before is over a year away.",
-      code: "too_far_ahead",
-    )
-
+    check_is_in_reach(not_before, now)
     check_quotas(state, plan, tx.user_id)
     if new.tools.first_unknown(state.supply.tools) is some(tool) {
       return supply.unknown_tool(tool)
@@ -60,6 +56,14 @@ fn accept(caller: SignedIn<Text>, request: Request, new: NewRun) -> Response {
     id = plan.add(edit state, edit tx, :run, new.name)
     http.json_of(201, view(state, id, tx.now))
   }))
+}
+
+fn check_is_in_reach(not_before: Minute, now: Minute) {
+  error.check(
+    not_before <= now + limits.max_minutes_ahead,
+    "not_before is over a year away.",
+    code: "too_far_ahead",
+  )
 }
 
 fn check_quotas(state: State, plan: Schedule, engineer: Str) {
@@ -118,6 +122,23 @@ fn extend(caller: SignedIn<Text>, request: Request, id: Str, asked: Extension) -
     }
 
     plan.save(edit state)
+    http.json_of(200, view(state, id, tx.now))
+  }))
+}
+
+data NewTime is Json { not_before: Timestamp }
+
+fn reschedule(caller: SignedIn<Text>, request: Request, id: Str, new: NewTime) -> Response {
+  not_before = minutes.rounded_up(new.not_before.moment())
+  offers.when_done(() => database.write(request, caller, (state, tx) => {
+    now = state.now(tx.now)
+    if run_to_change(state, tx, id).status(now) is :running {
+      fail error.conflict("The run has started.", code: "already_started")
+    }
+
+    check_is_in_reach(not_before, now)
+    offers.check_is_done(state, edit tx)
+    schedule.reschedule(edit state, tx, id, not_before)
     http.json_of(200, view(state, id, tx.now))
   }))
 }

@@ -83,6 +83,10 @@ pub fn extend_by(client: TestClient, run: Str, minutes: Int) -> Reply {
   client.post("{run}/extend", json.object().put("minutes", minutes).finish())
 }
 
+pub fn reschedule(client: TestClient, run: Str, not_before: Str) -> Reply {
+  client.post("{run}/reschedule", json.object().put("not_before", not_before).finish())
+}
+
 pub fn block(
   client: TestClient,
   machines: Int,

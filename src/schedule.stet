@@ -1,4 +1,5 @@
 // Turns the stored entries into a Calendar, and stores what it decides.
+import error
 import settings
 import server/saved_state { Tx }
 import ./calendar { Calendar }
@@ -135,15 +136,19 @@ pub fn Schedule.offer_and_save(edit self, edit state: State, tx: Tx) {
   claim queue.is_in_order((old state).entries, state.entries, state.supply, @calendar.now)
   claim state.is_offering == not queue.is_settled(state.entries, state.supply, @calendar.now)
 
+  state.is_offering = not take_turn(edit @calendar, tx, settings.Given<Turn>.get().length)
+  @save(edit state)
+}
+
+// Pulls runs forward for one turn. Returns false if they need another.
+pub fn take_turn(edit farm: Calendar, tx: Tx, turn: Duration) -> Bool {
   // Changes are made one at a time, and 512 requests may each be waiting up to 30 s to make theirs.
   claim before Calendar.pull_forward(_, until) {
     tx.user_id == "" or (last Clock.monotonic() returned time and until <= time + 5ms)
   }
 
-  turn = settings.Given<Turn>.get().length
   deadline = Clock.monotonic() + if tx.user_id == "" { turn } else { min(turn, max_request_turn) }
-  state.is_offering = not @calendar.pull_forward(deadline)
-  @save(edit state)
+  farm.pull_forward(deadline)
 }
 
 pub fn offer_more(edit state: State, tx: Tx) {
@@ -183,4 +188,26 @@ pub fn end_early(edit state: State, tx: Tx, id: Str, ending: Ending) {
 pub fn cancel(edit state: State, tx: Tx, id: Str) {
   ending = Ending.canceled(access.caller(tx), state.now(tx.now))
   end_early(edit state, tx, id, ending)
+}
+
+// Gives a waiting run a new `not_before`, and offers what it leaves to the waiting runs. Fails if
+// that would break its promise.
+pub fn reschedule(edit state: State, tx: Tx, id: Str, not_before: Minute) {
+  var plan = load(state, tx.now)
+  index = plan.index_of(id)
+  promised_start = plan.entries[index].1.promised_start
+  plan.calendar.reschedule(index, not_before)
+
+  // Its first opening may be past its promise, and the moves that follow may still bring it back.
+  // They have to do that before anything is saved, so they get all the time that a request may
+  // have.
+  is_late = plan.calendar.bookings[index].start > promised_start
+  turn = if is_late { max_request_turn } else { settings.Given<Turn>.get().length }
+  is_settled = take_turn(edit plan.calendar, tx, turn)
+  if plan.calendar.bookings[index].start > promised_start {
+    fail error.conflict("No start was found from then to its promised one.", code: "past_promise")
+  }
+
+  state.is_offering = not is_settled
+  plan.save(edit state)
 }
