@@ -1,7 +1,7 @@
 // With TURN_MS=0 each turn makes one move, so a few runs are enough to need many turns.
 import server/scenarios { Reply, TestClient, kill, move_clock, set_disk_fault, start, wait }
 import ./scenes {
-  at, block, extend_by, is_refused, open_farm, path_of, set_supply, sign_up, submit,
+  at, block, extend_by, is_refused, open_farm, path_of, reschedule, set_supply, sign_up, submit,
 }
 
 with scenarios
@@ -65,14 +65,15 @@ test "a new run that comes while a cancellation is being saved waits for its tur
   })
 }
 
-type Taking = run | extension | maintenance | supply
+type Taking = run | extension | maintenance | supply | new_time
 
-fn ask_for(taking: Taking, admin: TestClient, running: Str) -> Reply {
+fn ask_for(taking: Taking, admin: TestClient, running: Str, waiting: Str) -> Reply {
   match taking {
     :run => submit(admin, machines: 1, minutes: 1)
     :extension => extend_by(admin, running, 1)
     :maintenance => block(admin, machines: 1, start: at("20:00"), end: at("21:00"))
     :supply => set_supply(admin, 10, 3)
+    :new_time => reschedule(admin, waiting, at("10:30"))
   }
 }
 
@@ -99,11 +100,11 @@ test "however requests overlap, none is turned away if the turns end in time" (
     (_, _, reply) = tasks.all(
       () => ann.post("{row[0]}/cancel", ""),
       () => after(30ms * cancels_at, () => ann.post("{row[1]}/cancel", "")),
-      () => after(30ms * asks_at, () => ask_for(taking, asker, running)),
+      () => after(30ms * asks_at, () => ask_for(taking, asker, running, row[4])),
     )
 
     expect reply.status() == if taking is :run | :maintenance { 201 } else { 200 }
-    expect ask_for(taking, asker, running).body == reply.body
+    expect ask_for(taking, asker, running, row[4]).body == reply.body
     expect starts_of(ann, row[2..]) == hours(10, 13)
   })
 }
@@ -120,7 +121,7 @@ test "between turns, capacity can be given back but not taken" {
     plan = ann.get("/plan")
     expect plan.json_at("is_offering") == "true" and plan.contains(`"reason":"moving_up"`)
     for taking in Taking.all {
-      reply = ask_for(taking, admin, running)
+      reply = ask_for(taking, admin, running, row[59])
       expect is_refused(reply, 503, "still_offering") and reply.header("retry-after") == "1"
     }
 
@@ -131,6 +132,23 @@ test "between turns, capacity can be given back but not taken" {
     kill()
     start([])
     expect submit(ann, 10, minutes: 1, not_before: at("10:00")).text_at("start") == at("10:59")
+  })
+}
+
+test "a rescheduling whose turns outlast the wait is answered with the run as it is so far" {
+  with_short_turns(() => {
+    _ = open_farm(10, 4)
+    ann = sign_up("ann")
+    run = path_of(submit(ann, 10, minutes: 1, not_before: at("12:00")))
+    _ = reschedule(ann, run, at("10:00"))
+    for _ in 0..59 { _ = submit(ann, 10, minutes: 1, not_before: at("10:00")) }
+
+    set_disk_fault(:slow(1s))
+    once = ann.with_header("idempotency-key", "once")
+    reply = reschedule(once, run, at("10:30"))
+    expect reply.status() == 200 and reply.text_at("start") == at("11:00")
+    set_disk_fault(:ok)
+    expect reschedule(once, run, at("10:30")).text_at("start") == at("10:30")
   })
 }
 

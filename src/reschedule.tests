@@ -1,5 +1,6 @@
 // Rescheduling a waiting run, from the outside.
-import server/scenarios { Reply, TestClient, kill, move_clock, start }
+import tasks
+import server/scenarios { Reply, TestClient, kill, move_clock, start, wait }
 import ./scenes {
   at, block, is_refused, open_farm, path_of, reschedule, sign_up, submit, with_server,
 }
@@ -61,8 +62,9 @@ test "a late build goes back, and stays back after a crash" {
   })
 }
 
-test "what a rescheduled run leaves is passed on" {
-  on_farm((_, ann) => {
+test "what a rescheduled run leaves is passed on before the reply, however many turns that takes" {
+  scenes.with_turns_of(each(0, 250), () => {
+    (_, ann) = (open_farm(10, 0, `{"sim":4}`), sign_up("ann"))
     (a, b) = (book(ann, 120, promised: "09:01"), book(ann, 20, promised: "11:01"))
     (c, d) = (book(ann, 10, promised: "11:21"), book(ann, 15, promised: "11:31"))
     finish_at_ten_past(ann, a)
@@ -176,5 +178,46 @@ test "a first opening that's past the promise doesn't matter if the run is then 
     finish_at_ten_past(ann, a)
     expect is_waiting(reschedule(ann, b, at("09:45")), "09:45", "not_before")
     expect starts_at(ann, c, "09:11") and starts_at(ann, d, "09:26")
+  })
+}
+
+test "a repeat doesn't undo a later rescheduling" {
+  on_farm((_, ann) => {
+    run = book(ann, 30, promised: "11:00", not_before: "11:00")
+    once = ann.with_header("idempotency-key", "once")
+    first = reschedule(once, run, at("09:30"))
+    expect reschedule(ann, run, at("10:00")).status() == 200
+    expect reschedule(once, run, at("09:30")).body == first.body
+    expect starts_at(ann, run, "10:00")
+  })
+}
+
+test "when two runs are rescheduled to the same minutes at once, one goes behind the other" {
+  on_farm((_, ann) => {
+    clients = [ann, sign_up("bo")]
+    runs = [book(clients[0], 30, "11:00", "11:00"), book(clients[1], 30, "12:00", "12:00")]
+    replies = simulate(
+      only: [],
+      () => tasks.map_index(2, i => reschedule(clients[i], runs[i], at("09:30"))),
+    )
+
+    expect replies.map(reply => reply.text_at("start")).sorted() == [at("09:30"), at("10:00")]
+    for reply in replies { expect ann.get(path_of(reply)).body == reply.body }
+  })
+}
+
+test "whatever fails, a new time that was confirmed is kept, and what it leaves is passed on" {
+  set_time_limit(120s)
+  scenes.with_turns_of(0, () => {
+    (_, ann) = (open_farm(10, 0), sign_up("ann"))
+    run = book(ann, 30, promised: "12:00", not_before: "12:00")
+    expect reschedule(ann, run, at("10:00")).status() == 200
+    (b, c) = (book(ann, 30, "10:30", "10:00"), book(ann, 30, "11:00", "10:00"))
+    reply = simulate(() => reschedule(ann, run, at("10:45")))
+    wait(2m)
+    starts = [run, b, c].map(each_run => ann.get(each_run).text_at("start"))
+    is_saved = starts == [at("11:00"), at("10:00"), at("10:30")]
+    is_undone = starts == [at("10:00"), at("10:30"), at("11:00")]
+    expect is_saved or (is_undone and reply.end is not :status(200))
   })
 }

@@ -130,7 +130,7 @@ data NewTime is Json { not_before: Timestamp }
 
 fn reschedule(caller: SignedIn<Text>, request: Request, id: Str, new: NewTime) -> Response {
   not_before = minutes.rounded_up(new.not_before.moment())
-  offers.when_done(() => database.write(request, caller, (state, tx) => {
+  reply = offers.when_done(() => database.write(request, caller, (state, tx) => {
     now = state.now(tx.now)
     if run_to_change(state, tx, id).status(now) is :running {
       fail error.conflict("The run has started.", code: "already_started")
@@ -139,8 +139,14 @@ fn reschedule(caller: SignedIn<Text>, request: Request, id: Str, new: NewTime) -
     check_is_in_reach(not_before, now)
     offers.check_is_done(state, edit tx)
     schedule.reschedule(edit state, tx, id, not_before)
-    http.json_of(200, view(state, id, tx.now))
+    if state.is_offering { http.empty(202) } else { http.json_of(200, view(state, id, tx.now)) }
   }))
+
+  // The 202 is never sent. It says, for a repeat too, that the run may still move in a later turn.
+  if reply.status != 202 { return reply }
+  offers.wait_for_last_turn()
+  clock = Clock.now()
+  http.json_of(200, view(database.state(), id, clock))
 }
 
 fn cancel(caller: SignedIn<Text>, request: Request, id: Str) -> Response {
