@@ -5,7 +5,7 @@ import json { Json }
 import random
 import server/scenarios { Reply, TestClient, kill, move_clock, start }
 import ./scenes {
-  block, extend_by, is_refused, open_farm, set_supply, sign_up, submit, with_turns_of,
+  block, extend_by, is_refused, open_farm, reschedule, set_supply, sign_up, submit, with_turns_of,
 }
 
 // A tool that's left out has 0.
@@ -371,13 +371,22 @@ fn Model.call_off(edit self, user: User, i: Int) {
   }
 }
 
-type Change = cancel | finish | extend(Int)
+type Change = cancel | finish | extend(Int) | reschedule(Int)
 
 fn Model.refusal(self, user: User, run: Slot, change: Change) -> (Int, Text)? {
   if user.name != run.owner and user.name != "root" { return (403, "not_yours") }
   if not run.is_open(@now) { return (409, "already_ended") }
-  if change is not :cancel and @now < run.start { return (409, "not_started") }
+  if change is :finish | :extend(_) and @now < run.start { return (409, "not_started") }
+  if change is :reschedule(_) and @now >= run.start { return (409, "already_started") }
   none
+}
+
+fn Model.rescheduled(self, i: Int, not_before: Int) -> Model {
+  var changed = copy self, start = max(not_before, @now + 1)
+  while not @allows(model => model.slots[i].start = start) { start += 1 }
+  changed.slots[i] = Slot { ..@slots[i], not_before, start }
+  while changed.move_one() {}
+  changed
 }
 
 fn Model.change_run(edit self, user: User, i: Int, change: Change) {
@@ -386,6 +395,7 @@ fn Model.change_run(edit self, user: User, i: Int, change: Change) {
     :cancel => user.client.post("{path}/cancel", "")
     :finish => user.client.post("{path}/finish", "")
     :extend(extra) => extend_by(user.client, path, extra)
+    :reschedule(not_before) => reschedule(user.client, path, time_of(not_before))
   }
 
   if @refusal(user, @slots[i], change) is some((status, code)) {
@@ -403,6 +413,14 @@ fn Model.change_run(edit self, user: User, i: Int, change: Change) {
     }
 
     @slots[i].length += extra
+  } else if change is :reschedule(not_before) {
+    changed = @rescheduled(i, not_before)
+    if changed.slots[i].start > @slots[i].promised {
+      expect is_refused(reply, 409, "past_promise")
+      return
+    }
+
+    @slots = changed.slots
   } else {
     if change is :cancel { @slots[i].canceled_by = user.name } else { @slots[i].is_finished = true }
     @cut_short(i)
@@ -411,18 +429,39 @@ fn Model.change_run(edit self, user: User, i: Int, change: Change) {
   @expect_run(reply, 200, i)
 }
 
-// It's usually an entry that's under way, and usually its owner who asks.
+// It's usually the owner who asks.
+fn any_asker(users: [User], slot: Slot, edit rng: random.Rng) -> User {
+  anyone = users[rng.below(users.size)]
+  owner = users.first_where(user => user.name == slot.owner) else panic("an owner is a user")
+  if rng.below(4) == 0 { anyone } else { owner }
+}
+
+// It's usually an entry that's under way.
 fn Model.change_one(edit self, users: [User], edit rng: random.Rng) {
   open = @indexes().filter(i => @slots[i].is_open(@now))
   running = open.filter(i => @slots[i].start <= @now)
   i = rng.choice([@indexes(), open, open, running, running, running][rng.below(6)]) else return
-  anyone = users[rng.below(users.size)]
-  owner = users.first_where(user => user.name == @slots[i].owner) else panic("an owner is a user")
-  user = if rng.below(4) == 0 { anyone } else { owner }
+  user = any_asker(users, @slots[i], edit rng)
   if @slots[i].is_maintenance { return @call_off(user, i) }
   if @now < @slots[i].start and rng.below(4) > 0 { return @change_run(user, i, :cancel) }
   changes: List<Change> = [:cancel, :finish, :finish, :extend(1), :extend(2), :extend(6)]
   @change_run(user, i, changes[rng.below(changes.size)])
+}
+
+// It's usually a run that was pulled forward, since only those have room to go back.
+fn Model.reschedule_one(edit self, users: [User], edit rng: random.Rng) {
+  runs = @indexes().filter(i => not @slots[i].is_maintenance)
+  waiting = runs.filter(i => @slots[i].status(@now) == "waiting")
+  pulled = waiting.filter(i => @slots[i].start < @slots[i].promised)
+  i = rng.choice([runs, waiting, pulled, pulled][rng.below(4)]) else rng.choice(waiting) else return
+  run = @slots[i]
+  not_before = if rng.below(2) == 0 {
+    run.start + rng.below(run.promised - run.start + 2)
+  } else {
+    max(0, @now - 2) + rng.below(8)
+  }
+
+  @change_run(any_asker(users, run, edit rng), i, :reschedule(not_before))
 }
 
 fn Model.change_supply(edit self, admin: TestClient, edit rng: random.Rng) {
@@ -445,9 +484,9 @@ fn play_night(seed: u32, has_tools: Bool) {
     User { name: "cy", client: sign_up("cy") },
   ]
 
-  for _ in 0..60 {
+  for _ in 0..74 {
     user = users[rng.below(users.size)]
-    match rng.below(22) {
+    match rng.below(27) {
       0..=6 => model.submit(user, model.any_slot(edit rng, max(0, model.now - rng.below(3))))
       7..=14 => model.change_one(users, edit rng)
       15 | 16 => model.block(admin, model.any_slot(edit rng, model.now + rng.below(30)))
@@ -456,6 +495,7 @@ fn play_night(seed: u32, has_tools: Bool) {
         kill()
         start([])
       }
+      19..=23 => model.reschedule_one(users, edit rng)
       else => {
         passed = 1 + rng.below(2)
         move_clock(1m * passed)
