@@ -86,6 +86,18 @@ pub fn book(
 
 pub fn cancel(api: web.Client, id: Str) { _ = api.post("/runs/{id}/cancel", :empty) }
 
+pub data Refusal is Json { error: Text }
+
+// Returns none if the run would start after its promise.
+pub fn reschedule(api: web.Client, id: Str, not_before: Moment) -> Run? {
+  body = json.object().put("not_before", not_before).finish()
+  request = web.Request { method: "POST", body: :json(body) }
+  :response(response) = api.send("/runs/{id}/reschedule", request) else panic("there was no reply")
+  if response.status == 200 { return json.decode<Run>(response.body) }
+  if json.decode<Refusal>(response.body).error != "past_promise" { panic("it was turned away") }
+  none
+}
+
 // The plan's runs, once freed capacity has been offered to them all.
 pub fn settled_runs(api: web.Client) -> List<Run> {
   for _ in 0..300 {

@@ -1,12 +1,13 @@
 // Runs the built server with as many entries as its limits allow, on real sockets and files.
 import exec
-import json { Json }
+import json
 import random
 import unix
 import web
-import ./farm { NewMaintenance, NewRun, Run, set_supply, settled_runs, signed_in, start, timed }
-
-data Refusal is Json { error: Text }
+import ./farm {
+  NewMaintenance, NewRun, Refusal, Run, reschedule, set_supply, settled_runs, signed_in, start,
+  timed,
+}
 
 fn expect_refusal(api: web.Client, path: Url, body: json.Whole, code: Str) {
   :response(response) = api.send(path, web.Request { method: "POST", body: :json(body) })
@@ -57,6 +58,30 @@ fn fill_calendar(admin: web.Client) {
   }
 }
 
+// Asks for a run to go halfway back to its promise. Returns whether it did.
+fn put_off(admin: web.Client, id: Str) -> Bool {
+  before = settled_runs(admin)
+  run = before.first_where(each => each.id == id) else panic("a run is lost")
+  not_before = run.start + (run.promised_start - run.start) / 2
+  began = Clock.monotonic()
+  moved = reschedule(admin, id, not_before)
+  Console.print("a rescheduling: {Clock.monotonic() - began}")
+  after = settled_runs(admin)
+  if moved is none and after != before { panic("a refusal changed the plan") }
+  if moved is some(reply) and (reply.start < not_before or not after.has(reply)) {
+    panic("a run isn't where it was asked to be")
+  }
+
+  starts = Map.of(before, each => (each.id, each.start))
+  if after.any(
+    each => each.id != id and each.start > (starts.get(each.id) else panic("it's new"))
+  ) {
+    panic("another run was delayed")
+  }
+
+  moved is not none
+}
+
 fn main() {
   var server = start()
   admin = signed_in("root")
@@ -73,6 +98,13 @@ fn main() {
   _ = settled_runs(admin)
   timed("a much larger supply", () => set_supply(admin, 2_000, 600))
   timed("the plan", () => { _ = admin.get("/plan") })
+
+  var put_off_count = 0
+  for run in settled_runs(admin).filter(run => run.machines > 500).first_items(10) {
+    if put_off(admin, run.id) { put_off_count += 1 }
+  }
+
+  if put_off_count == 0 { panic("no run could be rescheduled") }
 
   runs = settled_runs(admin)
   if runs.size != 995 { panic("a run is lost") }

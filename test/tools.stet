@@ -4,7 +4,8 @@ import json
 import random
 import web
 import ./farm {
-  NewMaintenance, NewRun, Run, Tools, cancel, set_supply, settled_runs, signed_in, start, timed,
+  NewMaintenance, NewRun, Run, Tools, cancel, reschedule, set_supply, settled_runs, signed_in,
+  start, timed,
 }
 
 const tool_names = List.filled_by(32, i => i.zero_pad(40))
@@ -76,6 +77,13 @@ fn play_worst_night(admin: web.Client, engineers: [web.Client], tonight: Moment)
   if waiting.any(run => run.start != tonight + 625m) { panic("a run isn't right behind the rest") }
   timed("the largest plan", () => { _ = admin.get("/plan") })
   timed("a cancellation behind every tool", () => cancel(admin, waiting[0].id))
+  timed("two reschedulings behind every tool", () => {
+    moved = reschedule(admin, waiting[1].id, tonight - 1m) else panic("it was refused")
+    if moved.start != tonight - 1m { panic("a run isn't at its new time") }
+    back = reschedule(admin, moved.id, tonight) else panic("it was refused")
+    if back.start != tonight + 625m { panic("a run isn't back behind the rest") }
+  })
+
   timed("a larger supply", () => set_supply(admin, 1_000, 0, of_each_tool(2_000)))
   if settled_runs(admin).count(run => run.start == tonight) != 624 {
     panic("a run is left waiting")
