@@ -3,7 +3,7 @@ part proofs/totals
 
 import server/store
 import ./amount { Amount, Pool }
-import ./calendar { Booking, Calendar, booked, fit_at, moved_in_order }
+import ./calendar { Booking, Calendar, booked, fit_at, is_rescheduled, moved_in_order }
 import ./entry { Entry }
 import ./minutes { Minute }
 import ./state { EntryIndexes }
@@ -102,12 +102,13 @@ pub spec fn is_same_but_for_booking(a: Entry, b: Entry) -> Bool {
 }
 
 // Whether the starts in `after` are those that offering capacity in order of acceptance gives.
-// `offered` is the queue as it was, but for the time that was just given back.
+// `offered` is the queue as it was, but for the time that was just given back, or the one run that
+// was just rescheduled.
 pub spec fn is_in_order(before: Entries, after: Entries, supply: Amount, now: Minute) -> Bool {
   opaque
   any rows: List<(Text, Entry)>, offered: List<Booking>, placed: List<Booking> {
     is_queue(before, rows, now)
-      and has_same_starts(rows, offered)
+      and (has_same_starts(rows, offered) or has_one_rescheduled(rows, offered, supply, now))
       and moved_in_order(offered, placed, supply, now)
       and lines_up(after, rows, placed, now)
   }
@@ -116,4 +117,16 @@ pub spec fn is_in_order(before: Entries, after: Entries, supply: Amount, now: Mi
 pub spec fn has_same_starts(rows: [(Text, Entry)], bookings: [Booking]) -> Bool {
   bookings.size == rows.size
     and every i in 0..rows.size { bookings[i].start == rows[i].1.booking.start }
+}
+
+pub spec fn has_one_rescheduled(
+  rows: [(Text, Entry)],
+  bookings: [Booking],
+  supply: Amount,
+  now: Minute,
+) -> Bool {
+  any i in 0..rows.size {
+    is_rescheduled(bookings_of(rows), bookings, i, supply, now)
+      and bookings[i].not_before != rows[i].1.booking.not_before
+  }
 }

@@ -193,10 +193,39 @@ pub fn cancel(edit state: State, tx: Tx, id: Str) {
 // Gives a waiting run a new `not_before`, and offers what it leaves to the waiting runs. Fails if
 // that would break its promise.
 pub fn reschedule(edit state: State, tx: Tx, id: Str, not_before: Minute) {
+  claim if succeeds {
+    queue.is_in_order((old state).entries, state.entries, state.supply, (old state).now(tx.now))
+  }
+
+  // This run starts between its new time and its promise. No other is delayed.
+  claim if succeeds {
+    every key: Text {
+      match ((old state).entries.row(key), state.entries.row(key)) {
+        (some(was), some(is_now)) => queue.is_same_but_for_booking(is_now, was)
+          and is_now.booking.need == was.booking.need
+          and is_now.booking.end - is_now.booking.start == was.booking.end - was.booking.start
+          and if key == id {
+            is_now.booking.not_before == not_before
+              and not_before <= is_now.booking.start <= was.promised_start
+          } else {
+            is_now.booking.not_before == was.booking.not_before
+              and is_now.booking.start <= was.booking.start
+          }
+        (was, is_now) => was is none and is_now is none
+      }
+    }
+  }
+
   var plan = load(state, tx.now)
   index = plan.index_of(id)
   promised_start = plan.entries[index].1.promised_start
-  plan.calendar.reschedule(index, not_before)
+  if not_before != plan.calendar.bookings[index].not_before {
+    plan.calendar.reschedule(index, not_before)
+  }
+
+  spec offered = plan.calendar.bookings
+  prove queue.has_same_starts(plan.entries, offered)
+    or queue.has_one_rescheduled(plan.entries, offered, state.supply, plan.calendar.now)
 
   // Its first opening may be past its promise, and the moves that follow may still bring it back.
   // They have to do that before anything is saved, so they get all the time that a request may
@@ -210,4 +239,5 @@ pub fn reschedule(edit state: State, tx: Tx, id: Str, not_before: Minute) {
 
   state.is_offering = not is_settled
   plan.save(edit state)
+  prove calendar.moved_in_order(offered, plan.calendar.bookings, state.supply, plan.calendar.now)
 }
