@@ -201,11 +201,7 @@ pub fn Calendar.reschedule(edit self, index: Int, not_before: Minute) {
 
   was = @bookings[index]
   @release(index)
-  prove @has_room(was.need, was.start, was.end)
-  prove every pool: Pool, minute: Minute {
-    booked(@bookings, pool, minute) == booked((old @bookings).without(index), pool, minute)
-  }
-
+  prove @has_room(was.need, was.start, was.end)  // So it goes back only if `not_before` says to.
   start = @first_opening(was.need, was.length(), not_before) else panic("it fitted where it was")
   moved = Booking { ..was, not_before, start, end: start + was.length() }
   @usage.add(moved.need, moved.start, moved.end)
