@@ -5,6 +5,9 @@
   whether its owner or an administrator asks. The ticket lets the new time be later, but it keeps
   the promise and doesn't lift rule 1. So a build that's later than its promise still has to cancel
   and book again. The alternative is to let an owner give up the promise, or get a new one.
+- **What if a rescheduled run would get back within its promise only after a long reshuffle?** It
+  gets `past_promise` too. A request has 5 ms for moves, and what it then saves has to keep rule 1.
+  The alternative is a longer turn for this request, during which every other write would wait.
 
 ## Rules that must always hold
 1. My run never starts later than I was promised, whatever anyone else asks for.

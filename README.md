@@ -49,6 +49,7 @@ repeats an `idempotency-key` header is done only once.
 | `GET /runs/:id` | member | | One run |
 | `POST /runs/:id/finish` | owner, admin | | Gives back the rest of a running run's time |
 | `POST /runs/:id/extend` | owner, admin | `minutes` | Adds them all to a running run, or refuses with the `available_minutes` |
+| `POST /runs/:id/reschedule` | owner, admin | `not_before` | Moves a waiting run to its first opening from then on, within its promise |
 | `POST /runs/:id/cancel` | owner, admin | | Ends a waiting or running run |
 | `POST /maintenance` | admin | `reason`, `machines`, `licenses`, `tools`?, `start`?, `end` | Blocks them out, or refuses with the `earliest_start` that would fit |
 | `DELETE /maintenance/:id` | admin | | Calls it off, or ends it early |
@@ -72,6 +73,12 @@ is one of these:
 - `next_minute`, when it's about to start.
 - `moving_up`, when there's room for it sooner and it's about to be offered that (see Limits).
 
+Rescheduling replaces a run's `not_before` with an earlier or a later one. The run keeps its id, its
+place in the queue and its promise, and what it leaves is offered to the waiting runs, itself
+included. The reply shows it after those moves. If it would then start after its `promised_start`,
+the request gets 409 `past_promise` and nothing changes. To start later than that, cancel it and
+book again. A running run gets 409 `already_started`.
+
 A refusal has an `error` code and a `message`. `capacity_promised` means that someone has booked
 what was asked for, and `exceeds_supply` that the farm is too small for it. `unknown_tool` means
 that the farm doesn't have a tool. For a run or maintenance it's a 409, whose `tool` is the first
@@ -94,8 +101,13 @@ took 0.25 s. A contrived one takes far longer, so a request spends at most 5 ms 
 forward. What was given back is saved at once, and the rest of the moves follow in turns of
 `TURN_MS` (250, and at most 500), even after a restart. Meanwhile the plan's `is_offering` is true.
 Finishing and canceling still work, and wait up to 5 s for the last turn before they reply. A new
-run, an extension, maintenance or a new supply waits up to 5 s too, and gets 503 `still_offering` if
-turns are left.
+run, an extension, a rescheduling, maintenance or a new supply waits up to 5 s too, and gets 503
+`still_offering` if turns are left.
+
+A rescheduling then waits up to 5 s for its own turns, and after that shows the run as it is so far.
+Nothing is saved with a run past its promise. So if its first opening is past that, the request's
+own 5 ms of moves have to bring it back, or it gets `past_promise`. With 1,000 runs a rescheduling
+took under 30 ms, and about 0.4 s if every run names all 32 tools.
 
 ## What's proved
 
@@ -104,19 +116,22 @@ turns are left.
 - Booked machines, general licenses and licenses of each tool never exceed the supply of them, in
   this minute or any later one. So the calendar never turns the stored bookings down as it loads
   them.
-- No start gets later, and a promised start, a `not_before`, a size or an owner never changes. Only
-  future minutes are rebooked, and an entry that holds part of the farm is never removed.
+- A promised start, a size or an owner never changes, and no start is later than its promise. A
+  start gets later only when that run is given a `not_before` that's after it. Only future minutes
+  are rebooked, and an entry that holds part of the farm is never removed.
+- A `not_before` changes only for a waiting run, and that change delays no other run.
 - Each entry's `number` is its own, and a new entry's is later than all the others.
 - The start of an entry that holds part of the farm changes only by moves in that order. Each is
-  made by the first run that can start sooner, and takes it to the first minute that it can.
+  made by the first run that can start sooner, and takes it to the first minute that it can. Before
+  them, one run that has a new `not_before` may go to its first opening from then on.
 - No run could start sooner without moving another or starting before its `not_before`, unless
-  `is_offering` is true. Until it's false, no entry is added or lengthened, and no pool's supply
-  shrinks.
+  `is_offering` is true. Until it's false, no entry is added, lengthened or rescheduled, and no
+  pool's supply shrinks.
 - A new entry or an extension moves nobody.
 - An entry gets shorter only in the change that marks it finished or canceled, even for an
   administrator. It then holds no future minute, and its length and that mark never change again.
-- Only a run's owner or an administrator ends it or changes its length, and only an administrator
-  changes the supply or the maintenance.
+- Only a run's owner or an administrator ends it, reschedules it or changes its length, and only an
+  administrator changes the supply or the maintenance.
 
 That the bookings fit, that the numbers differ and that no run is left waiting are proved of a new
 store, and of each change to a store of which they're true. Data that an earlier release saved is
@@ -129,6 +144,8 @@ which requests are accepted.
 - Loading gives the calendar every entry that holds part of the farm, in order of acceptance. Adding
   and saving store what the calendar decided, and change no other entry. Ending an entry marks it,
   and ends or shortens no other (src/schedule.stet).
+- Rescheduling stores the time that it's given, and leaves the run starting between that and its
+  promise, with its size and its minutes (src/schedule.stet).
 - A new run gets the first future minute at which it fits, and the calendar refuses it only if it's
   larger than the farm. An extension is granted exactly when nobody has booked that capacity
   (src/calendar.stet).
@@ -145,9 +162,14 @@ which requests are accepted.
 ## What's checked at run time
 
 Every change is also refused if it breaks one of the rules on stored data above, except that nothing
-looks again at the order of the moves, at whether a run is left waiting, or at whether a removed
-entry is live (only at its age). Each load panics if two live entries have the same number, which
-also covers the one thing that the prover doesn't know of the store: that an index gives a row once.
+looks again at the order of the moves, at whether a run is left waiting, at whether two runs are
+rescheduled in one change, or at whether a removed entry is live (only at its age). Each load panics
+if two live entries have the same number, which also covers the one thing that the prover doesn't
+know of the store: that an index gives a row once.
+
+That a run starts between its `not_before` and its promise is a condition of the stored types, so
+it's checked whenever a booking is made or changed. A rescheduling keeps the promise by checking the
+start that it arrives at, on every call.
 
 ## What's only tested
 
@@ -155,6 +177,8 @@ also covers the one thing that the prover doesn't know of the store: that an ind
   valid request, and what its reply says. A slow model, with an administrator and three engineers,
   is compared with every field of the plan and the runs, and with each refusal's status, most codes,
   `available_minutes` and `earliest_start`. It plays nights with and without tools.
+- That `past_promise` is given only when the run would start after its promise. The model checks
+  that on small calendars, where the moves take less than 5 ms.
 - Which forms of `tools` are refused, where `booked` has its steps, what one tool's plan lists, and
   that a calendar saved before tools opens with the same plan.
 - That the turns that are left are taken, and that a turn's time is well short of the second that a
@@ -170,4 +194,4 @@ also covers the one thing that the prover doesn't know of the store: that an ind
 test/run.stet fills the built server to its limits on runs and maintenance. test/tools.stet does
 that with 32 tools. It checks that a booking, the plan and a cancellation each take under a second
 on an ordinary night, and that a cancellation isn't refused on one that's built to make searching
-slow.
+slow. Both reschedule runs in a full calendar.
