@@ -219,6 +219,8 @@ pub fn reschedule(edit state: State, tx: Tx, id: Str, not_before: Minute) {
   var plan = load(state, tx.now)
   index = plan.index_of(id)
   promised_start = plan.entries[index].1.promised_start
+
+  // Only a new time entitles a run to move out of order.
   if not_before != plan.calendar.bookings[index].not_before {
     plan.calendar.reschedule(index, not_before)
   }
