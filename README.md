@@ -111,19 +111,20 @@ took under 30 ms, and about 0.4 s if every run names all 32 tools.
 
 ## What's proved
 
+An entry is a run or a spell of maintenance.
+
 **Of the stored data,** for every route and job, including any that's added later (src/state.stet):
 
 - Booked machines, general licenses and licenses of each tool never exceed the supply of them, in
-  this minute or any later one. So the calendar never turns the stored bookings down as it loads
-  them.
+  this minute or any later one.
 - A promised start, a size or an owner never changes, and no start is later than its promise. A
-  start gets later only when that run is given a `not_before` that's after it. Only future minutes
-  are rebooked, and an entry that holds part of the farm is never removed.
-- A `not_before` changes only for a waiting run, and that change delays no other run.
-- Each entry's `number` is its own, and a new entry's is later than all the others.
-- The start of an entry that holds part of the farm changes only by moves in that order. Each is
-  made by the first run that can start sooner, and takes it to the first minute that it can. Before
-  them, one run that has a new `not_before` may go to its first opening from then on.
+  start gets later only when that run is rescheduled to a time after it.
+- Only future minutes are rebooked, and an entry that holds part of the farm is never removed.
+- Only a waiting run is rescheduled, and that delays no other run.
+- Entries are numbered in the order that they were accepted, and no two share a `number`.
+- Freed capacity is offered in that order. At each move, the first run that can start sooner goes to
+  the first minute that it can. The only other move is a rescheduled run's, to its first opening
+  from its new time on.
 - No run could start sooner without moving another or starting before its `not_before`, unless
   `is_offering` is true. Until it's false, no entry is added, lengthened or rescheduled, and no
   pool's supply shrinks.
@@ -133,29 +134,33 @@ took under 30 ms, and about 0.4 s if every run names all 32 tools.
 - Only a run's owner or an administrator ends it, reschedules it or changes its length, and only an
   administrator changes the supply or the maintenance.
 
-That the bookings fit, that the numbers differ and that no run is left waiting are proved of a new
-store, and of each change to a store of which they're true. Data that an earlier release saved is
-taken to be such a store. The proofs take the library's word for how rows are stored, and for who
-the caller is. A service that refused every request would meet them all, so they say nothing of
-which requests are accepted.
+These don't cover the `status` that a launcher is shown. "Future" and "waiting" are judged as a
+change begins, and the next minute can begin before it's saved. So a run that was just shown as
+`running` can still be rescheduled, and its machines given to another (see REVIEWS.md).
+
+The proofs assume that data from an earlier release keeps these rules. They take the library's word
+for how rows are stored, and for who the caller is. A service that refused every request would meet
+them all, so they say nothing of which requests are accepted.
 
 **Of the functions that the routes call,** for every call that returns:
 
 - Loading gives the calendar every entry that holds part of the farm, in order of acceptance. Adding
   and saving store what the calendar decided, and change no other entry. Ending an entry marks it,
   and ends or shortens no other (src/schedule.stet).
-- Rescheduling stores the time that it's given, and leaves the run starting between that and its
-  promise, with its size and its minutes (src/schedule.stet).
-- A new run gets the first future minute at which it fits, and the calendar refuses it only if it's
-  larger than the farm. An extension is granted exactly when nobody has booked that capacity
-  (src/calendar.stet).
+- A rescheduled run keeps its size and its minutes, and doesn't start before its new time. Its
+  promise is checked on every call. That it's refused only when the promise can't be kept isn't
+  proved, and on a busy calendar isn't true (src/schedule.stet, REVIEWS.md).
+- A new run gets the first future minute, from its `not_before` on, at which it fits. The calendar
+  refuses it only if it's larger than the farm, and refuses an extension just when someone has
+  booked that capacity (src/calendar.stet). A route can refuse either one before that, as for a
+  limit or a reshuffle.
 - Whether there's room for a run depends only on the pools that it asked for, so it never waits for
   another tool (src/calendar.stet). Nor is it said to be short of one (src/waits.stet).
 - A list of tools has just the counts that it was made from, without zeros and in ASCII order. The
   tool that's called unknown is the first of them that the farm has none of (src/tools.stet).
-- A turn looks at the clock before every move but its first, and makes none once its time is up. It
-  stops short only then, and sets `is_offering` exactly when a run could still move. A request's
-  turn is given at most 5 ms (src/pull_forward.stet, src/schedule.stet).
+- A turn of a reshuffle goes on until no run can move or its time is up, and a request's turn is
+  given at most 5 ms. The clock is read only before each move after the first, so the search for a
+  move can run well past that time (src/pull_forward.stet, src/schedule.stet).
 - What a waiting run is short of is what it lacks in the minute before its start. It's behind just
   the bookings that give some of that back as it starts, and there's at least one (src/waits.stet).
 
@@ -168,8 +173,7 @@ if two live entries have the same number, which also covers the one thing that t
 know of the store: that an index gives a row once.
 
 That a run starts between its `not_before` and its promise is a condition of the stored types, so
-it's checked whenever a booking is made or changed. A rescheduling keeps the promise by checking the
-start that it arrives at, on every call.
+it's checked whenever a booking is made or changed.
 
 ## What's only tested
 
