@@ -1,7 +1,8 @@
 // With TURN_MS=0 each turn makes one move, so a few runs are enough to need many turns.
 import server/scenarios { Reply, TestClient, kill, move_clock, set_disk_fault, start, wait }
 import ./scenes {
-  at, block, extend_by, is_refused, open_farm, path_of, reschedule, set_supply, sign_up, submit,
+  after, at, block, extend_by, is_refused, open_farm, path_of, reschedule, set_supply, sign_up,
+  submit,
 }
 
 with scenarios
@@ -75,11 +76,6 @@ fn ask_for(taking: Taking, admin: TestClient, running: Str, waiting: Str) -> Rep
     :supply => set_supply(admin, 10, 3)
     :new_time => reschedule(admin, waiting, at("10:30"))
   }
-}
-
-fn after(delay: Duration, call: fn() -> Reply) -> Reply {
-  wait(delay)
-  call()
 }
 
 type Tick = Int where 0 <= it <= 20

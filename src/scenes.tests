@@ -75,6 +75,11 @@ pub fn submit(
 // The path of the run that this reply accepted.
 pub fn path_of(accepted: Reply) -> Text { "/runs/{accepted.text_at("id")}" }
 
+pub fn after(delay: Duration, call: fn() -> Reply) -> Reply {
+  scenarios.wait(delay)
+  call()
+}
+
 pub fn is_refused(reply: Reply, status: Int, code: Str) -> Bool {
   reply.status() == status and reply.text_at("error") == code
 }
