@@ -153,6 +153,16 @@ fn ends_properly(was: Entry, is_now: Entry, now: Minute) -> Bool {
   }
 }
 
+spec fn goes_forward(was: Entry, then: Minute, is_now: Entry, now: Minute) -> Bool {
+  match was.status(then) {
+    :waiting => true
+    :running => is_now.status(now) is not :waiting
+      and is_now.booking.start == was.booking.start
+      and is_now.booking.end > then
+    :finished | :canceled | :expired => is_now.status(now) == was.status(then)
+  }
+}
+
 fn takes_capacity(old_entry: Entry?, new_entry: Entry?) -> Bool {
   is_now = new_entry else return false
   was = old_entry else return true
@@ -270,6 +280,14 @@ pub State is saved_state.Stored {
       proved require if before.is_valid() { after.is_valid() }
       proved require moves_nobody or queue.is_in_order(before.entries, entries, supply, now)
       proved require after.last_change == now and now >= before.last_change
+
+      // As the saved minutes go by, an entry that has started keeps its start and the minutes that
+      // it has had, and one that has ended stays ended.
+      proved require every id: Text {
+        if before.entries.row(id) is some(was) and entries.row(id) is some(is_now) {
+          goes_forward(was, before.last_change, is_now, after.last_change)
+        }
+      }
 
       // Rescheduling one run never delays another.
       proved require every id: Text, other: Text {

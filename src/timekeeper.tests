@@ -65,3 +65,91 @@ test "a run isn't both shown as expired and extended" {
       or (reply.status() == 200 and not polls.has("expired"))
   })
 }
+
+// A reply's word that a run has started, or that it has ended.
+data Shown { run: Text, has_ended: Bool }
+
+fn shown_by(run: Str, reply: Reply) -> List<Shown> {
+  if reply.status() >= 500 { return [] }
+  match reply.text_at(if reply.status() == 200 { "status" } else { "error" }) {
+    "waiting" | "not_started" | "past_promise" => []
+    "running" | "already_started" | "capacity_promised" => [Shown { run, has_ended: false }]
+    else => [Shown { run, has_ended: true }]
+  }
+}
+
+// Whatever isn't in the plan has ended.
+fn shown_in_plan(runs: [Text], plan: Reply) -> List<Shown> {
+  statuses = Map.of_pairs(List.filled_by(plan.int_at("runs.size"), i => {
+    ("/runs/{plan.text_at("runs.{i}.id")}", plan.text_at("runs.{i}.status"))
+  }))
+
+  runs
+    .filter(run => statuses.get(run) != "waiting")
+    .map(run => Shown { run, has_ended: statuses.get(run) != "running" })
+}
+
+type Ask = poll | plan | reschedule | cancel | finish | extend
+type Place = Int where 0 <= it <= 2
+type Offset = Int where -5 <= it <= 5
+
+// It's sent so many tens of milliseconds into the minute.
+data Step { ask: Ask, place: Place, offset: Offset }
+
+fn Step.send(self, ann: TestClient, runs: [Text]) -> List<Shown> {
+  wait(50ms + 10ms * @offset)
+  run = runs[@place]
+  shown_by(run, match @ask {
+    :poll => ann.get(run)
+    :plan => return shown_in_plan(runs, ann.get("/plan"))
+    :reschedule => reschedule(ann, run, at("09:20"))
+    :cancel => ann.post("{run}/cancel", "")
+    :finish => ann.post("{run}/finish", "")
+    :extend => extend_by(ann, run, 5)
+  })
+}
+
+type Disk = quick | slow | failing
+
+test "nothing contradicts a reply that showed a run as started or ended" (
+  steps: [Step; 6],
+  disk: Disk,
+  is_clock_set_back: Bool,
+) {
+  set_time_limit(120s)
+  with_server(() => {
+    (_, ann) = (open_farm(10, 1), sign_up("ann"))
+
+    // At 09:02 the first run ends, and the second starts. The third waits behind it.
+    runs = [
+      path_of(submit(ann, 0, minutes: 1, licenses: 1)),
+      path_of(submit(ann, 10, minutes: 5, not_before: at("12:00"))),
+      path_of(submit(ann, 10, minutes: 5, not_before: at("13:00"))),
+    ]
+
+    for run in runs[1..] { expect reschedule(ann, run, at("09:02")).status() == 200 }
+    wait(1m)
+    wait(time_to_next_minute() - 50ms)
+    match disk {
+      :quick => {}
+      :slow => set_disk_fault(:slow(200ms), optional: true)
+      :failing => set_disk_fault(:error, optional: true)
+    }
+
+    all_shown = tasks.map(steps, step => step.send(ann, runs))
+    if is_clock_set_back { move_clock(-5m) }
+    scenarios.kill()
+    set_disk_fault(:ok)
+    scenarios.start([])
+
+    for shown in all_shown.flat_map(each => each) {
+      run = ann.get(shown.run)
+      expect run.text_at("status") != "waiting"
+      if shown.has_ended {
+        expect run.text_at("status") != "running"
+      } else {
+        expect run.text_at("start") <= at("09:02") and run.text_at("start") < run.text_at("end")
+      }
+    }
+  })
+}
