@@ -25,6 +25,8 @@
 9. My run never waits for a tool that it didn't ask for.
 10. My run never starts before the `not_before` that was last accepted for it.
 11. Rescheduling one run never delays another.
+12. Once any reply has shown my run as `running`, it never waits again, and that minute is its own.
+    Once it has been shown as ended, it stays ended.
 
 ## Other rules
 - Maintenance never takes promised capacity, and nor does a smaller supply. The request is refused.
@@ -59,4 +61,7 @@
 - A new farm has a supply of zero. A change of supply applies at once, and has no end date.
 - The calendar saves each minute as it begins, and never goes back past the last that it saved. If
   the machine's clock is set back, the calendar stands still until the clock catches up.
+- No reply shows a minute, or is refused because of one, until that minute has been saved. So while
+  nothing can be saved, the calendar is shown standing still, and no run starts or expires.
+- Minutes that pass during an outage aren't made up.
 - There's no route that deletes an account or changes a password.

@@ -18,9 +18,13 @@ import ./runs
 import ./schedule
 import ./state { database }
 import ./supply
+import ./timekeeper
 
 // Nothing gets around the limit that `take_turn` puts on a request's turn.
 claim never uses Calendar.pull_forward except [schedule.take_turn]
+
+// No route is judged in a minute that hasn't been saved.
+claim never uses saved_state.Database.write except [timekeeper.write]
 
 fn add_routes(edit router: http.Router<Text>) {
   accounts.add_routes(edit router)
@@ -28,7 +32,7 @@ fn add_routes(edit router: http.Router<Text>) {
   plan.add_routes(edit router)
   runs.add_routes(edit router)
   supply.add_routes(edit router)
-  router.background(() => state.keep_time())
+  router.background(() => timekeeper.keep_time())
   router.background(() => state.forget_old_entries())
   router.background(() => offers.take_turns())
   router.health("/healthz", () => true)

@@ -11,8 +11,8 @@ import ./limits
 import ./minutes { Minute }
 import ./offers
 import ./schedule
-import ./state { database }
 import ./supply
+import ./timekeeper
 import ./tools { Quantity, Tools, no_tools }
 import ./views
 
@@ -31,7 +31,7 @@ data NewMaintenance is Json {
 }
 
 fn block_out(caller: Staff<Text>, request: Request, new: NewMaintenance) -> Response {
-  offers.when_done(() => database.write(request, caller, (state, tx) => {
+  offers.when_done(() => timekeeper.write(request, caller, (state, tx) => {
     offers.check_is_done(state, edit tx)
     var plan = schedule.load(state, tx.now)
     booking = new.booking(plan.calendar.now)
@@ -79,7 +79,7 @@ fn refusal(calendar: Calendar, wanted: Booking) -> Response {
 }
 
 fn call_off(caller: Staff<Text>, request: Request, id: Str) -> Response {
-  reply = database.write(request, caller, (state, tx) => {
+  reply = timekeeper.write(request, caller, (state, tx) => {
     if not error.found(state.find(:maintenance, id)).is_open(state.now(tx.now)) {
       fail error.conflict("The maintenance has ended.", code: "already_ended")
     }

@@ -32,13 +32,7 @@ pub fn wait_for_last_turn() {
 }
 
 fn wait_for(is_offering: Bool, timeout: Duration) -> Bool {
-  deadline = Clock.monotonic() + timeout
-  while database.state().is_offering != is_offering {
-    news = database.watch(state => state.is_offering == is_offering)
-    if not news.key.wait_until(deadline - Clock.monotonic(), () => news.is_due()) { return false }
-  }
-
-  true
+  state.wait_until(timeout, saved => saved.is_offering == is_offering)
 }
 
 // Makes a write that takes capacity, and tries it again each time that the turns end. Waiting first

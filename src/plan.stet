@@ -2,8 +2,8 @@
 import error
 import server/http { Request, SignedIn }
 import server/verbs { Verbs }
-import ./schedule
 import ./state { database }
+import ./timekeeper
 import ./views { PlanView }
 
 pub fn add_routes(edit router: http.Router<Text>) { router.read("GET /plan", show) }
@@ -13,12 +13,12 @@ data Filter { tool: Text? = none }
 Filter is http.Query { null_is_none = false }
 
 fn show(_: SignedIn<Text>, request: Request, filter: Filter) -> PlanView {
-  clock = Clock.now()
+  timekeeper.wait_for_minute()
   database.read(request, state => {
     if filter.tool is some(tool) and state.supply.tools.count(tool) == 0 {
       fail error.new(404, "The farm doesn't have that tool.", code: "unknown_tool")
     }
 
-    views.plan(schedule.load(state, clock), state.is_offering, filter.tool)
+    views.plan(state, filter.tool)
   })
 }

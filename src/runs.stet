@@ -14,6 +14,7 @@ import ./offers
 import ./schedule { Schedule }
 import ./state { database, State }
 import ./supply
+import ./timekeeper
 import ./tools { Quantity, Tools, no_tools }
 import ./views { RunView }
 
@@ -40,7 +41,7 @@ data NewRun is Json {
 fn accept(caller: SignedIn<Text>, request: Request, new: NewRun) -> Response {
   need = Amount { machines: new.machines, licenses: new.licenses, tools: new.tools }
   error.check(need != Amount {}, "A run needs a machine or a license.", code: "needs_nothing")
-  offers.when_done(() => database.write(request, caller, (state, tx) => {
+  offers.when_done(() => timekeeper.write(request, caller, (state, tx) => {
     offers.check_is_done(state, edit tx)
     var plan = schedule.load(state, tx.now)
     now = plan.calendar.now
@@ -54,7 +55,7 @@ fn accept(caller: SignedIn<Text>, request: Request, new: NewRun) -> Response {
     _ = plan.calendar.book(need, new.minutes, not_before)
       else fail error.conflict("The farm doesn't have that much.", code: "exceeds_supply")
     id = plan.add(edit state, edit tx, :run, new.name)
-    http.json_of(201, view(state, id, tx.now))
+    http.json_of(201, view(state, id))
   }))
 }
 
@@ -82,15 +83,15 @@ fn check_quotas(state: State, plan: Schedule, engineer: Str) {
 }
 
 fn show(_: SignedIn<Text>, request: Request, id: Str) -> RunView {
-  clock = Clock.now()
-  database.read(request, state => view(state, id, clock))
+  timekeeper.wait_for_minute()
+  database.read(request, state => view(state, id))
 }
 
 fn finish(caller: SignedIn<Text>, request: Request, id: Str) -> Response {
-  reply = database.write(request, caller, (state, tx) => {
+  reply = timekeeper.write(request, caller, (state, tx) => {
     check_is_running(run_to_change(state, tx, id), state.now(tx.now))
     schedule.end_early(edit state, tx, id, :finished)
-    http.json_of(200, view(state, id, tx.now))
+    http.json_of(200, view(state, id))
   })
 
   offers.wait_for_last_turn()
@@ -101,7 +102,7 @@ data Extension is Json { minutes: RunMinutes }
 data ExtensionRefused is Json { error: Text, message: Text, available_minutes: Int }
 
 fn extend(caller: SignedIn<Text>, request: Request, id: Str, asked: Extension) -> Response {
-  offers.when_done(() => database.write(request, caller, (state, tx) => {
+  offers.when_done(() => timekeeper.write(request, caller, (state, tx) => {
     run = run_to_change(state, tx, id)
     check_is_running(run, state.now(tx.now))
     error.check(
@@ -122,7 +123,7 @@ fn extend(caller: SignedIn<Text>, request: Request, id: Str, asked: Extension) -
     }
 
     plan.save(edit state)
-    http.json_of(200, view(state, id, tx.now))
+    http.json_of(200, view(state, id))
   }))
 }
 
@@ -130,7 +131,7 @@ data NewTime is Json { not_before: Timestamp }
 
 fn reschedule(caller: SignedIn<Text>, request: Request, id: Str, new: NewTime) -> Response {
   not_before = minutes.rounded_up(new.not_before.moment())
-  reply = offers.when_done(() => database.write(request, caller, (state, tx) => {
+  reply = offers.when_done(() => timekeeper.write(request, caller, (state, tx) => {
     now = state.now(tx.now)
     if run_to_change(state, tx, id).status(now) is :running {
       fail error.conflict("The run has started.", code: "already_started")
@@ -139,21 +140,21 @@ fn reschedule(caller: SignedIn<Text>, request: Request, id: Str, new: NewTime) -
     check_is_in_reach(not_before, now)
     offers.check_is_done(state, edit tx)
     schedule.reschedule(edit state, tx, id, not_before)
-    if state.is_offering { http.empty(202) } else { http.json_of(200, view(state, id, tx.now)) }
+    if state.is_offering { http.empty(202) } else { http.json_of(200, view(state, id)) }
   }))
 
   // The 202 is never sent. It says, for a repeat too, that the run may still move in a later turn.
   if reply.status != 202 { return reply }
   offers.wait_for_last_turn()
-  clock = Clock.now()
-  http.json_of(200, view(database.state(), id, clock))
+  timekeeper.wait_for_minute()
+  http.json_of(200, view(database.state(), id))
 }
 
 fn cancel(caller: SignedIn<Text>, request: Request, id: Str) -> Response {
-  reply = database.write(request, caller, (state, tx) => {
+  reply = timekeeper.write(request, caller, (state, tx) => {
     _ = run_to_change(state, tx, id)
     schedule.cancel(edit state, tx, id)
-    http.json_of(200, view(state, id, tx.now))
+    http.json_of(200, view(state, id))
   })
 
   offers.wait_for_last_turn()
@@ -180,6 +181,6 @@ fn check_is_running(run: Entry, now: Minute) {
   }
 }
 
-fn view(state: State, id: Str, clock: Moment) -> RunView {
-  views.run(schedule.load(state, clock), id, error.found(state.find(:run, id)))
+fn view(state: State, id: Str) -> RunView {
+  views.run(state, id, error.found(state.find(:run, id)))
 }

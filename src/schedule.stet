@@ -46,6 +46,13 @@ pub fn load(state: State, clock: Moment) -> Schedule {
   Schedule { entries, calendar }
 }
 
+// The schedule in the last minute that was saved, which is the one to show.
+pub fn load_saved(state: State) -> Schedule {
+  claim result.calendar.now == state.last_change
+
+  load(state, minutes.start_of(state.last_change))
+}
+
 // Loading gives up only if the stored bookings really don't fit in the supply.
 fn overbooked(state: State, now: Minute) -> never {
   proved require not queue.fit_from(state.entries, state.supply, now)

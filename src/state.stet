@@ -1,7 +1,5 @@
 // The stored data, and the rules that every change to it has to pass.
-import clock { sleep_until }
 import server/jobs
-import server/rules { no_caller }
 import server/saved_state { Tx }
 import server/store
 import ./access
@@ -33,6 +31,17 @@ pub EntryIndexes is store.Indexes<Text, Entry> {
 
 pub const database = saved_state.Database<State>.new()
 
+// Returns false if the saved state doesn't pass `test` in time.
+pub fn wait_until(timeout: Duration, test: pure fn(State) -> Bool) -> Bool {
+  deadline = Clock.monotonic() + timeout
+  while not test(database.state()) {
+    news = database.watch(state => test(state))
+    if not news.key.wait_until(deadline - Clock.monotonic(), () => news.is_due()) { return false }
+  }
+
+  true
+}
+
 // Removes each entry once it has been kept for long enough. Runs until the server stops.
 pub fn forget_old_entries() {
   jobs.when_due(database, state => state.entries.times(it => it.forget), forget)
@@ -55,14 +64,6 @@ pub fn State.now(self, clock: Moment) -> Minute {
   claim result == max(@last_change, clock.seconds().floor_div(60))
 
   max(@last_change, minutes.containing(clock))
-}
-
-// Saves each minute as it begins, since runs start and expire without any other change. Runs until
-// the server stops.
-pub fn keep_time() {
-  while sleep_until(minutes.start_of(database.state().last_change + 1)) is :woke {
-    database.change(no_caller(), (state, tx) => state.last_change = state.now(tx.now))
-  }
 }
 
 pub fn State.find(self, purpose: Purpose, id: Str) -> Entry? {

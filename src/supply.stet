@@ -7,6 +7,7 @@ import ./amount { Amount }
 import ./offers
 import ./state { database }
 import ./schedule
+import ./timekeeper
 import ./tools { Quantity, Tools }
 
 pub fn add_routes(edit router: http.Router<Text>) {
@@ -21,7 +22,7 @@ data NewSupply { machines: Quantity, licenses: Quantity, tools: Tools? = none }
 NewSupply is Json { null_is_none = false }
 
 fn set(caller: Staff<Text>, request: Request, new: NewSupply) -> Response {
-  reply = offers.when_done(() => database.write(request, caller, (state, tx) => {
+  reply = offers.when_done(() => timekeeper.write(request, caller, (state, tx) => {
     offers.check_is_done(state, edit tx)
     var plan = schedule.load(state, tx.now)
     supply = Amount {

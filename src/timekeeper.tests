@@ -18,13 +18,14 @@ fn book_b_and_c(ann: TestClient) -> (Text, Text) {
   (b, path_of(c))
 }
 
-// Sends a request just before the next minute, and polls a run eight times as that begins. Work
-// takes no time in a scene, so a slow disk stands in for a calendar with 900 other runs.
+// Sends a request just before or after the next minute begins, and polls a run eight times as it
+// does. Work takes no time in a scene, so a slow disk stands in for a calendar with 900 other runs.
 fn race(launcher: TestClient, run: Str, request: fn() -> Reply) -> (Reply, List<Text>) {
+  delay = each(0ms, 60ms, 300ms)
   wait(time_to_next_minute() - 50ms)
   set_disk_fault(:slow(200ms))
   tasks.all(
-    request,
+    () => after(delay, request),
     () => tasks.map_index(8, _ => after(50ms, () => launcher.get(run)).text_at("status")),
   )
 }
@@ -151,5 +152,43 @@ test "nothing contradicts a reply that showed a run as started or ended" (
         expect run.text_at("start") <= at("09:02") and run.text_at("start") < run.text_at("end")
       }
     }
+  })
+}
+
+fn status_of(client: TestClient, run: Str) -> Text { client.get(run).text_at("status") }
+
+test "a minute is shown as soon as it begins, however the clock got there" {
+  with_server(() => {
+    (_, ann) = (open_farm(10, 0), sign_up("ann"))
+    run = path_of(submit(ann, 10, minutes: 1))
+    wait(time_to_next_minute())
+    expect status_of(ann, run) == "running"
+    move_clock(1h)
+    expect ann.get("/plan").text_at("now") == at("10:01") and status_of(ann, run) == "expired"
+    expect checkpoint().at % 60_000 < 100
+  })
+}
+
+test "while nothing can be saved the calendar is shown standing still, and then it catches up" {
+  with_server(() => {
+    (_, ann) = (open_farm(10, 0), sign_up("ann"))
+    run = path_of(submit(ann, 10, minutes: 30))
+    set_disk_fault(each(:full, :error))
+    wait(3m)
+    expect ann.get("/plan").text_at("now") == at("09:00") and status_of(ann, run) == "waiting"
+    set_disk_fault(:ok)
+    wait(2s)
+    expect ann.get("/plan").text_at("now") == at("09:03") and status_of(ann, run) == "running"
+  })
+}
+
+test "a write that's the first in its minute is done once, and its repeat gets the same reply" {
+  with_server(() => {
+    _ = open_farm(10, 0)
+    once = sign_up("ann").with_header("idempotency-key", "once")
+    move_clock(5m)
+    first = submit(once, 10, minutes: 30)
+    expect first.status() == 201 and first.text_at("start") == at("09:06")
+    expect submit(once, 10, minutes: 30).body == first.body
   })
 }

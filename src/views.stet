@@ -1,10 +1,12 @@
 // What clients are shown. These types are apart from the stored ones, so that either can change.
+// A status is always as of the last minute that was saved, and never the clock's (timekeeper.stet).
 import json { Json }
 import time { Timestamp }
 import ./amount { Amount }
 import ./entry { Entry, Purpose, Status }
 import ./minutes { timestamp }
-import ./schedule { Schedule }
+import ./schedule { Schedule, load_saved }
+import ./state { State }
 import ./tools { Tools, no_tools }
 import ./waits { Shortage }
 
@@ -24,7 +26,13 @@ pub data RunView is Json {
   canceled_by: Text?,
 }
 
-pub fn run(schedule: Schedule, id: Str, entry: Entry) -> RunView {
+pub fn run(state: State, id: Str, entry: Entry) -> RunView {
+  claim result.status == entry.status(state.last_change)
+
+  run_in(load_saved(state), id, entry)
+}
+
+fn run_in(schedule: Schedule, id: Str, entry: Entry) -> RunView {
   RunView {
     id,
     number: entry.number,
@@ -122,12 +130,15 @@ pub data Booked { from: Timestamp, machines: Int, licenses: Int, tools: Tools }
 
 // Given a tool, it lists only the runs and maintenance that hold it. All else is as in the whole
 // plan.
-pub fn plan(schedule: Schedule, is_offering: Bool, only_tool: Str?) -> PlanView {
+pub fn plan(state: State, only_tool: Str?) -> PlanView {
+  claim before run_in(shown, _, _) { shown.calendar.now == state.last_change }
+
+  schedule = load_saved(state)
   var runs = List<RunView>(), work = List<MaintenanceView>()
   for (id, entry) in schedule.entries.sorted_by(((_, entry)) => entry.booking.start) {
     if only_tool is some(tool) and entry.booking.need.tools.count(tool) == 0 { continue }
     match entry.purpose {
-      :run => runs.push(run(schedule, id, entry))
+      :run => runs.push(run_in(schedule, id, entry))
       :maintenance => work.push(maintenance(id, entry))
     }
   }
@@ -143,7 +154,7 @@ pub fn plan(schedule: Schedule, is_offering: Bool, only_tool: Str?) -> PlanView 
   PlanView {
     now: timestamp(calendar.now),
     supply: calendar.supply,
-    is_offering,
+    is_offering: state.is_offering,
     runs,
     maintenance: work,
     booked,
