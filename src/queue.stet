@@ -130,3 +130,29 @@ pub spec fn has_one_rescheduled(
       and bookings[i].not_before != rows[i].1.booking.not_before
   }
 }
+
+// Whether a run that's given this `not_before` would start after its promise once all the moves are
+// made.
+pub spec fn misses_promise(
+  entries: Entries,
+  id: Text,
+  not_before: Minute,
+  supply: Amount,
+  now: Minute,
+) -> Bool {
+  opaque
+  run = entries.row(id) else return false
+  not_before > run.promised_start
+    or any rows: List<(Text, Entry)>, offered: List<Booking>, placed: List<Booking> {
+      is_queue(entries, rows, now)
+        and place_of(rows, id) is some(i)
+        and is_rescheduled(bookings_of(rows), offered, i, supply, now)
+        and offered[i].not_before == not_before
+        and moved_in_order(offered, placed, supply, now)
+        and placed.get(i) is some(moved)
+        and moved.start > run.promised_start
+        and every booking in placed, start: Minute {
+          not booking.could_move_to(start, placed, supply, now)
+        }
+    }
+}

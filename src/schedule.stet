@@ -204,6 +204,11 @@ pub fn reschedule(edit state: State, tx: Tx, id: Str, not_before: Minute) {
     queue.is_in_order((old state).entries, state.entries, state.supply, (old state).now(tx.now))
   }
 
+  // It's told `past_promise`, which is the only 409 here, only if that's true.
+  claim if fails error.Error { status: 409, .. } {
+    queue.misses_promise((old state).entries, id, not_before, state.supply, (old state).now(tx.now))
+  }
+
   // This run starts between its new time and its promise. No other is delayed.
   claim if succeeds {
     every key: Text {
