@@ -1,13 +1,7 @@
 # Notes
 
 ## Open questions
-- **May a run be rescheduled to start after its `promised_start`?** No, it gets 409 `past_promise`,
-  whether its owner or an administrator asks. The ticket lets the new time be later, but it keeps
-  the promise and doesn't lift rule 1. So a build that's later than its promise still has to cancel
-  and book again. The alternative is to let an owner give up the promise, or get a new one.
-- **What if a rescheduled run would get back within its promise only after a long reshuffle?** It
-  gets `past_promise` too. A request has 5 ms for moves, and what it then saves has to keep rule 1.
-  The alternative is a longer turn for this request, during which every other write would wait.
+None.
 
 ## Rules that must always hold
 1. My run never starts later than I was promised, whatever anyone else asks for.
@@ -19,7 +13,8 @@
 4. An extension takes only capacity that nobody has booked, and moves nobody.
 5. Once my run has started it isn't moved, and only I or an administrator can cut it short.
 6. What the service has confirmed survives a crash.
-7. A finish or a cancellation is never refused for how many runs it would move.
+7. A finish or a cancellation is never refused for how many runs it would move, or for how many
+   reschedulings others have asked for.
 8. My run loses minutes only if it says that it was finished or canceled. Then all its future ones
    are freed, and it stays ended.
 9. My run never waits for a tool that it didn't ask for.
@@ -27,6 +22,7 @@
 11. Rescheduling one run never delays another.
 12. Once any reply has shown my run as `running`, it never waits again, and that minute is its own.
     Once it has been shown as ended, it stays ended.
+13. I'm told `past_promise` only when my run really would start after its promise.
 
 ## Other rules
 - Maintenance never takes promised capacity, and nor does a smaller supply. The request is refused.
@@ -51,6 +47,8 @@
 - A rescheduled run takes its first opening with all others where they are, and what it leaves is
   then offered to the waiting runs, itself included. It's the start that it has after those moves
   that has to be within its promise.
+- Nobody may reschedule a run past its promise, not even an administrator. A rescheduling that takes
+  too long to work out gets 503 `too_busy`, and changes nothing.
 - A run that can't use freed capacity doesn't hold it: it goes on to the next run in order. What a
   run frees by moving is offered from the first run again.
 - `not_before` is rounded up to a whole minute, and one in the past has no effect. Maintenance is

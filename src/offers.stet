@@ -6,6 +6,7 @@ import tasks
 import server/http { Response }
 import server/rules
 import server/saved_state { Tx }
+import server/slots
 import ./schedule { Turn }
 import ./state { database, State }
 
@@ -47,6 +48,16 @@ pub fn when_done(write: fn() -> Response fails error.Error) -> Response {
       continue
     }
   }
+}
+
+// The longest that a rescheduling waits for the others.
+const max_wait_in_line = 20s
+
+// Makes a write that may take a long turn. Those wait here, where accounts take turns, and not for
+// the store, where every finish and cancellation would wait behind them all.
+pub fn one_at_a_time(write: fn() -> Response fails error.Error) -> Response {
+  slots.run_when_free("long turn", () => 1, max_wait_in_line, () => write())
+    else fail schedule.too_busy()
 }
 
 // Call this in any change that takes capacity, since the waiting runs have the first right to it.

@@ -23,8 +23,14 @@ pub fn add_routes(edit router: http.Router<Text>) {
   router.read("GET /runs/:id", show)
   router.write("POST /runs/:id/finish", finish)
   router.write("POST /runs/:id/extend", extend)
-  router.write("POST /runs/:id/reschedule", reschedule)
   router.write("POST /runs/:id/cancel", cancel)
+
+  // With a time limit of their own, those that are waiting in line don't use up the places for
+  // other requests. A long turn's last search can run well past its end, so they also get more CPU
+  // time.
+  router.with(http.Options { time_limit: 60s, cpu: 5s }, group => {
+    group.write("POST /runs/:id/reschedule", reschedule)
+  })
 }
 
 type RunMinutes = Int where 1 <= it <= limits.max_run_minutes
@@ -131,16 +137,18 @@ data NewTime is Json { not_before: Timestamp }
 
 fn reschedule(caller: SignedIn<Text>, request: Request, id: Str, new: NewTime) -> Response {
   not_before = minutes.rounded_up(new.not_before.moment())
-  reply = offers.when_done(() => timekeeper.write(request, caller, (state, tx) => {
-    now = state.now(tx.now)
-    if run_to_change(state, tx, id).status(now) is :running {
-      fail error.conflict("The run has started.", code: "already_started")
-    }
+  reply = offers.when_done(() => offers.one_at_a_time(() => {
+    timekeeper.write(request, caller, (state, tx) => {
+      now = state.now(tx.now)
+      if run_to_change(state, tx, id).status(now) is :running {
+        fail error.conflict("The run has started.", code: "already_started")
+      }
 
-    check_is_in_reach(not_before, now)
-    offers.check_is_done(state, edit tx)
-    schedule.reschedule(edit state, tx, id, not_before)
-    if state.is_offering { http.empty(202) } else { http.json_of(200, view(state, id)) }
+      check_is_in_reach(not_before, now)
+      offers.check_is_done(state, edit tx)
+      schedule.reschedule(edit state, tx, id, not_before)
+      if state.is_offering { http.empty(202) } else { http.json_of(200, view(state, id)) }
+    })
   }))
 
   // The 202 is never sent. It says, for a repeat too, that the run may still move in a later turn.

@@ -135,6 +135,7 @@ pub data Turn { length: Duration }
 
 // A request leaves any longer work to the background task, which has no user.
 const max_request_turn = 5ms
+const long_turn = 500ms
 
 // Offers what's free to the waiting runs for one turn, and stores whether they need another.
 pub fn Schedule.offer_and_save(edit self, edit state: State, tx: Tx) {
@@ -143,19 +144,30 @@ pub fn Schedule.offer_and_save(edit self, edit state: State, tx: Tx) {
   claim queue.is_in_order((old state).entries, state.entries, state.supply, @calendar.now)
   claim state.is_offering == not queue.is_settled(state.entries, state.supply, @calendar.now)
 
-  state.is_offering = not take_turn(edit @calendar, tx, settings.Given<Turn>.get().length)
+  state.is_offering = not take_turn(edit @calendar, tx)
   @save(edit state)
 }
 
 // Pulls runs forward for one turn. Returns false if they need another.
-pub fn take_turn(edit farm: Calendar, tx: Tx, turn: Duration) -> Bool {
+pub fn take_turn(edit farm: Calendar, tx: Tx) -> Bool {
   // Changes are made one at a time, and 512 requests may each be waiting up to 30 s to make theirs.
   claim before Calendar.pull_forward(_, until) {
     tx.user_id == "" or (last Clock.monotonic() returned time and until <= time + 5ms)
   }
 
+  turn = settings.Given<Turn>.get().length
   deadline = Clock.monotonic() + if tx.user_id == "" { turn } else { min(turn, max_request_turn) }
   farm.pull_forward(deadline)
+}
+
+// The same, for a rescheduling that can't be answered without the moves. Other changes wait behind
+// only one of these (see `offers.one_at_a_time`).
+pub fn take_long_turn(edit farm: Calendar) -> Bool {
+  claim before Calendar.pull_forward(_, until) {
+    last Clock.monotonic() returned time and until == time + 500ms
+  }
+
+  farm.pull_forward(Clock.monotonic() + long_turn)
 }
 
 pub fn offer_more(edit state: State, tx: Tx) {
@@ -198,7 +210,7 @@ pub fn cancel(edit state: State, tx: Tx, id: Str) {
 }
 
 // Gives a waiting run a new `not_before`, and offers what it leaves to the waiting runs. Fails if
-// that would break its promise.
+// that would break its promise, or if it takes too long to find out.
 pub fn reschedule(edit state: State, tx: Tx, id: Str, not_before: Minute) {
   claim if succeeds {
     queue.is_in_order((old state).entries, state.entries, state.supply, (old state).now(tx.now))
@@ -231,6 +243,7 @@ pub fn reschedule(edit state: State, tx: Tx, id: Str, not_before: Minute) {
   var plan = load(state, tx.now)
   index = plan.index_of(id)
   promised_start = plan.entries[index].1.promised_start
+  if not_before > promised_start { fail past_promise() }
 
   // Only a new time entitles a run to move out of order.
   if not_before != plan.calendar.bookings[index].not_before {
@@ -242,16 +255,30 @@ pub fn reschedule(edit state: State, tx: Tx, id: Str, not_before: Minute) {
     or queue.has_one_rescheduled(plan.entries, offered, state.supply, plan.calendar.now)
 
   // Its first opening may be past its promise, and the moves that follow may still bring it back.
-  // They have to do that before anything is saved, so they get all the time that a request may
-  // have.
+  // They have to do that before anything is saved, so they get a longer turn.
   is_late = plan.calendar.bookings[index].start > promised_start
-  turn = if is_late { max_request_turn } else { settings.Given<Turn>.get().length }
-  is_settled = take_turn(edit plan.calendar, tx, turn)
+  is_settled = if is_late {
+    take_long_turn(edit plan.calendar)
+  } else {
+    take_turn(edit plan.calendar, tx)
+  }
+
   if plan.calendar.bookings[index].start > promised_start {
-    fail error.conflict("No start was found from then to its promised one.", code: "past_promise")
+    fail if is_settled { past_promise() } else { too_busy() }
   }
 
   state.is_offering = not is_settled
   plan.save(edit state)
   prove calendar.moved_in_order(offered, plan.calendar.bookings, state.supply, plan.calendar.now)
+}
+
+fn past_promise() -> error.Error {
+  error.conflict("The run would start after its promised start.", code: "past_promise")
+}
+
+pub fn too_busy() -> error.Error {
+  error.with_client_message(
+    error.unavailable("a rescheduling would take too long", code: "too_busy"),
+    "It would take too long to work out where the run goes. Nothing has changed.",
+  )
 }

@@ -1,11 +1,16 @@
 // Cancels 200 runs at once, while a calendar that needs over ten million moves is being reshuffled.
+// Before that, it floods the server with reschedulings that would each set off those moves.
 //
 // It has three flights of steps like those of staircase.stet, each waiting behind the one before.
 // A step that moves up lets every step of the next flight move, so their numbers multiply.
 import exec
+import json
 import tasks
 import web
-import ./farm { Plan, book, cancel, set_supply, signed_in, start, timed }
+import ./farm {
+  Plan, Refusal, ask_to_reschedule, book, cancel, reschedule, set_supply, settled_runs, signed_in,
+  start, timed,
+}
 
 const row_size = 660
 const step_count = 26
@@ -27,9 +32,10 @@ fn flights_from(first: Moment) -> List<Flight> {
 }
 
 // What starts last has to be accepted first, so spacers keep each flight's place until it's booked.
-// Returns the gate that everything waits for.
+// Returns the gate that everything waits for, which is a minute ahead of its promise.
 fn book_stairs(admin: web.Client, engineers: [web.Client], tonight: Moment) -> Text {
-  gate = book(admin, 0, 1_000, gate_length, tonight)
+  gate = book(admin, 0, 1_000, gate_length, tonight + 1m)
+  if reschedule(admin, gate, tonight) is none { panic("the gate is refused") }
   flights = flights_from(tonight + 1m * gate_length)
   machine_spacers = flights.map(flight => book(admin, 1, 0, flight.length, flight.from))
   license_spacers = flights.map(flight => [
@@ -54,6 +60,26 @@ fn book_stairs(admin: web.Client, engineers: [web.Client], tonight: Moment) -> T
   gate
 }
 
+// Only the last move would show whether the gate gets back to its promise. There are more of these
+// requests than the 512 that the server runs at once.
+fn flood(admin: web.Client, gate: Text, tonight: Moment) {
+  _ = tasks.map_index(700, _ => {
+    response = ask_to_reschedule(admin, gate, tonight + 1m)
+    if response.status != 503 or json.decode<Refusal>(response.body).error != "too_busy" {
+      panic("a rescheduling wasn't refused as too_busy")
+    }
+  })
+}
+
+fn carry_on(bystander: web.Client, tonight: Moment) {
+  _ = tasks.sleep(2s)
+  began = Clock.monotonic()
+  run = book(bystander, 1, 0, 60, tonight - 2h)
+  if reschedule(bystander, run, tonight - 3h) is none { panic("a bystander is refused") }
+  cancel(bystander, run)
+  if Clock.monotonic() - began >= 10s { panic("a bystander waited for the flood") }
+}
+
 fn main() {
   var server = start()
   admin = web.Client { ..signed_in("root"), timeout: 60s }
@@ -62,6 +88,11 @@ fn main() {
   gate = book_stairs(admin, [signed_in("ann"), signed_in("bo"), signed_in("cy")], tonight)
 
   bystander = web.Client { ..signed_in("di"), timeout: 60s }
+  before = settled_runs(admin)
+  _ = tasks.all(() => flood(admin, gate, tonight), () => carry_on(bystander, tonight))
+  if reschedule(admin, gate, tonight + 2m) is not none { panic("a promise is broken") }
+  if settled_runs(admin) != before { panic("a refusal changed the plan") }
+
   runs = List.filled_by(200, _ => book(bystander, 1, 0, 60, tonight - 2h))
   cancel(admin, gate)
   timed("200 cancellations", () => { _ = tasks.map(runs, run => cancel(bystander, run)) })

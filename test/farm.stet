@@ -35,13 +35,14 @@ pub NewMaintenance is Json
 pub Run is Json
 pub Plan is Json
 
-// Starts the server, and waits until it says that it's ready.
-pub fn start() -> exec.Child {
+// Starts the server on this data folder, and waits until it says that it's ready.
+pub fn start(data: Setting = "data") -> exec.Child {
   program = settings.program("PROGRAM") else panic("PROGRAM isn't set")
   options = exec.Start {
     output: :pipe,
     overrides: exec.any_environment(),
     settings: [
+      exec.EnvVar { name: "DATA", value: data },
       exec.EnvVar { name: "ADMIN_NAME", value: "root" },
       exec.EnvVar { name: "ADMIN_PASSWORD", value: "a long password" },
     ],
@@ -88,11 +89,16 @@ pub fn cancel(api: web.Client, id: Str) { _ = api.post("/runs/{id}/cancel", :emp
 
 pub data Refusal is Json { error: Text }
 
-// Returns none if the run would start after its promise.
-pub fn reschedule(api: web.Client, id: Str, not_before: Moment) -> Run? {
+pub fn ask_to_reschedule(api: web.Client, id: Str, not_before: Moment) -> web.Response {
   body = json.object().put("not_before", not_before).finish()
   request = web.Request { method: "POST", body: :json(body) }
   :response(response) = api.send("/runs/{id}/reschedule", request) else panic("there was no reply")
+  response
+}
+
+// Returns none if the run would start after its promise.
+pub fn reschedule(api: web.Client, id: Str, not_before: Moment) -> Run? {
+  response = ask_to_reschedule(api, id, not_before)
   if response.status == 200 { return json.decode<Run>(response.body) }
   if json.decode<Refusal>(response.body).error != "past_promise" { panic("it was turned away") }
   none

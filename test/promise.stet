@@ -28,10 +28,6 @@ fn move_to(api: web.Client, id: Text, not_before: Moment) {
   if moved.start != not_before { panic("a run isn't at its new time") }
 }
 
-fn cancel_all(admin: web.Client) {
-  for run in reverse settled_runs(admin) { cancel(admin, run.id) }
-}
-
 fn play_three_moves(admin: web.Client, engineers: [web.Client], tonight: Moment) {
   var rng = random.new(1), names = copy tool_names
   set_supply(admin, 10, 0, of_each_tool(8))
@@ -69,13 +65,14 @@ fn play_nine_hundred_moves(admin: web.Client, engineers: [web.Client], tonight: 
   }
 }
 
-fn main() {
-  var server = start()
-  admin = signed_in("root")
+fn on_fresh_farm<E>(name: Setting, play: fn(web.Client, [web.Client], Moment) fails E) {
+  var server = start(data: name)
   engineers = [signed_in("ann"), signed_in("bo"), signed_in("cy"), signed_in("di")]
-  tonight = Clock.now().round_up(1h) + 6h
-  play_nine_hundred_moves(admin, engineers, tonight)
-  cancel_all(admin)
-  play_three_moves(admin, engineers, tonight)
+  play(signed_in("root"), engineers, Clock.now().round_up(1h) + 6h)
   _ = exec.stop(server, :term, 10s)
+}
+
+fn main() {
+  on_fresh_farm("few-moves", play_three_moves)
+  on_fresh_farm("many-moves", play_nine_hundred_moves)
 }
