@@ -74,6 +74,14 @@ fn check_is_in_reach(not_before: Minute, now: Minute) {
 }
 
 fn check_quotas(state: State, plan: Schedule, engineer: Str) {
+  // A run is refused just when a limit is full of what that limit counts.
+  claim fails
+    == (plan.entries.count(row => row.1.purpose is :run and plan.has_not_ended(row.1)) >= 1_000
+      or plan.entries.count(row => {
+        row.1.purpose is :run and row.1.owner.id == engineer and plan.has_not_ended(row.1)
+      }) >= 250
+      or state.entries.count_by(it => it.owner, engineer) >= 100_000)
+
   if plan.count(:run) >= limits.max_runs {
     fail error.conflict("The calendar has too many runs.", code: "calendar_full")
   }

@@ -95,7 +95,14 @@ pub fn Schedule.add(self, edit state: State, edit tx: Tx, purpose: Purpose, titl
   id
 }
 
+// Nobody has finished or canceled it, and its time isn't up.
+pub spec fn Schedule.has_not_ended(self, entry: Entry) -> Bool {
+  entry.ending is none and @calendar.now < entry.booking.end
+}
+
 pub fn Schedule.count(self, purpose: Purpose) -> Int {
+  claim result == @entries.count(row => row.1.purpose == purpose and @has_not_ended(row.1))
+
   @entries.count(((_, entry)) => entry.purpose == purpose)
 }
 
