@@ -23,6 +23,7 @@ None.
 12. Once any reply has shown my run as `running`, it never waits again, and that minute is its own.
     Once it has been shown as ended, it stays ended.
 13. I'm told `past_promise` only when my run really would start after its promise.
+14. Only runs and maintenance that haven't ended fill the calendar's limits.
 
 ## Other rules
 - Maintenance never takes promised capacity, and nor does a smaller supply. The request is refused.

@@ -3,8 +3,8 @@
 pub const max_run_minutes = 30 * 24 * 60
 pub const max_minutes_ahead = 366 * 24 * 60
 
-// These count the entries that still hold part of the farm. Freed capacity is offered to all of
-// them, and that work grows at least as the cube of their number. So measure before raising one.
+// These count the entries that haven't ended. Freed capacity is offered to all of them, and that
+// work grows at least as the cube of their number. So measure before raising one.
 pub const max_runs = 1_000
 pub const max_runs_per_engineer = 250
 pub const max_maintenance = 250

@@ -86,8 +86,11 @@ fn check_quotas(state: State, plan: Schedule, engineer: Str) {
     fail error.conflict("The calendar has too many runs.", code: "calendar_full")
   }
 
-  if plan.entries.count(((_, entry)) => entry.purpose is :run and entry.owner.id == engineer)
-      >= limits.max_runs_per_engineer {
+  own_runs = plan.entries.count(((_, entry)) => {
+    entry.purpose is :run and entry.owner.id == engineer and entry.is_open(plan.calendar.now)
+  })
+
+  if own_runs >= limits.max_runs_per_engineer {
     fail error.conflict("You have too many runs in the calendar.", code: "too_many_runs")
   }
 

@@ -100,10 +100,12 @@ pub spec fn Schedule.has_not_ended(self, entry: Entry) -> Bool {
   entry.ending is none and @calendar.now < entry.booking.end
 }
 
+// How many count toward the calendar's limit. One that has ended doesn't, though it may still hold
+// its capacity for the rest of this minute.
 pub fn Schedule.count(self, purpose: Purpose) -> Int {
   claim result == @entries.count(row => row.1.purpose == purpose and @has_not_ended(row.1))
 
-  @entries.count(((_, entry)) => entry.purpose == purpose)
+  @entries.count(((_, entry)) => entry.purpose == purpose and entry.is_open(@calendar.now))
 }
 
 // Where an entry is in the calendar's bookings, if it's live.
