@@ -9,6 +9,9 @@ pub const max_runs = 1_000
 pub const max_runs_per_engineer = 250
 pub const max_maintenance = 250
 
+// Each of an engineer's runs may have a launcher that logs in for itself.
+pub const max_sessions_per_account = 300
+
 // An entry can be looked up for this long after it ends, and counts toward its owner's total.
 pub const minutes_kept = 30 * 24 * 60
 pub const max_kept_per_engineer = 100_000

@@ -11,6 +11,7 @@ import server/saved_state
 import ./access
 import ./accounts
 import ./calendar { Calendar }
+import ./limits
 import ./maintenance
 import ./offers
 import ./plan
@@ -43,6 +44,10 @@ fn sign_in(request: http.SignInRequest) -> auth.SignIn<Text> {
   members.identify_caller(request, database.members())
 }
 
+const store_options = saved_state.Options {
+  members: members.Options { max_sessions_per_member: limits.max_sessions_per_account },
+}
+
 fn main() {
   system.private_file_modes()  // so that this machine's other users can't read what it saves
   host = settings.host("HOST") else "127.0.0.1"
@@ -56,7 +61,7 @@ fn main() {
 
   // Check the settings first, since opening the data may upgrade it, and that can't be undone.
   http_config.validate(host)
-  with saved_state.Store = database.open(), settings.Given = settings.give(turn) {
+  with saved_state.Store = database.open(store_options), settings.Given = settings.give(turn) {
     members.add_admin_from_env("ADMIN_NAME", "ADMIN_PASSWORD", database, role: access.admin_role)
     cores.each(config.core_count(port), _ => {
       http.serve(
