@@ -11,6 +11,7 @@ import server/saved_state
 import ./access
 import ./accounts
 import ./calendar { Calendar }
+import ./health { Health, LastProbe }
 import ./limits
 import ./maintenance
 import ./offers
@@ -37,7 +38,8 @@ fn add_routes(edit router: http.Router<Text>) {
   router.background(() => timekeeper.keep_time())
   router.background(() => state.forget_old_entries())
   router.background(() => offers.take_turns())
-  router.health("/healthz", () => true)
+  router.background(() => health.keep_probing())
+  router.health("/healthz", () => health.can_save())
 }
 
 fn sign_in(request: http.SignInRequest) -> auth.SignIn<Text> {
@@ -61,8 +63,11 @@ fn main() {
 
   // Check the settings first, since opening the data may upgrade it, and that can't be undone.
   http_config.validate(host)
-  with saved_state.Store = database.open(store_options), settings.Given = settings.give(turn) {
+  with saved_state.Store = database.open(store_options),
+      settings.Given = settings.give(turn),
+      Health = LastProbe() {
     members.add_admin_from_env("ADMIN_NAME", "ADMIN_PASSWORD", database, role: access.admin_role)
+    health.probe()
     cores.each(config.core_count(port), _ => {
       http.serve(
         host,

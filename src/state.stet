@@ -15,6 +15,7 @@ pub data State {
   accepted: Int = 0,  // How many entries there have ever been.
   last_change: Minute = 0,
   is_offering: Bool = false,  // Whether some waiting runs have yet to be pulled forward.
+  probes: Int = 0,            // It's counted only so that a health probe has something to save.
 }
 
 pub State is store.Tables
@@ -185,7 +186,7 @@ pub State is saved_state.Stored {
 
   fn rules(before: State, after: State, edit tx: Tx) {
     // A new field won't compile until it's listed here.
-    State { supply, entries, accepted, last_change: _, is_offering: _ } = after
+    State { supply, entries, accepted, last_change: _, is_offering: _, probes: _ } = after
     now = before.now(tx.now)
 
     tx.guard_rule("bookings never exceed the supply", after.is_within_supply(now))
