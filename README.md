@@ -12,7 +12,12 @@ and not their total. No pool stands in for another.
 
 The service only keeps the calendar. Whatever launches a run should poll it, start it when its
 status is `running`, and report when it finishes. A `start` can move up to as soon as the next
-minute, so poll several times a minute.
+minute, so poll several times a minute. Check a run's `end` before starting it. Minutes that pass
+during an outage aren't made up, so it may have little of its time left, or none.
+
+A minute is shown only once it has been saved, which is normally within milliseconds of its start. A
+poll waits up to a second for that, and then shows the last minute that was saved. So a run that was
+shown as `running` never waits again, and while nothing can be saved, no run starts or expires.
 
 ## Running it
 
@@ -55,7 +60,7 @@ repeats an `idempotency-key` header is done only once.
 | `DELETE /maintenance/:id` | admin | | Calls it off, or ends it early |
 | `GET /supply` | member | | The farm's size |
 | `PUT /supply` | admin | `machines`, `licenses`, `tools`? | Sets it, unless more is booked. `tools` replaces the whole list, which is kept if it's left out |
-| `GET /healthz` | anyone | | Says that the service is up |
+| `GET /healthz` | anyone | | 200 if the service can save, and otherwise 503 |
 
 `tools` is an object such as `{"sim":24,"formal":16}`, where a count of 0 is the same as leaving
 that tool out. The supply, each run, each spell of maintenance, each step of `booked` and `short_by`
@@ -77,7 +82,11 @@ Rescheduling replaces a run's `not_before` with an earlier or a later one. The r
 place in the queue and its promise, and what it leaves is offered to the waiting runs, itself
 included. The reply shows it after those moves. If it would then start after its `promised_start`,
 the request gets 409 `past_promise` and nothing changes. To start later than that, cancel it and
-book again. A running run gets 409 `already_started`.
+book again. If that takes too long to work out, it gets 503 `too_busy` and nothing changes (see
+Limits). A running run gets 409 `already_started`.
+
+For `/healthz`, the service saves a small change as it starts, and every 15 s. The check fails once
+none has been saved for 75 s, and passes again with the next one that is.
 
 A refusal has an `error` code and a `message`. `capacity_promised` means that someone has booked
 what was asked for, and `exceeds_supply` that the farm is too small for it. `unknown_tool` means
@@ -87,10 +96,13 @@ such name in ASCII order, and for the plan it's a 404.
 ## Limits
 
 The calendar holds 1,000 runs that haven't ended, of which 250 may be one engineer's, and 250 spells
-of maintenance. A run lasts up to 30 days. `not_before` and maintenance may be up to 366 days ahead.
-A name has up to 200 characters, and a quantity is at most a million. An entry is forgotten 30 days
-after it ends, and an engineer may have 100,000 on record. A `tools` has at most 32 names, each of 1
-to 40 characters from `a-z`, `0-9`, `-` and `_`.
+of maintenance that haven't ended. A run lasts up to 30 days. `not_before` and maintenance may be up
+to 366 days ahead. A name has up to 200 characters, and a quantity is at most a million. An entry is
+forgotten 30 days after it ends, and an engineer may have 100,000 on record. A `tools` has at most
+32 names, each of 1 to 40 characters from `a-z`, `0-9`, `-` and `_`.
+
+An account keeps 300 sessions at once. Beyond that, a login ends the one that was used least
+recently. A token lasts 30 days from its login.
 
 With 1,000 runs that each name a few of 32 tools, a booking took about 10 ms, the plan 20 ms, and
 the slowest ordinary finish or cancellation 0.13 s. If every run names all 32, those were 0.14 s,
@@ -105,9 +117,14 @@ run, an extension, a rescheduling, maintenance or a new supply waits up to 5 s t
 `still_offering` if turns are left.
 
 A rescheduling then waits up to 5 s for its own turns, and after that shows the run as it is so far.
-Nothing is saved with a run past its promise. So if its first opening is past that, the request's
-own 5 ms of moves have to bring it back, or it gets `past_promise`. With 1,000 runs a rescheduling
-took under 30 ms, and about 0.4 s if every run names all 32 tools.
+Nothing is saved with a run past its promise. So if its first opening is past that, the request has
+500 ms for moves, in place of 5. If the run is still late then and there are moves left, it gets 503
+`too_busy`. Three moves among 990 other runs took 6 ms, and 900 moves with 32 tools each took 10 ms.
+With 1,000 runs a whole rescheduling took under 0.1 s, and about 0.4 s if every run names all 32
+tools.
+
+Reschedulings are made one at a time, with accounts taking turns, so a finish or a cancellation
+waits behind only one. A rescheduling that has waited 20 s for the others gets `too_busy` too.
 
 ## What's proved
 
@@ -120,6 +137,8 @@ An entry is a run or a spell of maintenance.
 - A promised start, a size or an owner never changes, and no start is later than its promise. A
   start gets later only when that run is rescheduled to a time after it.
 - Only future minutes are rebooked, and an entry that holds part of the farm is never removed.
+- From one saved minute to the next, a run that has started keeps its start and the minutes that it
+  has had, and never waits again. One that has ended stays ended.
 - Only a waiting run is rescheduled, and that delays no other run.
 - Entries are numbered in the order that they were accepted, and no two share a `number`.
 - Freed capacity is offered in that order. At each move, the first run that can start sooner goes to
@@ -134,10 +153,6 @@ An entry is a run or a spell of maintenance.
 - Only a run's owner or an administrator ends it, reschedules it or changes its length, and only an
   administrator changes the supply or the maintenance.
 
-These don't cover the `status` that a launcher is shown. "Future" and "waiting" are judged as a
-change begins, and the next minute can begin before it's saved. So a run that was just shown as
-`running` can still be rescheduled, and its machines given to another (see REVIEWS.md).
-
 The proofs assume that data from an earlier release keeps these rules. They take the library's word
 for how rows are stored, and for who the caller is. A service that refused every request would meet
 them all, so they say nothing of which requests are accepted.
@@ -147,9 +162,14 @@ them all, so they say nothing of which requests are accepted.
 - Loading gives the calendar every entry that holds part of the farm, in order of acceptance. Adding
   and saving store what the calendar decided, and change no other entry. Ending an entry marks it,
   and ends or shortens no other (src/schedule.stet).
+- The status in a run's reply or in the plan is as of the stored minute, and not the clock's
+  (src/views.stet).
 - A rescheduled run keeps its size and its minutes, and doesn't start before its new time. Its
-  promise is checked on every call. That it's refused only when the promise can't be kept isn't
-  proved, and on a busy calendar isn't true (src/schedule.stet, REVIEWS.md).
+  promise is checked on every call. It gets `past_promise` only if it would start after its promise
+  once all the moves are made (src/schedule.stet).
+- Of the entries that were loaded, just those that haven't ended count toward the 1,000 and the two
+  limits of 250. A run is refused for a quota just when that's full (src/schedule.stet,
+  src/runs.stet).
 - A new run gets the first future minute, from its `not_before` on, at which it fits. The calendar
   refuses it only if it's larger than the farm, and refuses an extension just when someone has
   booked that capacity (src/calendar.stet). A route can refuse either one before that, as for a
@@ -159,18 +179,22 @@ them all, so they say nothing of which requests are accepted.
 - A list of tools has just the counts that it was made from, without zeros and in ASCII order. The
   tool that's called unknown is the first of them that the farm has none of (src/tools.stet).
 - A turn of a reshuffle goes on until no run can move or its time is up, and a request's turn is
-  given at most 5 ms. The clock is read only before each move after the first, so the search for a
-  move can run well past that time (src/pull_forward.stet, src/schedule.stet).
+  given at most 5 ms, or 500 ms inside the line of reschedulings. The clock is read only before each
+  move after the first, so the search for a move can run well past that time (src/pull_forward.stet,
+  src/schedule.stet, src/main.stet).
 - What a waiting run is short of is what it lacks in the minute before its start. It's behind just
   the bookings that give some of that back as it starts, and there's at least one (src/waits.stet).
 
 ## What's checked at run time
 
 Every change is also refused if it breaks one of the rules on stored data above, except that nothing
-looks again at the order of the moves, at whether a run is left waiting, at whether two runs are
-rescheduled in one change, or at whether a removed entry is live (only at its age). Each load panics
-if two live entries have the same number, which also covers the one thing that the prover doesn't
-know of the store: that an index gives a row once.
+looks again at the order of the moves, at whether a run is left waiting, at whether a status goes
+forward, at whether two runs are rescheduled in one change, or at whether a removed entry is live
+(only at its age). Each load panics if two live entries have the same number, which also covers the
+one thing that the prover doesn't know of the store: that an index gives a row once.
+
+A route's change is put off until its minute has been saved (src/timekeeper.stet). The compiler
+checks that no route calls `database.write` itself.
 
 That a run starts between its `not_before` and its promise is a condition of the stored types, so
 it's checked whenever a booking is made or changed.
@@ -181,8 +205,9 @@ it's checked whenever a booking is made or changed.
   valid request, and what its reply says. A slow model, with an administrator and three engineers,
   is compared with every field of the plan and the runs, and with each refusal's status, most codes,
   `available_minutes` and `earliest_start`. It plays nights with and without tools.
-- That `past_promise` is given only when the run would start after its promise. The model checks
-  that on small calendars, where the moves take less than 5 ms.
+- That a rescheduling which can keep its promise is accepted, and isn't `too_busy`. The model checks
+  that on small calendars, and test/promise.stet on two full ones. test/burst.stet sends 700 at once
+  that are each too slow, while a bystander books, reschedules and cancels.
 - Which forms of `tools` are refused, where `booked` has its steps, what one tool's plan lists, and
   that a calendar saved before tools opens with the same plan.
 - That the turns that are left are taken, and that a turn's time is well short of the second that a
@@ -191,7 +216,10 @@ it's checked whenever a booking is made or changed.
   longer reshuffle. Nothing limits how many turns a calendar needs.
 - That what was confirmed survives. The tests send requests at the same time, and crash the server
   or fail its disk as it writes.
-- That each minute is saved, so that a clock that's set back doesn't undo a start or an end.
+- That each minute is saved and shown promptly, and that no reply, even a refusal, shows a start or
+  an end that's then undone. The tests send requests as a minute begins, on a slow or failing disk,
+  and then restart the server with its clock set back.
+- That `/healthz` follows whether a booking can be saved, and the limits on sessions.
 - Signing in, and that no engineer can use another's runs or an administrator's routes, both on an
   idle farm and where they wait for each other.
 
