@@ -13,7 +13,8 @@ and not their total. No pool stands in for another.
 The service only keeps the calendar. Whatever launches a run should poll it, start it when its
 status is `running`, and report when it finishes. A `start` can move up to as soon as the next
 minute, so poll several times a minute. Check a run's `end` before starting it. Minutes that pass
-during an outage aren't made up, so it may have little of its time left, or none.
+during an outage aren't made up, so it may have little of its time left, or none. An expired run gets
+no grace. It can't be extended, even on an idle farm, and stopping the job is up to the launcher.
 
 A minute is shown only once it has been saved, which is normally within milliseconds of its start. A
 poll waits up to a second for that, and then shows the last minute that was saved. So a run that was
