@@ -31,6 +31,27 @@ test "one more login ends an older session" {
   })
 }
 
+test "a session that was just used outlasts the idle ones among the 32 oldest" {
+  with_server(() => {
+    launchers = launchers_of("ann", 300)
+    move_clock(2m)
+    expect signed_in_count(launchers[..1]) == 1
+    _ = scenes.log_in("ann")
+    expect signed_in_count(launchers[..1]) == 1 and signed_in_count(launchers[1..32]) == 30
+    expect signed_in_count(launchers[32..]) == 268
+  })
+}
+
+test "the session that ends is one of the 32 oldest, even if newer ones are idle" {
+  with_server(() => {
+    launchers = launchers_of("ann", 300)
+    move_clock(2m)
+    expect signed_in_count(launchers[..32]) == 32
+    _ = scenes.log_in("ann")
+    expect launchers[0].get("/supply").status() == 401 and signed_in_count(launchers[1..]) == 299
+  })
+}
+
 test "a token lasts 30 days" {
   with_server(() => {
     ann = sign_up("ann")

@@ -1,5 +1,5 @@
-import server/scenarios { move_clock }
-import ./scenes { at, block, is_refused, open_farm, path_of, sign_up, submit, with_server }
+import server/scenarios { day, move_clock, wait }
+import ./scenes { at, block, is_refused, log_in, open_farm, path_of, sign_up, submit, with_server }
 
 with scenarios
 
@@ -52,6 +52,23 @@ test "maintenance and runs aren't found by each other's routes" {
     expect admin.get(path_of(work)).status() == 404
     expect admin.post("{path_of(work)}/cancel", "").status() == 404
     expect admin.delete("/maintenance/{submit(admin, 1, minutes: 5).text_at("id")}").status() == 404
+  })
+}
+
+test "maintenance is forgotten 30 days after it ends or is called off" {
+  with_server(() => {
+    admin = open_farm(10, 0)
+    work = List
+      .filled_by(2, _ => block(admin, 1, at("10:00"), at("11:00")))
+      .map(accepted => "/maintenance/{accepted.text_at("id")}")
+    expect admin.delete(work[0]).status() == 204
+    for (time, statuses) in [(day * 30 - 1h, [409, 409]), (2h, [404, 409]), (2h, [404, 404])] {
+      move_clock(time)
+      wait(5s)
+      replies = work.map(path => log_in("root").delete(path))
+      expect replies.map(reply => reply.status()) == statuses
+      expect replies.all(reply => reply.status() == 404 or is_refused(reply, 409, "already_ended"))
+    }
   })
 }
 

@@ -192,3 +192,20 @@ test "a write that's the first in its minute is done once, and its repeat gets t
     expect submit(once, 10, minutes: 30).body == first.body
   })
 }
+
+test "a write isn't judged in a minute that can't be saved" {
+  with_server(() => {
+    (_, ann) = (open_farm(10, 0), sign_up("ann"))
+    run = path_of(submit(ann, 10, minutes: 30))
+    set_disk_fault(:error)
+    wait(3m)
+    expect is_refused(ann.post("{run}/finish", ""), 503, "unavailable")
+    expect is_refused(reschedule(ann, run, at("09:00")), 503, "unavailable")
+    expect status_of(ann, run) == "waiting"
+    set_disk_fault(:ok)
+    wait(2s)
+    finished = ann.post("{run}/finish", "")
+    expect finished.status() == 200
+    expect finished.text_at("start") == at("09:01") and finished.text_at("end") == at("09:04")
+  })
+}
