@@ -1,7 +1,8 @@
 // What a write gets when it's sent again with its idempotency key.
 import server/scenarios { TestClient, kill, move_clock, start }
 import ./scenes {
-  at, block, extend_by, is_refused, open_farm, path_of, sign_up, submit, with_server,
+  at, block, extend_by, is_refused, log_in, open_farm, path_of, reschedule, sign_up, submit,
+  with_server,
 }
 
 with scenarios
@@ -41,5 +42,27 @@ test "a refusal doesn't use up a key, and a reply outlasts a crash" {
     expect with_key(admin, "call-off").delete(work).status() == 204
     expect is_refused(ann.post("{a}/finish", ""), 409, "already_ended")
     expect is_refused(admin.delete(work), 409, "already_ended")
+  })
+}
+
+// An earlier release saved these files in a scene, with turns of one move. Ann booked this run for
+// 12:00, moved it to 10:00, booked two more behind it, and moved it to 10:45, which left turns to
+// take. The zeros at the end of state.1 are left off.
+const old_files: [(Str, [u8])] = embed "saved_keys/"
+const old_run = "/runs/0668a13e099e28c04d5b17b4f3219fda"
+
+test "keys that an earlier release saved still get their replies" {
+  scenes.with_saved_data(old_files, () => {
+    ann = log_in("ann")
+    booked = submit(with_key(ann, "book"), 10, 30, not_before: at("12:00"))
+    expect booked.status() == 201 and path_of(booked) == old_run
+    expect reschedule(ann, old_run, at("11:30")).status() == 200
+
+    // The first rescheduling's reply was stored. The second's wasn't known until after its turns.
+    stored = reschedule(with_key(ann, "no-turns"), old_run, at("10:00"))
+    expect stored.status() == 200 and stored.text_at("start") == at("10:00")
+    fresh = reschedule(with_key(ann, "turns"), old_run, at("10:45"))
+    expect fresh.status() == 200 and fresh.text_at("start") == at("11:30")
+    expect fresh.body == ann.get(old_run).body
   })
 }
