@@ -21,10 +21,11 @@ import ./schedule
 import ./state { database }
 import ./supply
 import ./timekeeper
+import ./writes
 
 // Nothing gets around the limits on a request's turn.
 claim never uses Calendar.pull_forward except [schedule.take_turn, schedule.take_long_turn]
-claim before schedule.take_long_turn(_) inside offers.one_at_a_time { true }
+claim before schedule.take_long_turn(_) inside writes.one_at_a_time { true }
 
 // No route is judged in a minute that hasn't been saved.
 claim never uses saved_state.Database.write except [timekeeper.write]

@@ -9,12 +9,11 @@ import ./calendar { Booking, Calendar }
 import ./entry { Title }
 import ./limits
 import ./minutes { Minute }
-import ./offers
 import ./schedule
 import ./supply
-import ./timekeeper
 import ./tools { Quantity, Tools, no_tools }
 import ./views
+import ./writes
 
 pub fn add_routes(edit router: http.Router<Text>) {
   router.write("POST /maintenance", block_out)
@@ -31,8 +30,7 @@ data NewMaintenance is Json {
 }
 
 fn block_out(caller: Staff<Text>, request: Request, new: NewMaintenance) -> Response {
-  offers.when_done(() => timekeeper.write(request, caller, (state, tx) => {
-    offers.check_is_done(state, edit tx)
+  writes.take_capacity(request, caller, (state, tx) => {
     var plan = schedule.load(state, tx.now)
     booking = new.booking(plan.calendar.now)
     if plan.count(:maintenance) >= limits.max_maintenance {
@@ -46,7 +44,7 @@ fn block_out(caller: Staff<Text>, request: Request, new: NewMaintenance) -> Resp
     if not plan.calendar.hold(booking) { return refusal(plan.calendar, booking) }
     id = plan.add(edit state, edit tx, :maintenance, new.reason)
     http.json_of(201, views.maintenance(id, error.found(state.entries.get(id))))
-  }))
+  })
 }
 
 // Covers every minute that the work touches.
@@ -79,7 +77,7 @@ fn refusal(calendar: Calendar, wanted: Booking) -> Response {
 }
 
 fn call_off(caller: Staff<Text>, request: Request, id: Str) -> Response {
-  reply = timekeeper.write(request, caller, (state, tx) => {
+  writes.free_capacity(request, caller, (state, tx) => {
     if not error.found(state.find(:maintenance, id)).is_open(state.now(tx.now)) {
       fail error.conflict("The maintenance has ended.", code: "already_ended")
     }
@@ -87,7 +85,4 @@ fn call_off(caller: Staff<Text>, request: Request, id: Str) -> Response {
     schedule.cancel(edit state, tx, id)
     http.empty(204)
   })
-
-  offers.wait_for_last_turn()
-  reply
 }

@@ -10,13 +10,13 @@ import ./amount { Amount }
 import ./entry { Entry, Title }
 import ./limits
 import ./minutes { Minute }
-import ./offers
 import ./schedule { Schedule }
 import ./state { database, State }
 import ./supply
 import ./timekeeper
 import ./tools { Quantity, Tools, no_tools }
 import ./views { RunView }
+import ./writes
 
 pub fn add_routes(edit router: http.Router<Text>) {
   router.write("POST /runs", accept)
@@ -47,8 +47,7 @@ data NewRun is Json {
 fn accept(caller: SignedIn<Text>, request: Request, new: NewRun) -> Response {
   need = Amount { machines: new.machines, licenses: new.licenses, tools: new.tools }
   error.check(need != Amount {}, "A run needs a machine or a license.", code: "needs_nothing")
-  offers.when_done(() => timekeeper.write(request, caller, (state, tx) => {
-    offers.check_is_done(state, edit tx)
+  writes.take_capacity(request, caller, (state, tx) => {
     var plan = schedule.load(state, tx.now)
     now = plan.calendar.now
     not_before = new.not_before.map(asked => minutes.rounded_up(asked.moment())) else now
@@ -62,7 +61,7 @@ fn accept(caller: SignedIn<Text>, request: Request, new: NewRun) -> Response {
       else fail error.conflict("The farm doesn't have that much.", code: "exceeds_supply")
     id = plan.add(edit state, edit tx, :run, new.name)
     http.json_of(201, view(state, id))
-  }))
+  })
 }
 
 fn check_is_in_reach(not_before: Minute, now: Minute) {
@@ -105,79 +104,78 @@ fn show(_: SignedIn<Text>, request: Request, id: Str) -> RunView {
 }
 
 fn finish(caller: SignedIn<Text>, request: Request, id: Str) -> Response {
-  reply = timekeeper.write(request, caller, (state, tx) => {
+  writes.free_capacity(request, caller, (state, tx) => {
     check_is_running(run_to_change(state, tx, id), state.now(tx.now))
     schedule.end_early(edit state, tx, id, :finished)
     http.json_of(200, view(state, id))
   })
-
-  offers.wait_for_last_turn()
-  reply
 }
 
 data Extension is Json { minutes: RunMinutes }
 data ExtensionRefused is Json { error: Text, message: Text, available_minutes: Int }
 
 fn extend(caller: SignedIn<Text>, request: Request, id: Str, asked: Extension) -> Response {
-  offers.when_done(() => timekeeper.write(request, caller, (state, tx) => {
-    run = run_to_change(state, tx, id)
-    check_is_running(run, state.now(tx.now))
-    error.check(
-      run.booking.length() + asked.minutes <= limits.max_run_minutes,
-      "A run can't last that long.",
-      code: "too_long",
-    )
+  writes.take_capacity(
+    request,
+    caller,
+    check: (state, tx) => check_may_extend(state, tx, id, asked.minutes),
+    change: (state, tx) => add_minutes(edit state, tx, id, asked.minutes),
+  )
+}
 
-    offers.check_is_done(state, edit tx)
-    var plan = schedule.load(state, tx.now)
-    index = plan.index_of(id)
-    if not plan.calendar.extend(index, asked.minutes) {
-      return http.json(409, json.encode(ExtensionRefused {
-        error: "capacity_promised",
-        message: "Some of that time is booked already.",
-        available_minutes: plan.calendar.spare_minutes(index, asked.minutes),
-      }))
-    }
+fn check_may_extend(state: State, tx: Tx, id: Str, extra: RunMinutes) {
+  run = run_to_change(state, tx, id)
+  check_is_running(run, state.now(tx.now))
+  error.check(
+    run.booking.length() + extra <= limits.max_run_minutes,
+    "A run can't last that long.",
+    code: "too_long",
+  )
+}
 
-    plan.save(edit state)
-    http.json_of(200, view(state, id))
-  }))
+fn add_minutes(edit state: State, tx: Tx, id: Str, extra: RunMinutes) -> Response {
+  var plan = schedule.load(state, tx.now)
+  index = plan.index_of(id)
+  if not plan.calendar.extend(index, extra) {
+    return http.json(409, json.encode(ExtensionRefused {
+      error: "capacity_promised",
+      message: "Some of that time is booked already.",
+      available_minutes: plan.calendar.spare_minutes(index, extra),
+    }))
+  }
+
+  plan.save(edit state)
+  http.json_of(200, view(state, id))
 }
 
 data NewTime is Json { not_before: Timestamp }
 
 fn reschedule(caller: SignedIn<Text>, request: Request, id: Str, new: NewTime) -> Response {
   not_before = minutes.rounded_up(new.not_before.moment())
-  reply = offers.when_done(() => offers.one_at_a_time(() => {
-    timekeeper.write(request, caller, (state, tx) => {
-      now = state.now(tx.now)
-      if run_to_change(state, tx, id).status(now) is :running {
-        fail error.conflict("The run has started.", code: "already_started")
-      }
+  writes.move_run(
+    request,
+    caller,
+    check: (state, tx) => check_may_reschedule(state, tx, id, not_before),
+    change: (state, tx) => schedule.reschedule(edit state, tx, id, not_before),
+    show: state => http.json_of(200, view(state, id)),
+  )
+}
 
-      check_is_in_reach(not_before, now)
-      offers.check_is_done(state, edit tx)
-      schedule.reschedule(edit state, tx, id, not_before)
-      if state.is_offering { http.empty(202) } else { http.json_of(200, view(state, id)) }
-    })
-  }))
+fn check_may_reschedule(state: State, tx: Tx, id: Str, not_before: Minute) {
+  now = state.now(tx.now)
+  if run_to_change(state, tx, id).status(now) is :running {
+    fail error.conflict("The run has started.", code: "already_started")
+  }
 
-  // The 202 is never sent. It says, for a repeat too, that the run may still move in a later turn.
-  if reply.status != 202 { return reply }
-  offers.wait_for_last_turn()
-  timekeeper.wait_for_minute()
-  http.json_of(200, view(database.state(), id))
+  check_is_in_reach(not_before, now)
 }
 
 fn cancel(caller: SignedIn<Text>, request: Request, id: Str) -> Response {
-  reply = timekeeper.write(request, caller, (state, tx) => {
+  writes.free_capacity(request, caller, (state, tx) => {
     _ = run_to_change(state, tx, id)
     schedule.cancel(edit state, tx, id)
     http.json_of(200, view(state, id))
   })
-
-  offers.wait_for_last_turn()
-  reply
 }
 
 // Fails unless the run is the caller's to change, and is waiting or running.

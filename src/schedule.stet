@@ -170,7 +170,7 @@ pub fn take_turn(edit farm: Calendar, tx: Tx) -> Bool {
 }
 
 // The same, for a rescheduling that can't be answered without the moves. Other changes wait behind
-// only one of these (see `offers.one_at_a_time`).
+// only one of these (see `writes.one_at_a_time`).
 pub fn take_long_turn(edit farm: Calendar) -> Bool {
   claim before Calendar.pull_forward(_, until) {
     last Clock.monotonic() returned time and until == time + 500ms

@@ -4,11 +4,10 @@ import json { Json }
 import server/http { Request, Response, SignedIn, Staff }
 import server/verbs { Verbs }
 import ./amount { Amount }
-import ./offers
 import ./state { database }
 import ./schedule
-import ./timekeeper
 import ./tools { Quantity, Tools }
+import ./writes
 
 pub fn add_routes(edit router: http.Router<Text>) {
   router.read("GET /supply", show)
@@ -22,8 +21,7 @@ data NewSupply { machines: Quantity, licenses: Quantity, tools: Tools? = none }
 NewSupply is Json { null_is_none = false }
 
 fn set(caller: Staff<Text>, request: Request, new: NewSupply) -> Response {
-  reply = offers.when_done(() => timekeeper.write(request, caller, (state, tx) => {
-    offers.check_is_done(state, edit tx)
+  writes.take_and_free_capacity(request, caller, (state, tx) => {
     var plan = schedule.load(state, tx.now)
     supply = Amount {
       machines: new.machines,
@@ -37,10 +35,7 @@ fn set(caller: Staff<Text>, request: Request, new: NewSupply) -> Response {
 
     plan.offer_and_save(edit state, tx)
     http.json_of(200, state.supply)
-  }))
-
-  offers.wait_for_last_turn()
-  reply
+  })
 }
 
 data UnknownTool is Json { error: Text, message: Text, tool: Text }
