@@ -37,11 +37,8 @@ fn block_out(caller: Staff<Text>, request: Request, new: NewMaintenance) -> Resp
       fail error.conflict("The calendar has too much maintenance.", code: "calendar_full")
     }
 
-    if new.tools.first_unknown(state.supply.tools) is some(tool) {
-      return supply.unknown_tool(tool)
-    }
-
-    if not plan.calendar.hold(booking) { return refusal(plan.calendar, booking) }
+    if supply.refusal_of(booking.need, state.supply) is some(refusal) { return refusal }
+    if not plan.calendar.hold(booking) { return no_room(plan.calendar, booking) }
     id = plan.add(edit state, edit tx, :maintenance, new.reason)
     http.json_of(201, views.maintenance(id, error.found(state.entries.get(id))))
   })
@@ -66,9 +63,9 @@ fn NewMaintenance.booking(self, now: Minute) -> Booking {
 
 data MaintenanceRefused is Json { error: Text, message: Text, earliest_start: Timestamp }
 
-fn refusal(calendar: Calendar, wanted: Booking) -> Response {
+fn no_room(calendar: Calendar, wanted: Booking) -> Response {
   opening = calendar.first_opening(wanted.need, wanted.length(), wanted.start)
-    else fail error.conflict("The farm doesn't have that much.", code: "exceeds_supply")
+    else panic("the farm is large enough")
   http.json(409, json.encode(MaintenanceRefused {
     error: "capacity_promised",
     message: "Some of that is booked already.",

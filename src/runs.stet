@@ -53,12 +53,8 @@ fn accept(caller: SignedIn<Text>, request: Request, new: NewRun) -> Response {
     not_before = new.not_before.map(asked => minutes.rounded_up(asked.moment())) else now
     check_is_in_reach(not_before, now)
     check_quotas(state, plan, tx.user_id)
-    if new.tools.first_unknown(state.supply.tools) is some(tool) {
-      return supply.unknown_tool(tool)
-    }
-
-    _ = plan.calendar.book(need, new.minutes, not_before)
-      else fail error.conflict("The farm doesn't have that much.", code: "exceeds_supply")
+    if supply.refusal_of(need, state.supply) is some(refusal) { return refusal }
+    _ = plan.calendar.book(need, new.minutes, not_before) else panic("the farm is large enough")
     id = plan.add(edit state, edit tx, :run, new.name)
     http.json_of(201, view(state, id))
   })

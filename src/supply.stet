@@ -40,8 +40,22 @@ fn set(caller: Staff<Text>, request: Request, new: NewSupply) -> Response {
 
 data UnknownTool is Json { error: Text, message: Text, tool: Text }
 
-// The reply to a request for a tool that the farm doesn't have.
-pub fn unknown_tool(tool: Str) -> Response {
-  refusal = UnknownTool { error: "unknown_tool", message: "The farm doesn't have that tool.", tool }
-  http.json(409, json.encode(refusal))
+// Refuses a need that the farm couldn't meet even if it were idle. The refusal for an unknown tool
+// is returned, since a failure has no place for the tool's name.
+pub fn refusal_of(need: Amount, supply: Amount) -> Response? {
+  if need.tools.first_unknown(supply.tools) is some(tool) {
+    refusal = UnknownTool {
+      error: "unknown_tool",
+      message: "The farm doesn't have that tool.",
+      tool,
+    }
+
+    return http.json(409, json.encode(refusal))
+  }
+
+  if not need.fits_in(supply) {
+    fail error.conflict("The farm doesn't have that much.", code: "exceeds_supply")
+  }
+
+  none
 }
