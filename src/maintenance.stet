@@ -9,7 +9,7 @@ import ./calendar { Booking, Calendar }
 import ./entry { Title }
 import ./limits
 import ./minutes { Minute }
-import ./schedule
+import ./schedule { Schedule }
 import ./supply
 import ./tools { Quantity, Tools, no_tools }
 import ./views
@@ -31,15 +31,15 @@ data NewMaintenance is Json {
 
 fn block_out(caller: Staff<Text>, request: Request, new: NewMaintenance) -> Response {
   writes.take_capacity(request, caller, (state, tx) => {
-    var plan = schedule.load(state, tx.now)
-    booking = new.booking(plan.calendar.now)
-    if plan.count(:maintenance) >= limits.max_maintenance {
+    var schedule = Schedule.load(state, tx.now)
+    booking = new.booking(schedule.calendar.now)
+    if schedule.count(:maintenance) >= limits.max_maintenance {
       fail error.conflict("The calendar has too much maintenance.", code: "calendar_full")
     }
 
     if supply.refusal_of(booking.need, state.supply) is some(refusal) { return refusal }
-    if not plan.calendar.hold(booking) { return no_room(plan.calendar, booking) }
-    id = plan.add(edit state, edit tx, :maintenance, new.reason)
+    if not schedule.calendar.hold(booking) { return no_room(schedule.calendar, booking) }
+    id = schedule.add(edit state, edit tx, :maintenance, new.reason)
     http.json_of(201, views.maintenance(id, error.found(state.entries.get(id))))
   })
 }

@@ -48,14 +48,14 @@ fn accept(caller: SignedIn<Text>, request: Request, new: NewRun) -> Response {
   need = Amount { machines: new.machines, licenses: new.licenses, tools: new.tools }
   error.check(need != Amount {}, "A run needs a machine or a license.", code: "needs_nothing")
   writes.take_capacity(request, caller, (state, tx) => {
-    var plan = schedule.load(state, tx.now)
-    now = plan.calendar.now
+    var schedule = Schedule.load(state, tx.now)
+    now = schedule.calendar.now
     not_before = new.not_before.map(asked => minutes.rounded_up(asked.moment())) else now
     check_is_in_reach(not_before, now)
-    check_quotas(state, plan, tx.user_id)
+    check_quotas(state, schedule, tx.user_id)
     if supply.refusal_of(need, state.supply) is some(refusal) { return refusal }
-    _ = plan.calendar.book(need, new.minutes, not_before) else panic("the farm is large enough")
-    id = plan.add(edit state, edit tx, :run, new.name)
+    _ = schedule.calendar.book(need, new.minutes, not_before) else panic("the farm is large enough")
+    id = schedule.add(edit state, edit tx, :run, new.name)
     http.json_of(201, view(state, id))
   })
 }
@@ -68,21 +68,22 @@ fn check_is_in_reach(not_before: Minute, now: Minute) {
   )
 }
 
-fn check_quotas(state: State, plan: Schedule, engineer: Str) {
+fn check_quotas(state: State, schedule: Schedule, engineer: Str) {
   // A run is refused just when a limit is full of what that limit counts.
   claim fails
-    == (plan.entries.count(row => row.1.purpose is :run and plan.has_not_ended(row.1)) >= 1_000
-      or plan.entries.count(row => {
-        row.1.purpose is :run and row.1.owner.id == engineer and plan.has_not_ended(row.1)
+    == (schedule.entries.count(row => row.1.purpose is :run and schedule.has_not_ended(row.1))
+        >= 1_000
+      or schedule.entries.count(row => {
+        row.1.purpose is :run and row.1.owner.id == engineer and schedule.has_not_ended(row.1)
       }) >= 250
       or state.entries.count_by(it => it.owner, engineer) >= 100_000)
 
-  if plan.count(:run) >= limits.max_runs {
+  if schedule.count(:run) >= limits.max_runs {
     fail error.conflict("The calendar has too many runs.", code: "calendar_full")
   }
 
-  own_runs = plan.entries.count(((_, entry)) => {
-    entry.purpose is :run and entry.owner.id == engineer and entry.is_open(plan.calendar.now)
+  own_runs = schedule.entries.count(((_, entry)) => {
+    entry.purpose is :run and entry.owner.id == engineer and entry.is_open(schedule.calendar.now)
   })
 
   if own_runs >= limits.max_runs_per_engineer {
@@ -130,17 +131,17 @@ fn check_may_extend(state: State, tx: Tx, id: Str, extra: RunMinutes) {
 }
 
 fn add_minutes(edit state: State, tx: Tx, id: Str, extra: RunMinutes) -> Response {
-  var plan = schedule.load(state, tx.now)
-  index = plan.index_of(id)
-  if not plan.calendar.extend(index, extra) {
+  var schedule = Schedule.load(state, tx.now)
+  index = schedule.index_of(id)
+  if not schedule.calendar.extend(index, extra) {
     return http.json(409, json.encode(ExtensionRefused {
       error: "capacity_promised",
       message: "Some of that time is booked already.",
-      available_minutes: plan.calendar.spare_minutes(index, extra),
+      available_minutes: schedule.calendar.spare_minutes(index, extra),
     }))
   }
 
-  plan.save(edit state)
+  schedule.save(edit state)
   http.json_of(200, view(state, id))
 }
 

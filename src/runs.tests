@@ -207,10 +207,10 @@ test "an engineer has at most 100,000 runs on record" {
     booking: Booking { need: Amount { machines: 1 }, not_before: 0, start: 0, end: 0 },
   }
 
-  plan = schedule.load(state, Clock.now())
+  schedule = Schedule.load(state, Clock.now())
   for i in 1..100_000 { state.entries.insert("{i}", ended) }
-  expect check_quotas(state, plan, "ann") succeeds
+  expect check_quotas(state, schedule, "ann") succeeds
   state.entries.insert("last", ended)
-  expect check_quotas(state, plan, "ann") fails error.Error { status: 409, .. }
-  expect check_quotas(state, plan, "bo") succeeds
+  expect check_quotas(state, schedule, "ann") fails error.Error { status: 409, .. }
+  expect check_quotas(state, schedule, "bo") succeeds
 }

@@ -19,7 +19,7 @@ pub spec fn Schedule.is_stored_in(self, entries: queue.Entries) -> Bool {
     and queue.is_settled(entries, @calendar.supply, @calendar.now) == @calendar.is_settled()
 }
 
-pub fn load(state: State, clock: Moment) -> Schedule {
+pub fn Schedule.load(state: State, clock: Moment) -> Schedule {
   claim result.calendar.now == state.now(clock) and result.calendar.supply == state.supply
   claim queue.is_queue(state.entries, result.entries, result.calendar.now)
   claim result.calendar.bookings == queue.bookings_of(result.entries)
@@ -47,10 +47,10 @@ pub fn load(state: State, clock: Moment) -> Schedule {
 }
 
 // The schedule in the last minute that was saved, which is the one to show.
-pub fn load_saved(state: State) -> Schedule {
+pub fn Schedule.load_saved(state: State) -> Schedule {
   claim result.calendar.now == state.last_change
 
-  load(state, minutes.start_of(state.last_change))
+  Schedule.load(state, minutes.start_of(state.last_change))
 }
 
 // Loading gives up only if the stored bookings really don't fit in the supply.
@@ -158,7 +158,7 @@ pub fn Schedule.offer_and_save(edit self, edit state: State, tx: Tx) {
 }
 
 // Pulls runs forward for one turn. Returns false if they need another.
-pub fn take_turn(edit farm: Calendar, tx: Tx) -> Bool {
+pub fn take_turn(edit calendar: Calendar, tx: Tx) -> Bool {
   // Changes are made one at a time, and 512 requests may each be waiting up to 30 s to make theirs.
   claim before Calendar.pull_forward(_, until) {
     tx.user_id == "" or (last Clock.monotonic() returned time and until <= time + 5ms)
@@ -166,22 +166,22 @@ pub fn take_turn(edit farm: Calendar, tx: Tx) -> Bool {
 
   turn = settings.Given<Turn>.get().length
   deadline = Clock.monotonic() + if tx.user_id == "" { turn } else { min(turn, max_request_turn) }
-  farm.pull_forward(deadline)
+  calendar.pull_forward(deadline)
 }
 
 // The same, for a rescheduling that can't be answered without the moves. Other changes wait behind
 // only one of these (see `writes.one_at_a_time`).
-pub fn take_long_turn(edit farm: Calendar) -> Bool {
+pub fn take_long_turn(edit calendar: Calendar) -> Bool {
   claim before Calendar.pull_forward(_, until) {
     last Clock.monotonic() returned time and until == time + 500ms
   }
 
-  farm.pull_forward(Clock.monotonic() + long_turn)
+  calendar.pull_forward(Clock.monotonic() + long_turn)
 }
 
 pub fn offer_more(edit state: State, tx: Tx) {
-  var plan = load(state, tx.now)
-  plan.offer_and_save(edit state, tx)
+  var schedule = Schedule.load(state, tx.now)
+  schedule.offer_and_save(edit state, tx)
 }
 
 // Ends a live entry, and passes what it held on to the waiting runs.
@@ -191,26 +191,28 @@ pub fn end_early(edit state: State, tx: Tx, id: Str, ending: Ending) {
   // It ends this entry, which keeps no future minute. No other is ended or shortened.
   claim every key: Text {
     match ((old state).entries.row(key), state.entries.row(key)) {
-      (some(was), some(is_now)) => is_now.number == was.number
+      (some(was), some(becomes)) => becomes.number == was.number
         and if key == id {
-          is_now.ending == some(ending)
-            and (is_now.booking.end == is_now.booking.start
-              or is_now.booking.end - 1 <= (old state).now(tx.now))
+          becomes.ending == some(ending)
+            and (becomes.booking.end == becomes.booking.start
+              or becomes.booking.end - 1 <= (old state).now(tx.now))
         } else {
-          is_now.ending == was.ending
-            and is_now.booking.end - is_now.booking.start == was.booking.end - was.booking.start
+          becomes.ending == was.ending
+            and becomes.booking.end - becomes.booking.start == was.booking.end - was.booking.start
         }
-      (was, is_now) => was is none and is_now is none
+      (was, becomes) => was is none and becomes is none
     }
   }
 
-  var plan = load(state, tx.now)
-  plan.calendar.release(plan.index_of(id))
-  spec offered = plan.calendar.bookings
-  plan.offer_and_save(edit state, tx)
+  var schedule = Schedule.load(state, tx.now)
+  schedule.calendar.release(schedule.index_of(id))
+  spec offered = schedule.calendar.bookings
+  schedule.offer_and_save(edit state, tx)
   _ = state.entries.update(id, entry => { entry.ending = ending })
-  proof queue.stands_for(plan.calendar, plan.entries, state.entries)
-  prove calendar.moved_in_order(offered, plan.calendar.bookings, state.supply, plan.calendar.now)
+  proof queue.stands_for(schedule.calendar, schedule.entries, state.entries)
+  prove calendar.moved_in_order(
+    offered, schedule.calendar.bookings, state.supply, schedule.calendar.now,
+  )
 }
 
 pub fn cancel(edit state: State, tx: Tx, id: Str) {
@@ -234,51 +236,53 @@ pub fn reschedule(edit state: State, tx: Tx, id: Str, not_before: Minute) {
   claim if succeeds {
     every key: Text {
       match ((old state).entries.row(key), state.entries.row(key)) {
-        (some(was), some(is_now)) => queue.is_same_but_for_booking(is_now, was)
-          and is_now.booking.need == was.booking.need
-          and is_now.booking.end - is_now.booking.start == was.booking.end - was.booking.start
+        (some(was), some(becomes)) => queue.is_same_but_for_booking(becomes, was)
+          and becomes.booking.need == was.booking.need
+          and becomes.booking.end - becomes.booking.start == was.booking.end - was.booking.start
           and if key == id {
-            is_now.booking.not_before == not_before
-              and not_before <= is_now.booking.start <= was.promised_start
+            becomes.booking.not_before == not_before
+              and not_before <= becomes.booking.start <= was.promised_start
           } else {
-            is_now.booking.not_before == was.booking.not_before
-              and is_now.booking.start <= was.booking.start
+            becomes.booking.not_before == was.booking.not_before
+              and becomes.booking.start <= was.booking.start
           }
-        (was, is_now) => was is none and is_now is none
+        (was, becomes) => was is none and becomes is none
       }
     }
   }
 
-  var plan = load(state, tx.now)
-  index = plan.index_of(id)
-  promised_start = plan.entries[index].1.promised_start
+  var schedule = Schedule.load(state, tx.now)
+  index = schedule.index_of(id)
+  promised_start = schedule.entries[index].1.promised_start
   if not_before > promised_start { fail past_promise() }
 
   // Only a new time entitles a run to move out of order.
-  if not_before != plan.calendar.bookings[index].not_before {
-    plan.calendar.reschedule(index, not_before)
+  if not_before != schedule.calendar.bookings[index].not_before {
+    schedule.calendar.reschedule(index, not_before)
   }
 
-  spec offered = plan.calendar.bookings
-  prove queue.has_same_starts(plan.entries, offered)
-    or queue.has_one_rescheduled(plan.entries, offered, state.supply, plan.calendar.now)
+  spec offered = schedule.calendar.bookings
+  prove queue.has_same_starts(schedule.entries, offered)
+    or queue.has_one_rescheduled(schedule.entries, offered, state.supply, schedule.calendar.now)
 
   // Its first opening may be past its promise, and the moves that follow may still bring it back.
   // They have to do that before anything is saved, so they get a longer turn.
-  is_late = plan.calendar.bookings[index].start > promised_start
+  is_late = schedule.calendar.bookings[index].start > promised_start
   is_settled = if is_late {
-    take_long_turn(edit plan.calendar)
+    take_long_turn(edit schedule.calendar)
   } else {
-    take_turn(edit plan.calendar, tx)
+    take_turn(edit schedule.calendar, tx)
   }
 
-  if plan.calendar.bookings[index].start > promised_start {
+  if schedule.calendar.bookings[index].start > promised_start {
     fail if is_settled { past_promise() } else { too_busy() }
   }
 
   state.is_offering = not is_settled
-  plan.save(edit state)
-  prove calendar.moved_in_order(offered, plan.calendar.bookings, state.supply, plan.calendar.now)
+  schedule.save(edit state)
+  prove calendar.moved_in_order(
+    offered, schedule.calendar.bookings, state.supply, schedule.calendar.now,
+  )
 }
 
 fn past_promise() -> error.Error {

@@ -13,6 +13,8 @@ pub data State {
   supply: Amount = Amount {},
   entries: store.Table<Text, Entry, store.InMemory, EntryIndexes> = store.Table(),
   accepted: Int = 0,  // How many entries there have ever been.
+  // The last minute that was saved, whether or not anything changed in it. It's the one that
+  // replies show (timekeeper.stet). The stored data has it under this name.
   last_change: Minute = 0,
   is_offering: Bool = false,  // Whether some waiting runs have yet to be pulled forward.
   probes: Int = 0,            // It's counted only so that a health probe has something to save.
@@ -128,53 +130,54 @@ fn Tally.peak(self) -> Int {
 }
 
 // A run goes back only if it has a new `not_before` that rules its old start out.
-fn keeps_promise(was: Entry, is_now: Entry) -> Bool {
-  is_now.promised_start == was.promised_start
-    and is_now.booking.start <= was.promised_start
-    and (is_now.booking.start <= was.booking.start or was.booking.start < is_now.booking.not_before)
-    and is_now.booking.need == was.booking.need
-    and is_now.number == was.number
-    and is_now.purpose == was.purpose
-    and is_now.owner == was.owner
+fn keeps_promise(was: Entry, becomes: Entry) -> Bool {
+  becomes.promised_start == was.promised_start
+    and becomes.booking.start <= was.promised_start
+    and (becomes.booking.start <= was.booking.start
+      or was.booking.start < becomes.booking.not_before)
+    and becomes.booking.need == was.booking.need
+    and becomes.number == was.number
+    and becomes.purpose == was.purpose
+    and becomes.owner == was.owner
 }
 
-fn changes_only_future(old_booking: Booking?, is_now: Booking, now: Minute) -> Bool {
-  was = old_booking else return is_now.start > now
-  (is_now.start == was.start or min(is_now.start, was.start) > now)
-    and (is_now.end == was.end or min(is_now.end, was.end) > now)
+fn changes_only_future(old_booking: Booking?, becomes: Booking, now: Minute) -> Bool {
+  was = old_booking else return becomes.start > now
+  (becomes.start == was.start or min(becomes.start, was.start) > now)
+    and (becomes.end == was.end or min(becomes.end, was.end) > now)
 }
 
 // An entry loses minutes only by being ended. That happens once, and frees all its future ones.
-fn ends_properly(was: Entry, is_now: Entry, now: Minute) -> Bool {
+fn ends_properly(was: Entry, becomes: Entry, now: Minute) -> Bool {
   if was.ending is not none {
-    is_now.ending == was.ending and is_now.booking.length() == was.booking.length()
-  } else if is_now.ending is not none {
-    is_now.booking.length() == 0 or is_now.booking.end - 1 <= now
+    becomes.ending == was.ending and becomes.booking.length() == was.booking.length()
+  } else if becomes.ending is not none {
+    becomes.booking.length() == 0 or becomes.booking.end - 1 <= now
   } else {
-    is_now.booking.length() >= was.booking.length()
+    becomes.booking.length() >= was.booking.length()
   }
 }
 
-spec fn goes_forward(was: Entry, then: Minute, is_now: Entry, now: Minute) -> Bool {
+spec fn goes_forward(was: Entry, then: Minute, becomes: Entry, now: Minute) -> Bool {
   match was.status(then) {
     :waiting => true
-    :running => is_now.status(now) is not :waiting
-      and is_now.booking.start == was.booking.start
-      and is_now.booking.end > then
-    :finished | :canceled | :expired => is_now.status(now) == was.status(then)
+    :running => becomes.status(now) is not :waiting
+      and becomes.booking.start == was.booking.start
+      and becomes.booking.end > then
+    :finished | :canceled | :expired => becomes.status(now) == was.status(then)
   }
 }
 
 fn takes_capacity(old_entry: Entry?, new_entry: Entry?) -> Bool {
-  is_now = new_entry else return false
+  becomes = new_entry else return false
   was = old_entry else return true
-  is_now.booking.length() > was.booking.length()
+  becomes.booking.length() > was.booking.length()
 }
 
 fn reschedules(old_entry: Entry?, new_entry: Entry?) -> Bool {
   was = old_entry else return false
-  is_now = new_entry else return false
-  is_now.booking.not_before != was.booking.not_before
+  becomes = new_entry else return false
+  becomes.booking.not_before != was.booking.not_before
 }
 
 pub State is saved_state.Stored {
@@ -193,8 +196,8 @@ pub State is saved_state.Stored {
 
     keeps_promises = entries.all_changes(before.entries, (_, old_entry, new_entry) => {
       was = old_entry else return true
-      is_now = new_entry else return now >= was.kept_until()
-      keeps_promise(was, is_now)
+      becomes = new_entry else return now >= was.kept_until()
+      keeps_promise(was, becomes)
     })
 
     kept_promises = tx.keeps_rule("a promise is kept", keeps_promises)
@@ -209,10 +212,10 @@ pub State is saved_state.Stored {
     proved require kept_joins_at_back
 
     takes_nothing =
-      entries.all_changes(before.entries, (_, was, is_now) => { not takes_capacity(was, is_now) })
+      entries.all_changes(before.entries, (_, was, becomes) => { not takes_capacity(was, becomes) })
 
     reschedules_nothing =
-      entries.all_changes(before.entries, (_, was, is_now) => { not reschedules(was, is_now) })
+      entries.all_changes(before.entries, (_, was, becomes) => { not reschedules(was, becomes) })
 
     keeps_supply = before.supply.fits_in(supply)
     kept_waits_its_turn = tx.keeps_rule(
@@ -221,8 +224,8 @@ pub State is saved_state.Stored {
     )
     proved require kept_waits_its_turn
 
-    moves_nobody = entries.all_changes(before.entries, (_, was, is_now) => {
-      was is none or is_now is none or is_now?.booking.start == was?.booking.start
+    moves_nobody = entries.all_changes(before.entries, (_, was, becomes) => {
+      was is none or becomes is none or becomes?.booking.start == was?.booking.start
     })
 
     kept_moves_nobody =
@@ -230,18 +233,18 @@ pub State is saved_state.Stored {
     proved require kept_moves_nobody
 
     leaves_past_alone = entries.all_changes(before.entries, (_, old_entry, new_entry) => {
-      is_now = new_entry else return true
-      changes_only_future(old_entry?.booking, is_now.booking, now)
+      becomes = new_entry else return true
+      changes_only_future(old_entry?.booking, becomes.booking, now)
     })
 
     kept_leaves_past_alone = tx.keeps_rule("only future minutes change", leaves_past_alone)
     proved require kept_leaves_past_alone
 
     only_owner_resizes = entries.all_changes(before.entries, (_, old_entry, new_entry) => {
-      is_now = new_entry else return true
-      was = old_entry else return is_now.owner.id == tx.user_id
-      is_same_length = is_now.booking.length() == was.booking.length()
-      (is_same_length and is_now.ending == was.ending) or access.may_manage(tx, was)
+      becomes = new_entry else return true
+      was = old_entry else return becomes.owner.id == tx.user_id
+      is_same_length = becomes.booking.length() == was.booking.length()
+      (is_same_length and becomes.ending == was.ending) or access.may_manage(tx, was)
     })
 
     kept_only_owner_resizes = tx.keeps_rule("others can only move a run", only_owner_resizes)
@@ -259,8 +262,8 @@ pub State is saved_state.Stored {
 
     all_end_properly = entries.all_changes(before.entries, (_, old_entry, new_entry) => {
       was = old_entry else return true
-      is_now = new_entry else return true
-      ends_properly(was, is_now, now)
+      becomes = new_entry else return true
+      ends_properly(was, becomes, now)
     })
 
     kept_end_properly =
@@ -286,8 +289,8 @@ pub State is saved_state.Stored {
       // As the saved minutes go by, an entry that has started keeps its start and the minutes that
       // it has had, and one that has ended stays ended.
       proved require every id: Text {
-        if before.entries.row(id) is some(was) and entries.row(id) is some(is_now) {
-          goes_forward(was, before.last_change, is_now, after.last_change)
+        if before.entries.row(id) is some(was) and entries.row(id) is some(becomes) {
+          goes_forward(was, before.last_change, becomes, after.last_change)
         }
       }
 
@@ -296,9 +299,9 @@ pub State is saved_state.Stored {
         if other != id
             and reschedules(before.entries.row(id), entries.row(id))
             and before.entries.row(other) is some(was)
-            and entries.row(other) is some(is_now) {
-          is_now.booking.start <= was.booking.start
-            and is_now.booking.not_before == was.booking.not_before
+            and entries.row(other) is some(becomes) {
+          becomes.booking.start <= was.booking.start
+            and becomes.booking.not_before == was.booking.not_before
         }
       }
 

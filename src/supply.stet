@@ -5,7 +5,7 @@ import server/http { Request, Response, SignedIn, Staff }
 import server/verbs { Verbs }
 import ./amount { Amount }
 import ./state { database }
-import ./schedule
+import ./schedule { Schedule }
 import ./tools { Quantity, Tools }
 import ./writes
 
@@ -22,18 +22,18 @@ NewSupply is Json { null_is_none = false }
 
 fn set(caller: Staff<Text>, request: Request, new: NewSupply) -> Response {
   writes.take_and_free_capacity(request, caller, (state, tx) => {
-    var plan = schedule.load(state, tx.now)
+    var schedule = Schedule.load(state, tx.now)
     supply = Amount {
       machines: new.machines,
       licenses: new.licenses,
       tools: new.tools else state.supply.tools,
     }
 
-    if not plan.calendar.set_supply(supply) {
+    if not schedule.calendar.set_supply(supply) {
       fail error.conflict("More than that is booked already.", code: "capacity_promised")
     }
 
-    plan.offer_and_save(edit state, tx)
+    schedule.offer_and_save(edit state, tx)
     http.json_of(200, state.supply)
   })
 }

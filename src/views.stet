@@ -5,7 +5,7 @@ import time { Timestamp }
 import ./amount { Amount }
 import ./entry { Entry, Purpose, Status }
 import ./minutes { timestamp }
-import ./schedule { Schedule, load_saved }
+import ./schedule { Schedule }
 import ./state { State }
 import ./tools { Tools, no_tools }
 import ./waits { Shortage }
@@ -29,7 +29,7 @@ pub data RunView is Json {
 pub fn run(state: State, id: Str, entry: Entry) -> RunView {
   claim result.status == entry.status(state.last_change)
 
-  run_in(load_saved(state), id, entry)
+  run_in(Schedule.load_saved(state), id, entry)
 }
 
 fn run_in(schedule: Schedule, id: Str, entry: Entry) -> RunView {
@@ -133,7 +133,7 @@ pub data Booked { from: Timestamp, machines: Int, licenses: Int, tools: Tools }
 pub fn plan(state: State, only_tool: Str?) -> PlanView {
   claim before run_in(shown, _, _) { shown.calendar.now == state.last_change }
 
-  schedule = load_saved(state)
+  schedule = Schedule.load_saved(state)
   var runs = List<RunView>(), work = List<MaintenanceView>()
   for (id, entry) in schedule.entries.sorted_by(((_, entry)) => entry.booking.start) {
     if only_tool is some(tool) and entry.booking.need.tools.count(tool) == 0 { continue }
