@@ -9,6 +9,7 @@ import ./calendar { Booking, Calendar }
 import ./entry { Title }
 import ./limits
 import ./minutes { Minute }
+import ./quotas
 import ./schedule { Schedule }
 import ./supply
 import ./tools { Quantity, Tools, no_tools }
@@ -33,10 +34,7 @@ fn block_out(caller: Staff<Text>, request: Request, new: NewMaintenance) -> Resp
   writes.take_capacity(request, caller, (state, tx) => {
     var schedule = Schedule.load(state, tx.now)
     booking = new.booking(schedule.calendar.now)
-    if schedule.count(:maintenance) >= limits.max_maintenance {
-      fail error.conflict("The calendar has too much maintenance.", code: "calendar_full")
-    }
-
+    quotas.check_maintenance(schedule)
     if supply.refusal_of(booking.need, state.supply) is some(refusal) { return refusal }
     if not schedule.calendar.hold(booking) { return no_room(schedule.calendar, booking) }
     id = schedule.add(edit state, edit tx, :maintenance, new.reason)

@@ -10,6 +10,7 @@ import ./amount { Amount }
 import ./entry { Entry, Title }
 import ./limits
 import ./minutes { Minute }
+import ./quotas
 import ./schedule { Schedule }
 import ./state { database, State }
 import ./supply
@@ -52,7 +53,7 @@ fn accept(caller: SignedIn<Text>, request: Request, new: NewRun) -> Response {
     now = schedule.calendar.now
     not_before = new.not_before.map(asked => minutes.rounded_up(asked.moment())) else now
     check_is_in_reach(not_before, now)
-    check_quotas(state, schedule, tx.user_id)
+    quotas.check_run(state, schedule, tx.user_id)
     if supply.refusal_of(need, state.supply) is some(refusal) { return refusal }
     _ = schedule.calendar.book(need, new.minutes, not_before) else panic("the farm is large enough")
     id = schedule.add(edit state, edit tx, :run, new.name)
@@ -66,33 +67,6 @@ fn check_is_in_reach(not_before: Minute, now: Minute) {
     "not_before is over a year away.",
     code: "too_far_ahead",
   )
-}
-
-fn check_quotas(state: State, schedule: Schedule, engineer: Str) {
-  // A run is refused just when a limit is full of what that limit counts.
-  claim fails
-    == (schedule.entries.count(row => row.1.purpose is :run and schedule.has_not_ended(row.1))
-        >= 1_000
-      or schedule.entries.count(row => {
-        row.1.purpose is :run and row.1.owner.id == engineer and schedule.has_not_ended(row.1)
-      }) >= 250
-      or state.entries.count_by(it => it.owner, engineer) >= 100_000)
-
-  if schedule.count(:run) >= limits.max_runs {
-    fail error.conflict("The calendar has too many runs.", code: "calendar_full")
-  }
-
-  own_runs = schedule.entries.count(((_, entry)) => {
-    entry.purpose is :run and entry.owner.id == engineer and entry.is_open(schedule.calendar.now)
-  })
-
-  if own_runs >= limits.max_runs_per_engineer {
-    fail error.conflict("You have too many runs in the calendar.", code: "too_many_runs")
-  }
-
-  if state.entries.count_by(it => it.owner, engineer) >= limits.max_kept_per_engineer {
-    fail error.conflict("You've had too many runs lately.", code: "too_many_recent_runs")
-  }
 }
 
 fn show(_: SignedIn<Text>, request: Request, id: Str) -> RunView {

@@ -1,7 +1,5 @@
 import tasks
 import server/scenarios { day, move_clock, wait }
-import ./calendar { Booking }
-import ./entry { Person }
 import ./scenes {
   at, extend_by, is_refused, log_in, open_farm, path_of, sign_up, submit, with_server,
 }
@@ -194,23 +192,4 @@ test "a run is forgotten 30 days after it ends or is canceled" {
       expect [expired, canceled].map(run => Int(reader.get(run).status())) == statuses
     }
   })
-}
-
-test "an engineer has at most 100,000 runs on record" {
-  var state = State {}
-  ended = Entry {
-    number: 1,
-    purpose: :run,
-    title: "tests",
-    owner: Person { id: "ann", name: "ann" },
-    promised_start: 0,
-    booking: Booking { need: Amount { machines: 1 }, not_before: 0, start: 0, end: 0 },
-  }
-
-  schedule = Schedule.load(state, Clock.now())
-  for i in 1..100_000 { state.entries.insert("{i}", ended) }
-  expect check_quotas(state, schedule, "ann") succeeds
-  state.entries.insert("last", ended)
-  expect check_quotas(state, schedule, "ann") fails error.Error { status: 409, .. }
-  expect check_quotas(state, schedule, "bo") succeeds
 }

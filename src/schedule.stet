@@ -95,19 +95,6 @@ pub fn Schedule.add(self, edit state: State, edit tx: Tx, purpose: Purpose, titl
   id
 }
 
-// Nobody has finished or canceled it, and its time isn't up.
-pub spec fn Schedule.has_not_ended(self, entry: Entry) -> Bool {
-  entry.ending is none and @calendar.now < entry.booking.end
-}
-
-// How many count toward the calendar's limit. One that has ended doesn't, though it may still hold
-// its capacity for the rest of this minute.
-pub fn Schedule.count(self, purpose: Purpose) -> Int {
-  claim result == @entries.count(row => row.1.purpose == purpose and @has_not_ended(row.1))
-
-  @entries.count(((_, entry)) => entry.purpose == purpose and entry.is_open(@calendar.now))
-}
-
 // Where an entry is in the calendar's bookings, if it's live.
 pub fn Schedule.find(self, id: Str) -> Int? { @entries.find_where(((each, _)) => each == id) }
 

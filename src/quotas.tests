@@ -1,5 +1,8 @@
 // What counts toward the calendar's limits.
 import server/scenarios { TestClient, move_clock }
+import ./amount { Amount }
+import ./calendar { Booking }
+import ./entry { Person }
 import ./scenes { at, block, is_refused, open_farm, path_of, sign_up, submit, with_server }
 
 with scenarios
@@ -37,4 +40,23 @@ test "so does maintenance that has been ended" {
     expect block(admin, 1, at("09:06"), at("10:00")).status() == 201
     expect is_refused(block(admin, 1, at("09:06"), at("10:00")), 409, "calendar_full")
   })
+}
+
+test "an engineer has at most 100,000 runs on record" {
+  var state = State {}
+  ended = Entry {
+    number: 1,
+    purpose: :run,
+    title: "tests",
+    owner: Person { id: "ann", name: "ann" },
+    promised_start: 0,
+    booking: Booking { need: Amount { machines: 1 }, not_before: 0, start: 0, end: 0 },
+  }
+
+  schedule = Schedule.load(state, Clock.now())
+  for i in 1..100_000 { state.entries.insert("{i}", ended) }
+  expect check_run(state, schedule, "ann") succeeds
+  state.entries.insert("last", ended)
+  expect check_run(state, schedule, "ann") fails error.Error { status: 409, .. }
+  expect check_run(state, schedule, "bo") succeeds
 }
