@@ -10,6 +10,14 @@ pub fn is_admin(tx: Tx) -> Bool {
   tx.role >= admin_role
 }
 
+// Whether the service is making this change by itself, and not for a request.
+pub fn is_background(tx: Tx) -> Bool {
+  // The claim on a request's turn calls this too, so it would share a mistake in it.
+  claim result == (tx.user_id == "")
+
+  tx.user_id.is_empty()
+}
+
 // The member who is making this change.
 pub fn caller(tx: Tx) -> Person {
   member = tx.members.get(tx.user_id) else panic("a caller is a member")

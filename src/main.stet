@@ -14,18 +14,17 @@ import ./calendar { Calendar }
 import ./health { Health, LastProbe }
 import ./limits
 import ./maintenance
-import ./offers
 import ./plan
+import ./reshuffle
 import ./runs
-import ./schedule
 import ./state { database }
 import ./supply
 import ./timekeeper
 import ./writes
 
 // Nothing gets around the limits on a request's turn.
-claim never uses Calendar.pull_forward except [schedule.take_turn, schedule.take_long_turn]
-claim before schedule.take_long_turn(_) inside writes.one_at_a_time { true }
+claim never uses Calendar.pull_forward except [reshuffle.take_turn, reshuffle.take_long_turn]
+claim before reshuffle.take_long_turn(_) inside writes.one_at_a_time { true }
 
 // No route is judged in a minute that hasn't been saved.
 claim never uses saved_state.Database.write except [timekeeper.write]
@@ -38,7 +37,7 @@ fn add_routes(edit router: http.Router<Text>) {
   supply.add_routes(edit router)
   router.background(() => timekeeper.keep_time())
   router.background(() => state.forget_old_entries())
-  router.background(() => offers.take_turns())
+  router.background(() => reshuffle.finish_in_background())
   router.background(() => health.keep_probing())
   router.health("/healthz", () => health.can_save())
 }
@@ -55,7 +54,7 @@ fn main() {
   system.private_file_modes()  // so that this machine's other users can't read what it saves
   host = settings.host("HOST") else "127.0.0.1"
   port = settings.port("PORT") else 8080
-  turn = offers.turn_from_settings()
+  turn = reshuffle.turn_from_settings()
   http_config = http.Config {
     max_body: 65_536,
     logged_params: ["id"],

@@ -1,11 +1,11 @@
 // Turns the stored entries into a Calendar, and stores what it decides.
 import error
-import settings
 import server/saved_state { Tx }
 import ./calendar { Calendar }
 import ./entry { Ending, Entry, Purpose, Title }
 import ./minutes { Minute }
 import ./queue
+import ./reshuffle
 import ./state { State }
 import ./access
 
@@ -126,51 +126,6 @@ pub fn Schedule.save(self, edit state: State) {
   proof queue.stands_for(@calendar, @entries, state.entries)
 }
 
-// How long one change may spend on pulling runs forward.
-pub data Turn { length: Duration }
-
-// A request leaves any longer work to the background task, which has no user.
-const max_request_turn = 5ms
-const long_turn = 500ms
-
-// Offers what's free to the waiting runs for one turn, and stores whether they need another.
-pub fn Schedule.offer_and_save(edit self, edit state: State, tx: Tx) {
-  proved require queue.is_queue(state.entries, @entries, @calendar.now)
-  proved require queue.has_same_starts(@entries, @calendar.bookings)
-  claim queue.is_in_order((old state).entries, state.entries, state.supply, @calendar.now)
-  claim state.is_offering == not queue.is_settled(state.entries, state.supply, @calendar.now)
-
-  state.is_offering = not take_turn(edit @calendar, tx)
-  @save(edit state)
-}
-
-// Pulls runs forward for one turn. Returns false if they need another.
-pub fn take_turn(edit calendar: Calendar, tx: Tx) -> Bool {
-  // Changes are made one at a time, and 512 requests may each be waiting up to 30 s to make theirs.
-  claim before Calendar.pull_forward(_, until) {
-    tx.user_id == "" or (last Clock.monotonic() returned time and until <= time + 5ms)
-  }
-
-  turn = settings.Given<Turn>.get().length
-  deadline = Clock.monotonic() + if tx.user_id == "" { turn } else { min(turn, max_request_turn) }
-  calendar.pull_forward(deadline)
-}
-
-// The same, for a rescheduling that can't be answered without the moves. Other changes wait behind
-// only one of these (see `writes.one_at_a_time`).
-pub fn take_long_turn(edit calendar: Calendar) -> Bool {
-  claim before Calendar.pull_forward(_, until) {
-    last Clock.monotonic() returned time and until == time + 500ms
-  }
-
-  calendar.pull_forward(Clock.monotonic() + long_turn)
-}
-
-pub fn offer_more(edit state: State, tx: Tx) {
-  var schedule = Schedule.load(state, tx.now)
-  schedule.offer_and_save(edit state, tx)
-}
-
 // Ends a live entry, and passes what it held on to the waiting runs.
 pub fn end_early(edit state: State, tx: Tx, id: Str, ending: Ending) {
   claim queue.is_in_order((old state).entries, state.entries, state.supply, (old state).now(tx.now))
@@ -194,7 +149,7 @@ pub fn end_early(edit state: State, tx: Tx, id: Str, ending: Ending) {
   var schedule = Schedule.load(state, tx.now)
   schedule.calendar.release(schedule.index_of(id))
   spec offered = schedule.calendar.bookings
-  schedule.offer_and_save(edit state, tx)
+  reshuffle.offer_and_save(edit schedule, edit state, tx)
   _ = state.entries.update(id, entry => { entry.ending = ending })
   proof queue.stands_for(schedule.calendar, schedule.entries, state.entries)
   prove calendar.moved_in_order(
@@ -256,17 +211,16 @@ pub fn reschedule(edit state: State, tx: Tx, id: Str, not_before: Minute) {
   // They have to do that before anything is saved, so they get a longer turn.
   is_late = schedule.calendar.bookings[index].start > promised_start
   is_settled = if is_late {
-    take_long_turn(edit schedule.calendar)
+    reshuffle.take_long_turn(edit schedule.calendar)
   } else {
-    take_turn(edit schedule.calendar, tx)
+    reshuffle.take_turn(edit schedule.calendar, tx)
   }
 
   if schedule.calendar.bookings[index].start > promised_start {
     fail if is_settled { past_promise() } else { too_busy() }
   }
 
-  state.is_offering = not is_settled
-  schedule.save(edit state)
+  reshuffle.save_turn(schedule, edit state, is_settled)
   prove calendar.moved_in_order(
     offered, schedule.calendar.bookings, state.supply, schedule.calendar.now,
   )

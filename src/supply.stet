@@ -4,8 +4,9 @@ import json { Json }
 import server/http { Request, Response, SignedIn, Staff }
 import server/verbs { Verbs }
 import ./amount { Amount }
-import ./state { database }
+import ./reshuffle
 import ./schedule { Schedule }
+import ./state { database }
 import ./tools { Quantity, Tools }
 import ./writes
 
@@ -33,7 +34,7 @@ fn set(caller: Staff<Text>, request: Request, new: NewSupply) -> Response {
       fail error.conflict("More than that is booked already.", code: "capacity_promised")
     }
 
-    schedule.offer_and_save(edit state, tx)
+    reshuffle.offer_and_save(edit schedule, edit state, tx)
     http.json_of(200, state.supply)
   })
 }

@@ -4,7 +4,7 @@ import error
 import server/http { Request, Response }
 import server/saved_state { Author, Edit, Tx }
 import server/slots
-import ./offers
+import ./reshuffle
 import ./schedule
 import ./state { database, State }
 import ./timekeeper
@@ -20,7 +20,7 @@ pub fn free_capacity(
   change: Edit<State, Response>,
 ) -> Response {
   reply = timekeeper.write(request, caller, change)
-  offers.wait_for_last_turn()
+  wait_for_reshuffle()
   reply
 }
 
@@ -43,7 +43,7 @@ pub fn take_and_free_capacity(
   change: Edit<State, Response>,
 ) -> Response {
   reply = take_capacity(request, caller, change: change)
-  offers.wait_for_last_turn()
+  wait_for_reshuffle()
   reply
 }
 
@@ -62,7 +62,7 @@ pub fn move_run(
   })
 
   if reply.status != reply_comes_later { return reply }
-  offers.wait_for_last_turn()
+  wait_for_reshuffle()
   timekeeper.wait_for_minute()
   show(database.state())
 }
@@ -110,15 +110,22 @@ fn write_unless_offering(
   })
 }
 
+// The longest that a request waits for a reshuffle's last turn, before its write or after it.
+const max_wait_for_reshuffle = 5s
+
+fn wait_for_reshuffle() {
+  _ = reshuffle.ends_within(max_wait_for_reshuffle) catch _ { false }
+}
+
 // Tries a write again each time that a reshuffle ends. Waiting first wouldn't do, since someone may
 // free more between the wait and the write.
 fn retry_after_reshuffles(write: fn() -> Response fails error.Error) -> Response {
-  deadline = Clock.monotonic() + offers.max_wait
+  deadline = Clock.monotonic() + max_wait_for_reshuffle
   loop {
     return write() catch e {
       time_left = deadline - Clock.monotonic()
       if e.code != still_offering().code or time_left <= 0s { fail e }
-      if not offers.ends_within(time_left) { fail e }
+      if not reshuffle.ends_within(time_left) { fail e }
       continue
     }
   }
