@@ -10,6 +10,7 @@ import ./entry { Title }
 import ./limits
 import ./minutes { Minute }
 import ./quotas
+import ./rebooking
 import ./schedule { Schedule }
 import ./supply
 import ./tools { Quantity, Tools, no_tools }
@@ -77,7 +78,7 @@ fn call_off(caller: Staff<Text>, request: Request, id: Str) -> Response {
       fail error.conflict("The maintenance has ended.", code: "already_ended")
     }
 
-    schedule.cancel(edit state, tx, id)
+    rebooking.cancel(edit state, tx, id)
     http.empty(204)
   })
 }

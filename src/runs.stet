@@ -10,7 +10,9 @@ import ./amount { Amount }
 import ./entry { Entry, Title }
 import ./limits
 import ./minutes { Minute }
+import ./queue
 import ./quotas
+import ./rebooking
 import ./schedule { Schedule }
 import ./state { database, State }
 import ./supply
@@ -77,7 +79,7 @@ fn show(_: SignedIn<Text>, request: Request, id: Str) -> RunView {
 fn finish(caller: SignedIn<Text>, request: Request, id: Str) -> Response {
   writes.free_capacity(request, caller, (state, tx) => {
     check_is_running(run_to_change(state, tx, id), state.now(tx.now))
-    schedule.end_early(edit state, tx, id, :finished)
+    rebooking.end_early(edit state, tx, id, :finished)
     http.json_of(200, view(state, id))
   })
 }
@@ -127,7 +129,7 @@ fn reschedule(caller: SignedIn<Text>, request: Request, id: Str, new: NewTime) -
     request,
     caller,
     check: (state, tx) => check_may_reschedule(state, tx, id, not_before),
-    change: (state, tx) => schedule.reschedule(edit state, tx, id, not_before),
+    change: (state, tx) => move_to(edit state, tx, id, not_before),
     show: state => http.json_of(200, view(state, id)),
   )
 }
@@ -141,10 +143,25 @@ fn check_may_reschedule(state: State, tx: Tx, id: Str, not_before: Minute) {
   check_is_in_reach(not_before, now)
 }
 
+fn move_to(edit state: State, tx: Tx, id: Str, not_before: Minute) {
+  // It's told `past_promise`, which is the only 409 here, only if that's true.
+  claim if fails error.Error { status: 409, .. } {
+    queue.misses_promise((old state).entries, id, not_before, state.supply, (old state).now(tx.now))
+  }
+
+  rebooking.reschedule(edit state, tx, id, not_before) catch refusal {
+    fail match refusal {
+      :past_promise =>
+        error.conflict("The run would start after its promised start.", code: "past_promise")
+      :out_of_time => writes.too_busy()
+    }
+  }
+}
+
 fn cancel(caller: SignedIn<Text>, request: Request, id: Str) -> Response {
   writes.free_capacity(request, caller, (state, tx) => {
     _ = run_to_change(state, tx, id)
-    schedule.cancel(edit state, tx, id)
+    rebooking.cancel(edit state, tx, id)
     http.json_of(200, view(state, id))
   })
 }

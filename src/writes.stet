@@ -5,7 +5,6 @@ import server/http { Request, Response }
 import server/saved_state { Author, Edit, Tx }
 import server/slots
 import ./reshuffle
-import ./schedule
 import ./state { database, State }
 import ./timekeeper
 
@@ -89,8 +88,14 @@ const max_wait_in_line = 20s
 // Writes that may take a long turn wait here, where accounts take turns, and not for the store,
 // where every finish and cancellation would wait behind them all.
 pub fn one_at_a_time(write: fn() -> Response fails error.Error) -> Response {
-  slots.run_when_free("long turn", () => 1, max_wait_in_line, () => write())
-    else fail schedule.too_busy()
+  slots.run_when_free("long turn", () => 1, max_wait_in_line, () => write()) else fail too_busy()
+}
+
+pub fn too_busy() -> error.Error {
+  error.with_client_message(
+    error.unavailable("a rescheduling would take too long", code: "too_busy"),
+    "It would take too long to work out where the run goes. Nothing has changed.",
+  )
 }
 
 fn write_unless_offering(
