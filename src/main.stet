@@ -16,6 +16,7 @@ import ./limits
 import ./maintenance
 import ./plan
 import ./reshuffle
+import ./retention
 import ./runs
 import ./state { database }
 import ./supply
@@ -36,7 +37,7 @@ fn add_routes(edit router: http.Router<Text>) {
   runs.add_routes(edit router)
   supply.add_routes(edit router)
   router.background(() => timekeeper.keep_time())
-  router.background(() => state.forget_old_entries())
+  router.background(() => retention.forget_old_entries())
   router.background(() => reshuffle.finish_in_background())
   router.background(() => health.keep_probing())
   router.health("/healthz", () => health.can_save())

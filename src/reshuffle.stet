@@ -10,6 +10,7 @@ import ./calendar { Calendar }
 import ./queue
 import ./schedule { Schedule }
 import ./state { database, State }
+import ./watch
 
 // How long one change may spend on pulling runs forward.
 pub data Turn { length: Duration }
@@ -70,7 +71,7 @@ pub fn offer_and_save(edit schedule: Schedule, edit state: State, tx: Tx) {
 // stops.
 pub fn finish_in_background() {
   while not tasks.is_canceled() {
-    if state.wait_until(forever, saved => saved.is_offering) {
+    if watch.until(forever, saved => saved.is_offering) {
       database.change(no_caller(), (state, tx) => {
         var schedule = Schedule.load(state, tx.now)
         offer_and_save(edit schedule, edit state, tx)
@@ -81,5 +82,5 @@ pub fn finish_in_background() {
 
 // Returns false if there are still turns left after this long.
 pub fn ends_within(timeout: Duration) -> Bool {
-  state.wait_until(timeout, saved => not saved.is_offering)
+  watch.until(timeout, saved => not saved.is_offering)
 }

@@ -1,5 +1,4 @@
 // The stored data, and the rules that every change to it has to pass.
-import server/jobs
 import server/saved_state { Tx }
 import server/store
 import ./access
@@ -8,6 +7,7 @@ import ./calendar { Booking }
 import ./entry { Entry, Purpose }
 import ./minutes { Minute }
 import ./queue
+import ./tally
 
 pub data State {
   supply: Amount = Amount {},
@@ -33,32 +33,6 @@ pub EntryIndexes is store.Indexes<Text, Entry> {
 }
 
 pub const database = saved_state.Database<State>.new()
-
-// Returns false if the saved state doesn't pass `test` in time.
-pub fn wait_until(timeout: Duration, test: pure fn(State) -> Bool) -> Bool {
-  deadline = Clock.monotonic() + timeout
-  while not test(database.state()) {
-    news = database.watch(state => test(state))
-    if not news.key.wait_until(deadline - Clock.monotonic(), () => news.is_due()) { return false }
-  }
-
-  true
-}
-
-// Removes each entry once it has been kept for long enough. Runs until the server stops.
-pub fn forget_old_entries() {
-  jobs.when_due(database, state => state.entries.times(it => it.forget), forget)
-}
-
-// If the clock has just been set back, the entry isn't due after all, and is tried again later.
-fn forget(edit state: State, edit tx: Tx, id: Str) {
-  entry = state.entries.get(id) else return
-  now = state.now(tx.now)
-  if now < entry.kept_until() { return }
-  if entry.booking.length() > 0 and now < entry.booking.end { panic("an old entry holds nothing") }
-  state.entries.remove(id)
-  proof queue.frees_nothing((old state).entries, state.entries, id, now)
-}
 
 // The calendar's minute. It doesn't follow a clock that's set back, since a run that has started
 // would then seem to be waiting, and its machines to be free.
@@ -91,43 +65,6 @@ spec fn State.is_valid(self) -> Bool {
 }
 
 pub proof fn new_state_is_valid() { claim State {}.is_valid() }
-
-// A second opinion, which shares no code with the calendar.
-fn State.is_within_supply(self, now: Minute) -> Bool {
-  var machines = Tally {}, licenses = Tally {}, by_tool = Map<Text, Tally>()
-  for (_, entry) in @live_entries(now) {
-    booking = entry.booking
-    machines.add(booking, booking.need.machines)
-    licenses.add(booking, booking.need.licenses)
-    for tool in booking.need.tools.list {
-      by_tool.get_or_insert(tool.name, Tally {}).add(booking, tool.count)
-    }
-  }
-
-  machines.peak() <= @supply.machines
-    and licenses.peak() <= @supply.licenses
-    and by_tool.all((name, tally) => tally.peak() <= @supply.tools.count(name))
-}
-
-// When each count of one pool is taken and given back.
-data Tally { changes: List<(Minute, Int)> = [] }
-
-fn Tally.add(edit self, booking: Booking, count: Int) {
-  @changes.push((booking.start, count))
-  @changes.push((booking.end, -count))
-}
-
-fn Tally.peak(self) -> Int {
-  var total = 0, peak = 0
-
-  // Within a minute, what's given back comes before what's taken.
-  for (_, change) in @changes.sorted() {
-    total += change
-    peak = max(peak, total)
-  }
-
-  peak
-}
 
 // A run goes back only if it has a new `not_before` that rules its old start out.
 fn keeps_promise(was: Entry, becomes: Entry) -> Bool {
@@ -192,7 +129,7 @@ pub State is saved_state.Stored {
     State { supply, entries, accepted, last_change: _, is_offering: _, probes: _ } = after
     now = before.now(tx.now)
 
-    tx.guard_rule("bookings never exceed the supply", after.is_within_supply(now))
+    tx.guard_rule("bookings never exceed the supply", tally.is_within_supply(after, now))
 
     keeps_promises = entries.all_changes(before.entries, (_, old_entry, new_entry) => {
       was = old_entry else return true

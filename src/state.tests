@@ -1,37 +1,7 @@
 // These tests break each rule in `State.rules` on purpose. The routes never do, so nothing else
 // would notice if a rule were weakened or removed.
 
-import ./entry { Person }
-import ./tools { Tools }
-
-fn run_of(owner: Str, machines: Int, start: Minute, end: Minute) -> Entry {
-  Entry {
-    number: 1,
-    purpose: :run,
-    title: "tests",
-    owner: Person { id: owner, name: owner },
-    promised_start: start,
-    booking: Booking { need: Amount { machines, licenses: 1 }, not_before: 0, start, end },
-  }
-}
-
-fn only(tool: Str, count: Int) -> Tools { Tools.of(Map.of_pairs([(tool, count)])) }
-
-fn with_tool(take run: Entry, tool: Str, count: Int) -> Entry {
-  run.booking.need.tools = only(tool, count)
-  run
-}
-
-// Ann has all four machines, one of two licenses and two of three of sim for minutes 10 to 19.
-fn busy_farm() -> State {
-  var state = State {
-    supply: Amount { machines: 4, licenses: 2, tools: only("sim", 3) },
-    accepted: 1,
-  }
-
-  state.entries.insert("a", with_tool(run_of("ann", 4, 10, 20), "sim", 2))
-  state
-}
+import ./rows { busy_farm, only, run_of, with_tool }
 
 fn accept(edit state: State, entry: Entry) {
   state.accepted += 1
@@ -208,12 +178,4 @@ fn add_maintenance(edit state: State, owner: Str) {
 test "only an administrator books maintenance" {
   expect is_allowed("root", state => add_maintenance(edit state, "root"))
   expect not is_allowed("bo", state => add_maintenance(edit state, "bo"))
-}
-
-test "an entry isn't forgotten before its time" {
-  due = 20 + 30 * 24 * 60
-  now = each(due - 1, due)
-  var state = busy_farm(), tx = saved_state.fake_tx("", Moment.from_seconds(now * 60), 0)
-  forget(edit state, edit tx, "a")
-  expect state.entries.has("a") == (now < due)
 }

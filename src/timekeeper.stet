@@ -10,6 +10,7 @@ import server/rules { no_caller }
 import server/saved_state
 import ./minutes
 import ./state { database, State }
+import ./watch
 
 // A reader can't save, so it wakes this when it finds that the clock has jumped ahead.
 const minute_wanted = tasks.Notify.new()
@@ -42,7 +43,7 @@ pub fn wait_for_minute() {
   minute = minutes.containing(Clock.now())
   if database.state().last_change >= minute { return }
   minute_wanted.wake_all()
-  _ = state.wait_until(1s, saved => saved.last_change >= minute)
+  _ = watch.until(1s, saved => saved.last_change >= minute)
 }
 
 // Makes a route's change, in a minute that has been saved. A refusal saves nothing, so otherwise it
