@@ -24,10 +24,12 @@ pub fn caller(tx: Tx) -> Person {
   Person { id: tx.user_id, name: member.name }
 }
 
+pub fn is_owner(tx: Tx, entry: Entry) -> Bool { entry.owner.id == tx.user_id }
+
 // Whether the caller may end this entry, reschedule it or change its length.
 pub fn may_manage(tx: Tx, entry: Entry) -> Bool {
   // The rules and the routes both call this, so they'd share a mistake in it.
   claim if tx.role == 0 { result == (entry.owner.id == tx.user_id) }
 
-  entry.owner.id == tx.user_id or is_admin(tx)
+  is_owner(tx, entry) or is_admin(tx)
 }

@@ -108,7 +108,7 @@ test "a session that has logged out can't see or change its owner's run" {
   })
 }
 
-// This sends thousands of generated requests, and fails if one breaks a rule in state.stet, causes
+// This sends thousands of generated requests, and fails if one breaks a rule in rules.stet, causes
 // a panic or gets a 500.
 test "no sequence of requests breaks a rule" (seed: request_search.Seed) {
   request_search.run(with_server, seed, name => set_up_engineer(name, farm_licenses: 6))

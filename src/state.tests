@@ -68,7 +68,7 @@ test "a run that was pulled forward isn't pushed back, even within its promise" 
   was = run_of("ann", 4, 10, 20)
   var pulled = copy was
   move_to(edit pulled, 5)
-  expect keeps_promise(was, pulled) and not keeps_promise(pulled, was)
+  expect is_as_promised(was, pulled) and not is_as_promised(pulled, was)
 }
 
 test "unless its new not_before rules its old start out" {
@@ -77,7 +77,7 @@ test "unless its new not_before rules its old start out" {
   var later = copy pulled
   move_to(edit later, 10)
   later.booking.not_before = each(5, 6)
-  expect keeps_promise(pulled, later) == (later.booking.not_before == 6)
+  expect is_as_promised(pulled, later) == (later.booking.not_before == 6)
 }
 
 fn set_not_before(edit state: State, id: Str, not_before: Minute) {
