@@ -49,13 +49,7 @@ pub fn Amount.part(self, index: Int) -> (Pool, Int) {
 pub fn Amount.fits_in(self, limit: Amount) -> Bool {
   claim result == every pool: Pool { @count(pool) <= limit.count(pool) }
 
-  prove @count(:machines) == @machines and limit.count(:machines) == limit.machines
-  prove @count(:licenses) == @licenses and limit.count(:licenses) == limit.licenses
-  prove every tool in @tools.list {
-    @count(:tool(tool.name)) == tool.count
-      and limit.count(:tool(tool.name)) == limit.tools.count(tool.name)
-  }
-
+  proof counts_are_fields(self, limit)
   @machines <= limit.machines
     and @licenses <= limit.licenses
     and @tools.list.all(tool => tool.count <= limit.tools.count(tool.name))
@@ -65,16 +59,21 @@ pub fn Amount.fits_in(self, limit: Amount) -> Bool {
 pub fn Amount.overlaps(self, other: Amount) -> Bool {
   claim result == any pool: Pool { @count(pool) > 0 and other.count(pool) > 0 }
 
-  prove @count(:machines) == @machines and other.count(:machines) == other.machines
-  prove @count(:licenses) == @licenses and other.count(:licenses) == other.licenses
-  prove every tool in @tools.list {
-    @count(:tool(tool.name)) == tool.count
-      and other.count(:tool(tool.name)) == other.tools.count(tool.name)
-  }
-
+  proof counts_are_fields(self, other)
   (@machines > 0 and other.machines > 0)
     or (@licenses > 0 and other.licenses > 0)
     or @tools.list.any(tool => other.tools.count(tool.name) > 0)
+}
+
+// The two claims above are about pools, and their code reads fields. Where one pool settles the
+// answer, the prover has to be shown which, so this names each pool that the code looks at.
+proof fn counts_are_fields(amount: Amount, other: Amount) {
+  claim amount.count(:machines) == amount.machines and other.count(:machines) == other.machines
+  claim amount.count(:licenses) == amount.licenses and other.count(:licenses) == other.licenses
+  claim every tool in amount.tools.list {
+    amount.count(:tool(tool.name)) == tool.count
+      and other.count(:tool(tool.name)) == other.tools.count(tool.name)
+  }
 }
 
 // Gives each pool that it names a new count.

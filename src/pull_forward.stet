@@ -67,6 +67,8 @@ pub spec fn moved_in_order(
   any moves: Moves { takes_moves(moves.count, before, after, supply, now) }
 }
 
+// An `any` over a plain Int covers only 64 bits, and nothing bounds the number of moves. A number
+// in a `spec data` has no limit.
 pub spec data Moves { count: Int }
 
 pub spec fn takes_moves(
@@ -101,6 +103,9 @@ const no_minutes = Span { from: minutes.end_of_time, until: minutes.earliest }
 const all_minutes = Span { from: minutes.earliest, until: minutes.end_of_time }
 
 // The minutes that a run has moved out of. None of them has more than this to spare.
+//
+// It may ignore tools because it only spares the runs that can't gain from being searched again. A
+// run that lacks only a tool is searched for nothing, and the search looks at every pool.
 data Freed { from: Minute, until: Minute, machines: Int, licenses: Int }
 
 fn Freed.may_have_room(self, need: Amount) -> Bool {

@@ -26,9 +26,21 @@ pub spec fn Usage.at(self, pool: Pool, minute: Minute) -> Int { @timeline(pool).
 
 // Adds `need` to each minute of `from..until`.
 pub fn Usage.add(edit self, need: Amount, from: Minute, until: Minute) {
+  @add_signed(1, need, from, until)
+}
+
+// Takes `need` from each minute of `from..until`.
+pub fn Usage.subtract(edit self, need: Amount, from: Minute, until: Minute) {
+  @add_signed(-1, need, from, until)
+}
+
+type Sign = Int where it == 1 or it == -1
+
+fn Usage.add_signed(edit self, sign: Sign, need: Amount, from: Minute, until: Minute) {
   claim every pool: Pool, minute: Minute {
     @at(pool, minute)
-      == (old self).at(pool, minute) + if from <= minute < until { need.count(pool) } else { 0 }
+      == (old self).at(pool, minute)
+        + if from <= minute < until { sign * need.count(pool) } else { 0 }
   }
 
   for index in 0..need.pool_count() {
@@ -36,37 +48,14 @@ pub fn Usage.add(edit self, need: Amount, from: Minute, until: Minute) {
       @at(pool, minute)
         == (old self).at(pool, minute)
           + if from <= minute < until and need.index_of(pool) < index {
-            need.count(pool)
+            sign * need.count(pool)
           } else {
             0
           }
     }
 
     (pool, count) = need.part(index)
-    @add_to(pool, count, from, until)
-  }
-}
-
-// Takes `need` from each minute of `from..until`.
-pub fn Usage.subtract(edit self, need: Amount, from: Minute, until: Minute) {
-  claim every pool: Pool, minute: Minute {
-    @at(pool, minute)
-      == (old self).at(pool, minute) - if from <= minute < until { need.count(pool) } else { 0 }
-  }
-
-  for index in 0..need.pool_count() {
-    invariant every pool: Pool, minute: Minute {
-      @at(pool, minute)
-        == (old self).at(pool, minute)
-          - if from <= minute < until and need.index_of(pool) < index {
-            need.count(pool)
-          } else {
-            0
-          }
-    }
-
-    (pool, count) = need.part(index)
-    @add_to(pool, -count, from, until)
+    @add_to(pool, sign * count, from, until)
   }
 }
 

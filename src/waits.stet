@@ -56,32 +56,58 @@ pub fn wait_of(calendar: Calendar, index: Int) -> Wait? {
   })
 
   if amount == Amount {} { return :moving_up }
-  prove any pool: Pool { amount.count(pool) > 0 } by { has_some_pool(amount) }
   var behind = List<Int>()
   for other_index, other in calendar.bookings {
     if other.end == booking.start and holds_some_of(other, amount) { behind.push(other_index) }
   }
 
-  prove if behind.size == 0 {
-    every other in calendar.bookings {
-      not (other.end == booking.start and holds_some_of(other, amount))
-    }
+  proof someone_gives_back(calendar, index, amount)
+  :capacity(Shortage { amount, behind })
+}
+
+fn holds_some_of(booking: Booking, amount: Amount) -> Bool {
+  claim result
+    == (booking.start < booking.end
+      and any pool: Pool { amount.count(pool) > 0 and booking.need.count(pool) > 0 })
+
+  booking.length() > 0 and amount.overlaps(booking.need)
+}
+
+// The rest shows that a run that's short of something is always behind someone.
+
+// The run has room at its start, so what it lacks a minute earlier has to be given back by then.
+proof fn someone_gives_back(calendar: Calendar, index: Int, lacking: Amount) {
+  require 0 <= index < calendar.bookings.size
+
+  spec run = calendar.bookings[index]
+
+  require minutes.earliest < run.start < run.end and lacking != Amount {}
+  require every pool: Pool {
+    lacking.count(pool) == max(
+      0,
+      booked(calendar.bookings, pool, run.start - 1)
+        + run.need.count(pool)
+        - calendar.supply.count(pool),
+    )
   }
 
+  claim any other in calendar.bookings, pool: Pool {
+    other.start < other.end
+      and other.end == run.start
+      and lacking.count(pool) > 0
+      and other.need.count(pool) > 0
+  }
+
+  has_some_pool(lacking)
   prove every pool: Pool {
-    if behind.size == 0 and amount.count(pool) > 0 {
-      booked(calendar.bookings, pool, run.start - 1) + run.need.count(pool)
-        <= booked(calendar.bookings, pool, run.start)
+    if lacking.count(pool) > 0 {
+      any other in calendar.bookings {
+        other.start < other.end and other.end == run.start and other.need.count(pool) > 0
+      }
     }
   } by {
-    prove every other in calendar.bookings {
-      not (other.start < other.end and other.end == run.start and other.need.count(pool) > 0)
-    }
-
     nothing_given_back(calendar.bookings, index, pool)
   }
-
-  :capacity(Shortage { amount, behind })
 }
 
 proof fn has_some_pool(amount: Amount) {
@@ -103,12 +129,4 @@ proof fn nothing_given_back(bookings: [Booking], index: Int, pool: Pool) {
     booked(bookings, pool, run.start - 1) + run.need.count(pool)
       <= booked(bookings, pool, run.start)
   }
-}
-
-fn holds_some_of(booking: Booking, amount: Amount) -> Bool {
-  claim result
-    == (booking.start < booking.end
-      and any pool: Pool { amount.count(pool) > 0 and booking.need.count(pool) > 0 })
-
-  booking.length() > 0 and amount.overlaps(booking.need)
 }
