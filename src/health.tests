@@ -1,5 +1,5 @@
 import server/scenarios { anonymous, consistently, move_clock, set_disk_fault, wait }
-import ./scenes { open_farm, path_of, sign_up, submit, with_server }
+import ./scenes { Disk, open_farm, path_of, set_disk, sign_up, submit, with_server }
 
 with scenarios
 
@@ -19,7 +19,6 @@ test "an idle farm is healthy just while its disk takes writes" {
   })
 }
 
-type Disk = working | full | failing
 type Event = nothing | clock_back | clock_ahead | refusal | booking
 
 data Spell { disk: Disk, event: Event }
@@ -32,12 +31,7 @@ test "whatever else happens, two minutes on it says whether a booking can be sav
     (_, ann) = (open_farm(10, 0), sign_up("ann"))
     var has_worked = true
     for Spell { disk, event } in spells {
-      match disk {
-        :working => set_disk_fault(:ok)
-        :full => set_disk_fault(:full)
-        :failing => set_disk_fault(:error)
-      }
-
+      set_disk(disk)
       match event {
         :nothing => {}
         :clock_back => move_clock(-2h)
@@ -47,11 +41,11 @@ test "whatever else happens, two minutes on it says whether a booking can be sav
       }
 
       for _ in 0..4 {
-        if has_worked and disk is :working { expect health() == 200 }
+        if has_worked and disk.takes_writes() { expect health() == 200 }
         wait(30s)
       }
 
-      has_worked = disk is :working
+      has_worked = disk.takes_writes()
       expect health() == if has_worked { 200 } else { 503 }
       expect (submit(ann, machines: 1, minutes: 5).status() == 201) == has_worked
     }

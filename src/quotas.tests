@@ -7,7 +7,7 @@ import ./scenes { at, block, is_refused, open_farm, path_of, sign_up, submit, wi
 
 with scenarios
 
-fn book(engineer: TestClient, count: Int) -> List<Text> {
+fn submit_many(engineer: TestClient, count: Int) -> List<Text> {
   List.filled_by(count, _ => path_of(submit(engineer, machines: 1, minutes: 60)))
 }
 
@@ -15,12 +15,12 @@ test "finished runs stop counting at once, though they stay in the plan for that
   set_time_limit(120s)
   with_server(() => {
     (_, ann, bo) = (open_farm(2_000, 0), sign_up("ann"), sign_up("bo"))
-    runs = book(ann, 250)
+    runs = submit_many(ann, 250)
     move_clock(5m)
     for run in runs { expect ann.post("{run}/finish", "").status() == 200 }
     expect submit(ann, machines: 1, minutes: 60).status() == 201
-    for name in ["cy", "di", "ed"] { _ = book(sign_up(name), 250) }
-    _ = book(bo, 249)
+    for name in ["cy", "di", "ed"] { _ = submit_many(sign_up(name), 250) }
+    _ = submit_many(bo, 249)
     expect is_refused(submit(bo, machines: 1, minutes: 60), 409, "calendar_full")
 
     plan = ann.get("/plan")

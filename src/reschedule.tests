@@ -2,22 +2,12 @@
 import tasks
 import server/scenarios { Reply, TestClient, kill, move_clock, start, wait }
 import ./scenes {
-  at, block, is_refused, open_farm, path_of, reschedule, sign_up, submit, with_server,
+  Farm, at, block, book, is_refused, on_farm, open_farm, path_of, reschedule, sign_up, submit,
 }
 
 with scenarios
 
-// The scene is given an administrator and an engineer.
-fn on_farm(scene: fn(TestClient, TestClient)) {
-  with_server(() => scene(open_farm(10, 0, `{"sim":4}`), sign_up("ann")))
-}
-
-// Books the whole farm, and returns the run's path.
-fn book(client: TestClient, minutes: Int, promised: Str, not_before: Str = "09:00") -> Text {
-  reply = submit(client, 10, minutes, not_before: at(not_before))
-  expect reply.text_at("promised_start") == at(promised)
-  path_of(reply)
-}
+const farm = Farm { machines: 10, licenses: 0, tools: `{"sim":4}` }
 
 fn finish_at_ten_past(client: TestClient, run: Str) {
   move_clock(10m)
@@ -35,8 +25,8 @@ fn is_waiting(reply: Reply, until: Str, reason: Str) -> Bool {
 }
 
 test "a build that's ready early" {
-  on_farm((_, ann) => {
-    a = book(ann, 30, promised: "11:00", not_before: "11:00")
+  on_farm(farm, (_, ann) => {
+    a = book(ann, 10, 30, promised: "11:00", not_before: "11:00")
     sooner = reschedule(ann, a, at("09:30"))
     expect is_waiting(sooner, "09:30", "not_before") and sooner.text_at("end") == at("10:00")
     soonest = reschedule(ann, a, at("08:00"))
@@ -47,8 +37,8 @@ test "a build that's ready early" {
 }
 
 test "a late build goes back, and stays back after a crash" {
-  on_farm((_, ann) => {
-    (a, b) = (book(ann, 60, promised: "09:01"), book(ann, 20, promised: "10:01"))
+  on_farm(farm, (_, ann) => {
+    (a, b) = (book(ann, 10, 60, promised: "09:01"), book(ann, 10, 20, promised: "10:01"))
     finish_at_ten_past(ann, a)
     expect starts_at(ann, b, "09:11")
     reply = reschedule(ann, b, "2027-03-01T09:20:30Z")
@@ -65,8 +55,8 @@ test "a late build goes back, and stays back after a crash" {
 test "what a rescheduled run leaves is passed on before the reply, however many turns that takes" {
   scenes.with_turns_of(each(0, 250), () => {
     (_, ann) = (open_farm(10, 0, `{"sim":4}`), sign_up("ann"))
-    (a, b) = (book(ann, 120, promised: "09:01"), book(ann, 20, promised: "11:01"))
-    (c, d) = (book(ann, 10, promised: "11:21"), book(ann, 15, promised: "11:31"))
+    (a, b) = (book(ann, 10, 120, promised: "09:01"), book(ann, 10, 20, promised: "11:01"))
+    (c, d) = (book(ann, 10, 10, promised: "11:21"), book(ann, 10, 15, promised: "11:31"))
     finish_at_ten_past(ann, a)
     expect starts_at(ann, b, "09:11") and starts_at(ann, c, "09:31") and starts_at(ann, d, "09:41")
     reply = reschedule(ann, b, at("09:35"))
@@ -77,7 +67,7 @@ test "what a rescheduled run leaves is passed on before the reply, however many 
 }
 
 test "a rescheduled run keeps its place in the queue" {
-  on_farm((_, ann) => {
+  on_farm(farm, (_, ann) => {
     a = path_of(submit(ann, 1, 60, tools: `{"sim":4}`))
     b = path_of(submit(ann, 1, 30, not_before: at("12:00"), tools: `{"sim":4}`))
     c = path_of(submit(ann, 1, 30, tools: `{"sim":4}`))
@@ -90,8 +80,8 @@ test "a rescheduled run keeps its place in the queue" {
 }
 
 test "the new time is remembered" {
-  on_farm((admin, ann) => {
-    (a, b) = (book(ann, 60, promised: "09:01"), book(ann, 30, promised: "10:01"))
+  on_farm(farm, (admin, ann) => {
+    (a, b) = (book(ann, 10, 60, promised: "09:01"), book(ann, 10, 30, promised: "10:01"))
     reply = reschedule(admin, b, at("09:30"))
     expect is_waiting(reply, "10:01", "machines")
     expect "/runs/{reply.text_at("waiting_for.behind.0.id")}" == a
@@ -101,9 +91,9 @@ test "the new time is remembered" {
 }
 
 test "a refusal to reschedule changes nothing" {
-  on_farm((admin, ann) => {
-    (a, b) = (book(ann, 60, promised: "09:01"), book(ann, 30, promised: "10:01"))
-    c = book(ann, 30, promised: "10:31")
+  on_farm(farm, (admin, ann) => {
+    (a, b) = (book(ann, 10, 60, promised: "09:01"), book(ann, 10, 30, promised: "10:01"))
+    c = book(ann, 10, 30, promised: "10:31")
     expect ann.post("{c}/cancel", "").status() == 200
     work = path_of(block(admin, 1, at("20:00"), at("21:00")))
     bo = sign_up("bo")
@@ -134,7 +124,7 @@ test "a refusal to reschedule changes nothing" {
 }
 
 test "any time from the distant past to 366 days ahead can be asked for" {
-  on_farm((_, ann) => {
+  on_farm(farm, (_, ann) => {
     last_minute = "2028-03-01T09:00:00Z"
     run = path_of(submit(ann, 10, 30, not_before: last_minute))
     expect is_waiting(reschedule(ann, run, "0001-01-01T00:00:00Z"), "09:01", "next_minute")
@@ -143,8 +133,8 @@ test "any time from the distant past to 366 days ahead can be asked for" {
 }
 
 test "nobody can reschedule a run to after its promise" {
-  on_farm((admin, ann) => {
-    (a, b) = (book(ann, 60, promised: "09:01"), book(ann, 30, promised: "10:01"))
+  on_farm(farm, (admin, ann) => {
+    (a, b) = (book(ann, 10, 60, promised: "09:01"), book(ann, 10, 30, promised: "10:01"))
     for client in [ann, admin] {
       expect is_refused(reschedule(client, b, "2027-03-01T10:01:01Z"), 409, "past_promise")
     }
@@ -156,9 +146,9 @@ test "nobody can reschedule a run to after its promise" {
 }
 
 test "nor to a time within its promise, if others leave it no room until after that" {
-  on_farm((admin, ann) => {
-    (a, b) = (book(ann, 60, promised: "09:01"), book(ann, 30, promised: "10:01"))
-    _ = book(ann, 60, promised: "10:31")
+  on_farm(farm, (admin, ann) => {
+    (a, b) = (book(ann, 10, 60, promised: "09:01"), book(ann, 10, 30, promised: "10:01"))
+    _ = book(ann, 10, 60, promised: "10:31")
     finish_at_ten_past(ann, a)
     plan = ann.get("/plan").body
     for client in [ann, admin] {
@@ -173,8 +163,8 @@ test "nor to a time within its promise, if others leave it no room until after t
 test "a first opening that's past the promise doesn't matter if the run is then pulled forward" {
   scenes.with_turns_of(each(0, 250), () => {
     (_, ann) = (open_farm(10, 0), sign_up("ann"))
-    (a, b) = (book(ann, 60, promised: "09:01"), book(ann, 30, promised: "10:01"))
-    (c, d) = (book(ann, 15, promised: "10:31"), book(ann, 15, promised: "10:46"))
+    (a, b) = (book(ann, 10, 60, promised: "09:01"), book(ann, 10, 30, promised: "10:01"))
+    (c, d) = (book(ann, 10, 15, promised: "10:31"), book(ann, 10, 15, promised: "10:46"))
     finish_at_ten_past(ann, a)
     expect is_waiting(reschedule(ann, b, at("09:45")), "09:45", "not_before")
     expect starts_at(ann, c, "09:11") and starts_at(ann, d, "09:26")
@@ -182,8 +172,8 @@ test "a first opening that's past the promise doesn't matter if the run is then 
 }
 
 test "a repeat doesn't undo a later rescheduling" {
-  on_farm((_, ann) => {
-    run = book(ann, 30, promised: "11:00", not_before: "11:00")
+  on_farm(farm, (_, ann) => {
+    run = book(ann, 10, 30, promised: "11:00", not_before: "11:00")
     once = ann.with_header("idempotency-key", "once")
     first = reschedule(once, run, at("09:30"))
     expect reschedule(ann, run, at("10:00")).status() == 200
@@ -193,9 +183,9 @@ test "a repeat doesn't undo a later rescheduling" {
 }
 
 test "when two runs are rescheduled to the same minutes at once, one goes behind the other" {
-  on_farm((_, ann) => {
+  on_farm(farm, (_, ann) => {
     clients = [ann, sign_up("bo")]
-    runs = [book(clients[0], 30, "11:00", "11:00"), book(clients[1], 30, "12:00", "12:00")]
+    runs = [book(clients[0], 10, 30, "11:00", "11:00"), book(clients[1], 10, 30, "12:00", "12:00")]
     replies = simulate(
       only: [],
       () => tasks.map_index(2, i => reschedule(clients[i], runs[i], at("09:30"))),
@@ -210,9 +200,9 @@ test "whatever fails, a new time that was confirmed is kept, and what it leaves 
   set_time_limit(120s)
   scenes.with_turns_of(0, () => {
     (_, ann) = (open_farm(10, 0), sign_up("ann"))
-    run = book(ann, 30, promised: "12:00", not_before: "12:00")
+    run = book(ann, 10, 30, promised: "12:00", not_before: "12:00")
     expect reschedule(ann, run, at("10:00")).status() == 200
-    (b, c) = (book(ann, 30, "10:30", "10:00"), book(ann, 30, "11:00", "10:00"))
+    (b, c) = (book(ann, 10, 30, "10:30", "10:00"), book(ann, 10, 30, "11:00", "10:00"))
     reply = simulate(() => reschedule(ann, run, at("10:45")))
     wait(2m)
     starts = [run, b, c].map(each_run => ann.get(each_run).text_at("start"))

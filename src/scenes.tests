@@ -1,6 +1,6 @@
 // Helpers for the tests that run the real server on a simulated network, disk and clock.
 import json
-import server/scenarios { Reply, TestClient, anonymous, as_user }
+import server/scenarios { Reply, TestClient, anonymous, as_user, set_disk_fault }
 import ./main
 
 const admin_name = "ADMIN_NAME=root"
@@ -54,6 +54,29 @@ pub fn open_farm(machines: Int, licenses: Int, tools: Str = "") -> TestClient {
   admin
 }
 
+pub data Farm { machines: Int, licenses: Int, tools: Text }
+
+// Plays a scene on a fresh farm of this size. It's given the administrator and an engineer.
+pub fn on_farm(farm: Farm, scene: fn(TestClient, TestClient)) {
+  with_server(() => scene(open_farm(farm.machines, farm.licenses, farm.tools), sign_up("ann")))
+}
+
+pub type Disk = working | slow | full | failing
+
+pub fn Disk.takes_writes(self) -> Bool { self is :working | :slow }
+
+// The scene fails if no write meets the fault, unless it's `optional`.
+pub fn set_disk(disk: Disk, optional: Bool = false) {
+  fault: scenarios.DiskFault = match disk {
+    :working => :ok
+    :slow => :slow(200ms)
+    :full => :full
+    :failing => :error
+  }
+
+  set_disk_fault(fault, optional)
+}
+
 // A time of day on the first day, such as "09:30", as the service writes it.
 pub fn at(time: Str) -> Text { "2027-03-01T{time}:00Z" }
 
@@ -74,6 +97,20 @@ pub fn submit(
 
 // The path of the run that this reply accepted.
 pub fn path_of(accepted: Reply) -> Text { "/runs/{accepted.text_at("id")}" }
+
+// Submits a run, checks its promise, and returns its path. The times are as `at` takes them.
+pub fn book(
+  client: TestClient,
+  machines: Int,
+  minutes: Int,
+  promised: Str,
+  not_before: Str = "09:00",
+  tools: Str = "",
+) -> Text {
+  reply = submit(client, machines, minutes, not_before: at(not_before), tools: tools)
+  expect reply.status() == 201 and reply.text_at("promised_start") == at(promised)
+  path_of(reply)
+}
 
 pub fn after(delay: Duration, call: fn() -> Reply) -> Reply {
   scenarios.wait(delay)

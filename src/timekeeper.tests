@@ -2,7 +2,8 @@
 import tasks
 import server/scenarios { Reply, TestClient, checkpoint, move_clock, set_disk_fault, wait }
 import ./scenes {
-  after, at, extend_by, is_refused, open_farm, path_of, reschedule, sign_up, submit, with_server,
+  Disk, after, at, extend_by, is_refused, open_farm, path_of, reschedule, set_disk, sign_up, submit,
+  with_server,
 }
 
 with scenarios
@@ -110,8 +111,6 @@ fn Step.send(self, ann: TestClient, runs: [Text]) -> List<Shown> {
   })
 }
 
-type Disk = quick | slow | failing
-
 test "nothing contradicts a reply that showed a run as started or ended" (
   steps: [Step; 6],
   disk: Disk,
@@ -131,12 +130,7 @@ test "nothing contradicts a reply that showed a run as started or ended" (
     for run in runs[1..] { expect reschedule(ann, run, at("09:02")).status() == 200 }
     wait(1m)
     wait(time_to_next_minute() - 50ms)
-    match disk {
-      :quick => {}
-      :slow => set_disk_fault(:slow(200ms), optional: true)
-      :failing => set_disk_fault(:error, optional: true)
-    }
-
+    set_disk(disk, optional: true)
     all_shown = tasks.map(steps, step => step.send(ann, runs))
     if is_clock_set_back { move_clock(-5m) }
     scenarios.kill()

@@ -2,7 +2,7 @@ import json
 import tasks
 import server/scenarios { Reply, TestClient, kill, move_clock, start }
 import ./scenes {
-  at, block, extend_by, is_refused, open_farm, path_of, set_supply, sign_up, submit, with_server,
+  Farm, at, block, book, extend_by, is_refused, on_farm, path_of, set_supply, submit,
 }
 
 fn read(text: Str) -> Tools? { json.try_decode<Tools>(text) }
@@ -33,24 +33,7 @@ test "a count is a whole number from 0 to a million" {
   expect read("\{\"sim\":{each("-1", "1.5", "1000001", "null", `"1"`)}}") is none
 }
 
-// Each of these scenes begins at 09:00, on a farm of 10 machines, 2 general licenses, 4 of sim and
-// 2 of formal. It's given the administrator and an engineer.
-fn on_farm(scene: fn(TestClient, TestClient)) {
-  with_server(() => scene(open_farm(10, 2, `{"sim":4,"formal":2}`), sign_up("ann")))
-}
-
-// Books a run of one machine, checks its promise, and returns its path.
-fn book(
-  client: TestClient,
-  tools: Str,
-  minutes: Int,
-  promised: Str,
-  not_before: Str = "09:00",
-) -> Text {
-  reply = submit(client, 1, minutes, not_before: at(not_before), tools: tools)
-  expect reply.status() == 201 and reply.text_at("promised_start") == at(promised)
-  path_of(reply)
-}
+const farm = Farm { machines: 10, licenses: 2, tools: `{"sim":4,"formal":2}` }
 
 fn is_behind_only(waiting: Reply, holder: Str) -> Bool {
   waiting.int_at("waiting_for.behind_count") == 1
@@ -59,10 +42,10 @@ fn is_behind_only(waiting: Reply, holder: Str) -> Bool {
 }
 
 test "each tool is a pool of its own" with scenarios {
-  on_farm((_, ann) => {
-    a = book(ann, `{"sim":4}`, 60, promised: "09:01")
-    _ = book(ann, `{"formal":2}`, 60, promised: "09:01")
-    c = book(ann, `{"sim":1}`, 30, promised: "10:01")
+  on_farm(farm, (_, ann) => {
+    a = book(ann, 1, 60, promised: "09:01", tools: `{"sim":4}`)
+    _ = book(ann, 1, 60, promised: "09:01", tools: `{"formal":2}`)
+    c = book(ann, 1, 30, promised: "10:01", tools: `{"sim":1}`)
     waiting = ann.get(c)
     expect waiting.text_at("waiting_for.reason") == "licenses" and is_behind_only(waiting, a)
     expect waiting.json_at("waiting_for.short_by")
@@ -81,12 +64,12 @@ test "each tool is a pool of its own" with scenarios {
 }
 
 test "a tool's freed licenses are offered in order of acceptance" with scenarios {
-  on_farm((_, ann) => {
-    a = book(ann, `{"sim":4}`, 60, promised: "09:01")
-    b = book(ann, `{"formal":2}`, 30, promised: "09:01")
-    c = book(ann, `{"sim":3,"formal":1}`, 20, promised: "10:01")
-    d = book(ann, `{"sim":2}`, 15, promised: "10:21")
-    e = book(ann, `{"sim":3}`, 30, promised: "10:36")
+  on_farm(farm, (_, ann) => {
+    a = book(ann, 1, 60, promised: "09:01", tools: `{"sim":4}`)
+    b = book(ann, 1, 30, promised: "09:01", tools: `{"formal":2}`)
+    c = book(ann, 1, 20, promised: "10:01", tools: `{"sim":3,"formal":1}`)
+    d = book(ann, 1, 15, promised: "10:21", tools: `{"sim":2}`)
+    e = book(ann, 1, 30, promised: "10:36", tools: `{"sim":3}`)
     move_clock(10m)
     expect ann.post("{a}/finish", "").status() == 200
     for (run, start, promised) in [
@@ -105,10 +88,10 @@ test "a tool's freed licenses are offered in order of acceptance" with scenarios
 }
 
 test "an extension stops where one of its own tools is booked" with scenarios {
-  on_farm((_, ann) => {
-    a = book(ann, `{"sim":4}`, 30, promised: "09:01")
-    b = book(ann, `{"sim":1}`, 10, promised: "09:41", not_before: "09:41")
-    c = book(ann, `{"formal":2}`, 30, promised: "09:31", not_before: "09:31")
+  on_farm(farm, (_, ann) => {
+    a = book(ann, 1, 30, promised: "09:01", tools: `{"sim":4}`)
+    b = book(ann, 1, 10, promised: "09:41", not_before: "09:41", tools: `{"sim":1}`)
+    c = book(ann, 1, 30, promised: "09:31", not_before: "09:31", tools: `{"formal":2}`)
     move_clock(5m)
     refused = extend_by(ann, a, 15)
     expect is_refused(refused, 409, "capacity_promised")
@@ -119,13 +102,13 @@ test "an extension stops where one of its own tools is booked" with scenarios {
 }
 
 test "one tool can be blocked out while other work goes on" with scenarios {
-  on_farm((admin, ann) => {
+  on_farm(farm, (admin, ann) => {
     accepted = block(admin, 0, at("09:30"), at("10:00"), tools: `{"sim":4}`)
     expect accepted.status() == 201 and accepted.json_at("tools") == `{"sim":4}`
     work = "/maintenance/{accepted.text_at("id")}"
-    a = book(ann, `{"sim":1}`, 45, promised: "10:00")
+    a = book(ann, 1, 45, promised: "10:00", tools: `{"sim":1}`)
     expect is_behind_only(ann.get(a), work)
-    _ = book(ann, `{"formal":1}`, 45, promised: "09:01")
+    _ = book(ann, 1, 45, promised: "09:01", tools: `{"formal":1}`)
     refused = block(admin, 0, at("09:30"), at("10:00"), tools: `{"formal":2}`)
     expect is_refused(refused, 409, "capacity_promised")
     expect refused.text_at("earliest_start") == at("09:46")
@@ -134,9 +117,9 @@ test "one tool can be blocked out while other work goes on" with scenarios {
 }
 
 test "a supply's tools replace the farm's, unless more are booked" with scenarios {
-  on_farm((admin, ann) => {
-    a = book(ann, `{"sim":4}`, 60, promised: "09:01")
-    b = book(ann, `{"sim":2}`, 30, promised: "10:01")
+  on_farm(farm, (admin, ann) => {
+    a = book(ann, 1, 60, promised: "09:01", tools: `{"sim":4}`)
+    b = book(ann, 1, 30, promised: "10:01", tools: `{"sim":2}`)
     for tools in [`{"sim":3,"formal":9}`, `{"formal":2}`] {
       expect is_refused(set_supply(admin, 12, 2, tools), 409, "capacity_promised")
       expect ann.get("/supply").body == `{"machines":10,"licenses":2,"tools":{"formal":2,"sim":4}}`
@@ -155,17 +138,17 @@ test "a supply's tools replace the farm's, unless more are booked" with scenario
 }
 
 test "a removed tool doesn't count toward the 32" with scenarios {
-  on_farm((admin, ann) => {
-    run = book(ann, `{"sim":4}`, 60, promised: "09:01")
+  on_farm(farm, (admin, ann) => {
+    run = book(ann, 1, 60, promised: "09:01", tools: `{"sim":4}`)
     _ = ann.post("{run}/cancel", "")
     expect set_supply(admin, 10, 2, naming(32, 1)).status() == 200
-    _ = book(ann, naming(32, 1), 60, promised: "09:01")
+    _ = book(ann, 1, 60, promised: "09:01", tools: naming(32, 1))
     expect ann.get(run).json_at("tools") == `{"sim":4}`
   })
 }
 
 test "a run that asks for what the farm doesn't have is refused" with scenarios {
-  on_farm((_, ann) => {
+  on_farm(farm, (_, ann) => {
     expect is_refused(submit(ann, 1, 10, tools: `{"sim":5}`), 409, "exceeds_supply")
     unknown = submit(ann, 1, 10, tools: `{"sim":5,"synth":1,"lint":1}`)
     expect is_refused(unknown, 409, "unknown_tool") and unknown.text_at("tool") == "lint"
@@ -176,7 +159,7 @@ test "a run that asks for what the farm doesn't have is refused" with scenarios 
 }
 
 test "a refusal for an unknown tool doesn't use up an idempotency key" with scenarios {
-  on_farm((admin, ann) => {
+  on_farm(farm, (admin, ann) => {
     asker = ann.with_header("idempotency-key", "once")
     expect is_refused(submit(asker, 1, 10, tools: `{"lint":1}`), 409, "unknown_tool")
     _ = set_supply(admin, 10, 2, `{"lint":1}`)
@@ -185,7 +168,7 @@ test "a refusal for an unknown tool doesn't use up an idempotency key" with scen
 }
 
 test "every route refuses tools of the wrong form" with scenarios {
-  on_farm((admin, _) => {
+  on_farm(farm, (admin, _) => {
     wrong: List<Text> = [
       `{"Sim":1}`,
       `{"":1}`,
@@ -211,9 +194,9 @@ test "every route refuses tools of the wrong form" with scenarios {
 }
 
 test "what's booked has a step when only the tool changes, and survives a crash" with scenarios {
-  on_farm((_, ann) => {
-    _ = book(ann, `{"sim":2}`, 10, promised: "09:01")
-    _ = book(ann, `{"formal":2}`, 10, promised: "09:11", not_before: "09:11")
+  on_farm(farm, (_, ann) => {
+    _ = book(ann, 1, 10, promised: "09:01", tools: `{"sim":2}`)
+    _ = book(ann, 1, 10, promised: "09:11", not_before: "09:11", tools: `{"formal":2}`)
     plan = ann.get("/plan")
     steps = List.filled_by(plan.int_at("booked.size"), i => plan.json_at("booked.{i}"))
     expect steps == [
@@ -230,7 +213,7 @@ test "what's booked has a step when only the tool changes, and survives a crash"
 }
 
 test "when a tool is removed as a run asks for it, only one of them succeeds" with scenarios {
-  on_farm((admin, ann) => {
+  on_farm(farm, (admin, ann) => {
     (run, removal) = simulate(
       only: [],
       () => tasks.all(
@@ -259,7 +242,7 @@ test "a calendar that was saved before tools opens with the same plan, and can b
     expect plan.count(`"tools":{}`) == old_plan.count(`"licenses":`)
 
     expect set_supply(admin, 10, 2, `{"sim":4}`).status() == 200
-    run = book(ann, `{"sim":4}`, 60, promised: "09:06")
+    run = book(ann, 1, 60, promised: "09:06", tools: `{"sim":4}`)
     kill()
     start([])
     expect ann.get(run).json_at("tools") == `{"sim":4}`
