@@ -23,7 +23,7 @@ type Event = nothing | clock_back | clock_ahead | refusal | booking
 
 data Spell { disk: Disk, event: Event }
 
-test "whatever else happens, two minutes on it says whether a booking can be saved" (
+test "whatever else happens, two minutes on /healthz says whether a booking can be saved" (
   spells: [Spell; 3],
 ) {
   set_time_limit(120s)
@@ -52,7 +52,7 @@ test "whatever else happens, two minutes on it says whether a booking can be sav
   })
 }
 
-test "a long reshuffle doesn't make it fail" {
+test "a long reshuffle doesn't make /healthz fail" {
   scenes.with_turns_of(0, () => {
     (_, ann) = (open_farm(10, 0), sign_up("ann"))
     row = List.filled_by(200, _ => path_of(submit(ann, 10, minutes: 5)))

@@ -74,7 +74,7 @@ fn set_up_waiting_engineer(name: Str) -> Customer {
   Customer { people: [engineer], staff: [admin], staff_only: ["PUT /supply", "/maintenance/*"] }
 }
 
-test "nor can an engineer who is waiting behind another" {
+test "an engineer who is waiting behind another can't change what's theirs, or an administrator's" {
   set_time_limit(5m)
   access_test.run(with_queue, set_up_waiting_engineer, [
     :shared_reply("POST /runs"),  // It names the runs that the new one is behind, as the plan does.

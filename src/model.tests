@@ -523,7 +523,7 @@ test "the server agrees with a slow model through a busy night" (seed: u32) with
   with_turns_of(if seed % 2 == 0 { 250 } else { 0 }, () => play_night(seed, has_tools: false))
 }
 
-test "and through one with tools" (seed: u32) with scenarios {
+test "the server agrees with a slow model through a night with tools" (seed: u32) with scenarios {
   set_time_limit(120s)
   with_turns_of(if seed % 2 == 0 { 250 } else { 0 }, () => play_night(seed, has_tools: true))
 }

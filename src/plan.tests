@@ -1,4 +1,4 @@
-import server/scenarios { anonymous, kill, move_clock, start, wait }
+import server/scenarios { anonymous, move_clock }
 import ./scenes { at, block, is_refused, open_farm, path_of, sign_up, submit, with_server }
 
 with scenarios
@@ -75,29 +75,5 @@ test "the plan for a tool that the farm doesn't have isn't found, whatever its n
     for tool in ["formal", "Sim", "", "sim%20", "machines", "licenses"] {
       expect is_refused(admin.get("/plan?tool={tool}"), 404, "unknown_tool")
     }
-  })
-}
-
-type Seconds = Int where 0 <= it <= 600
-
-test "whenever the clock is set back, the plan stays as it was last seen" (
-  passed: Seconds,
-  set_back: Seconds,
-  restarts: Bool,
-) {
-  with_server(() => {
-    (admin, ann) = (open_farm(10, 4), sign_up("ann"))
-    _ = block(admin, machines: 10, start: at("09:03"), end: at("09:05"))
-    for _ in 0..2 { _ = submit(ann, machines: 10, minutes: 2) }
-    wait(1s * passed)
-    seen = ann.get("/plan").body
-
-    move_clock(-1m - 1s * set_back)
-    if restarts {
-      kill()
-      start([])
-    }
-
-    expect ann.get("/plan").body == seen
   })
 }

@@ -11,7 +11,7 @@ fn submit_many(engineer: TestClient, count: Int) -> List<Text> {
   List.filled_by(count, _ => path_of(submit(engineer, machines: 1, minutes: 60)))
 }
 
-test "finished runs stop counting at once, though they stay in the plan for that minute" {
+test "finished runs stop counting toward the limits at once, though they stay in the plan" {
   set_time_limit(120s)
   with_server(() => {
     (_, ann, bo) = (open_farm(2_000, 0), sign_up("ann"), sign_up("bo"))
@@ -31,7 +31,7 @@ test "finished runs stop counting at once, though they stay in the plan for that
   })
 }
 
-test "so does maintenance that has been ended" {
+test "maintenance that has been ended stops counting toward the limit at once" {
   with_server(() => {
     admin = open_farm(2_000, 0)
     work = List.filled_by(250, _ => block(admin, 1, at("09:01"), at("10:00")).text_at("id"))

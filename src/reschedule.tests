@@ -24,7 +24,7 @@ fn is_waiting(reply: Reply, until: Str, reason: Str) -> Bool {
     and reply.text_at("waiting_for.reason") == reason
 }
 
-test "a build that's ready early" {
+test "a run whose build is ready early is rescheduled sooner, and keeps its id and its promise" {
   on_farm(farm, (_, ann) => {
     a = book(ann, 10, 30, promised: "11:00", not_before: "11:00")
     sooner = reschedule(ann, a, at("09:30"))
@@ -36,7 +36,7 @@ test "a build that's ready early" {
   })
 }
 
-test "a late build goes back, and stays back after a crash" {
+test "a run whose build is late is rescheduled later, and stays there after a crash" {
   on_farm(farm, (_, ann) => {
     (a, b) = (book(ann, 10, 60, promised: "09:01"), book(ann, 10, 20, promised: "10:01"))
     finish_at_ten_past(ann, a)
@@ -79,7 +79,7 @@ test "a rescheduled run keeps its place in the queue" {
   })
 }
 
-test "the new time is remembered" {
+test "a rescheduled run isn't pulled ahead of its new time" {
   on_farm(farm, (admin, ann) => {
     (a, b) = (book(ann, 10, 60, promised: "09:01"), book(ann, 10, 30, promised: "10:01"))
     reply = reschedule(admin, b, at("09:30"))
@@ -123,7 +123,7 @@ test "a refusal to reschedule changes nothing" {
   })
 }
 
-test "any time from the distant past to 366 days ahead can be asked for" {
+test "a run can be rescheduled to any time from the distant past to 366 days ahead" {
   on_farm(farm, (_, ann) => {
     last_minute = "2028-03-01T09:00:00Z"
     run = path_of(submit(ann, 10, 30, not_before: last_minute))
@@ -145,7 +145,7 @@ test "nobody can reschedule a run to after its promise" {
   })
 }
 
-test "nor to a time within its promise, if others leave it no room until after that" {
+test "a run isn't rescheduled if others leave it no room until after its promise" {
   on_farm(farm, (admin, ann) => {
     (a, b) = (book(ann, 10, 60, promised: "09:01"), book(ann, 10, 30, promised: "10:01"))
     _ = book(ann, 10, 60, promised: "10:31")

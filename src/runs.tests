@@ -53,32 +53,6 @@ test "a run that makes no sense is refused" {
   })
 }
 
-test "a clock that's set back doesn't free a running job's machines" {
-  with_server(() => {
-    _ = open_farm(10, 4)
-    ann = sign_up("ann")
-    run = path_of(submit(ann, machines: 10, minutes: 30))
-    move_clock(10m)
-    _ = submit(ann, machines: 0, minutes: 5, licenses: 1)
-    move_clock(-2h)
-    expect submit(ann, machines: 10, minutes: 5).text_at("start") == at("09:31")
-    expect ann.get(run).text_at("status") == "running"
-  })
-}
-
-test "nor does it if nothing has been changed since the job started" {
-  with_server(() => {
-    _ = open_farm(10, 4)
-    ann = sign_up("ann")
-    run = path_of(submit(ann, machines: 10, minutes: 30, not_before: at("09:10")))
-    wait(12m)
-    expect ann.get(run).text_at("status") == "running"
-    move_clock(-5m)
-    expect submit(ann, machines: 10, minutes: 2).text_at("start") == at("09:40")
-    expect ann.get(run).text_at("status") == "running"
-  })
-}
-
 test "engineers who ask at the same time get different slots" {
   with_server(() => {
     _ = open_farm(10, 4)
@@ -148,17 +122,16 @@ test "an extension gets only what nobody has booked, and a refusal says how much
   })
 }
 
-test "only its owner extends a run, only while it runs, and to 30 days at most" {
+test "a run is extended by its owner or an administrator, while it runs, and to 30 days at most" {
   with_server(() => {
-    _ = open_farm(10, 4)
-    ann = sign_up("ann")
+    (admin, ann) = (open_farm(10, 4), sign_up("ann"))
     (long, short) = (path_of(submit(ann, 1, minutes: 60)), path_of(submit(ann, 1, minutes: 1)))
     expect is_refused(extend_by(ann, long, 5), 409, "not_started")
     move_clock(2m)
     expect is_refused(extend_by(ann, short, 5), 409, "already_ended")
     expect is_refused(extend_by(sign_up("bo"), long, 5), 403, "not_yours")
     expect is_refused(extend_by(ann, long, 43_141), 400, "too_long")
-    expect extend_by(ann, long, 43_140).status() == 200
+    expect extend_by(each(ann, admin), long, 43_140).status() == 200
   })
 }
 

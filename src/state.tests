@@ -40,7 +40,7 @@ test "bookings never exceed the supply" {
   expect not is_allowed("root", state => state.supply.licenses = 0)
 }
 
-test "nor do they exceed the supply of any tool" {
+test "bookings never exceed the supply of any tool" {
   beside = run_of("bo", 0, 19, 30)
   expect is_allowed("bo", state => accept(edit state, with_tool(beside, "sim", 1)))
   expect not is_allowed("bo", state => accept(edit state, with_tool(beside, "sim", 2)))
@@ -71,7 +71,7 @@ test "a run that was pulled forward isn't pushed back, even within its promise" 
   expect is_as_promised(was, pulled) and not is_as_promised(pulled, was)
 }
 
-test "unless its new not_before rules its old start out" {
+test "a run may be pushed back just if its new not_before rules its old start out" {
   var pulled = run_of("ann", 4, 10, 20)
   move_to(edit pulled, 5)
   var later = copy pulled

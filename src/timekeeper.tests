@@ -1,9 +1,10 @@
-// What launchers are shown as a minute begins, while other requests are being saved.
+// What launchers are shown as a minute begins, while it can't be saved, and if the clock is set
+// back.
 import tasks
 import server/scenarios { Reply, TestClient, checkpoint, move_clock, set_disk_fault, wait }
 import ./scenes {
-  Disk, after, at, extend_by, is_refused, open_farm, path_of, reschedule, set_disk, sign_up, submit,
-  with_server,
+  Disk, after, at, block, extend_by, is_refused, open_farm, path_of, reschedule, set_disk, sign_up,
+  submit, with_server,
 }
 
 with scenarios
@@ -201,5 +202,55 @@ test "a write isn't judged in a minute that can't be saved" {
     finished = ann.post("{run}/finish", "")
     expect finished.status() == 200
     expect finished.text_at("start") == at("09:01") and finished.text_at("end") == at("09:04")
+  })
+}
+
+test "a clock that's set back doesn't free a running job's machines" {
+  with_server(() => {
+    _ = open_farm(10, 4)
+    ann = sign_up("ann")
+    run = path_of(submit(ann, machines: 10, minutes: 30))
+    move_clock(10m)
+    _ = submit(ann, machines: 0, minutes: 5, licenses: 1)
+    move_clock(-2h)
+    expect submit(ann, machines: 10, minutes: 5).text_at("start") == at("09:31")
+    expect ann.get(run).text_at("status") == "running"
+  })
+}
+
+test "a clock that's set back frees no machines, even if nothing has changed since the job started" {
+  with_server(() => {
+    _ = open_farm(10, 4)
+    ann = sign_up("ann")
+    run = path_of(submit(ann, machines: 10, minutes: 30, not_before: at("09:10")))
+    wait(12m)
+    expect ann.get(run).text_at("status") == "running"
+    move_clock(-5m)
+    expect submit(ann, machines: 10, minutes: 2).text_at("start") == at("09:40")
+    expect ann.get(run).text_at("status") == "running"
+  })
+}
+
+type Seconds = Int where 0 <= it <= 600
+
+test "whenever the clock is set back, the plan stays as it was last seen" (
+  passed: Seconds,
+  set_back: Seconds,
+  restarts: Bool,
+) {
+  with_server(() => {
+    (admin, ann) = (open_farm(10, 4), sign_up("ann"))
+    _ = block(admin, machines: 10, start: at("09:03"), end: at("09:05"))
+    for _ in 0..2 { _ = submit(ann, machines: 10, minutes: 2) }
+    wait(1s * passed)
+    seen = ann.get("/plan").body
+
+    move_clock(-1m - 1s * set_back)
+    if restarts {
+      scenarios.kill()
+      scenarios.start([])
+    }
+
+    expect ann.get("/plan").body == seen
   })
 }
