@@ -3,13 +3,12 @@
 //
 // It has three flights of steps like those of staircase.stet, each waiting behind the one before.
 // A step that moves up lets every step of the next flight move, so their numbers multiply.
-import exec
 import json
 import tasks
 import web
 import ./farm {
-  Plan, Refusal, ask_to_reschedule, book, cancel, reschedule, set_supply, settled_runs, signed_in,
-  start, timed,
+  Farm, Plan, Refusal, ask_to_reschedule, book_run, cancel, on_fresh_farm, reschedule, set_supply,
+  settled_runs, timed,
 }
 
 const row_size = 660
@@ -34,24 +33,24 @@ fn flights_from(first: Moment) -> List<Flight> {
 // What starts last has to be accepted first, so spacers keep each flight's place until it's booked.
 // Returns the gate that everything waits for, which is a minute ahead of its promise.
 fn book_stairs(admin: web.Client, engineers: [web.Client], tonight: Moment) -> Text {
-  gate = book(admin, 0, 1_000, gate_length, tonight + 1m)
+  gate = book_run(admin, 0, 1_000, gate_length, tonight + 1m).id
   if reschedule(admin, gate, tonight) is none { panic("the gate is refused") }
   flights = flights_from(tonight + 1m * gate_length)
-  machine_spacers = flights.map(flight => book(admin, 1, 0, flight.length, flight.from))
+  machine_spacers = flights.map(flight => book_run(admin, 1, 0, flight.length, flight.from).id)
   license_spacers = flights.map(flight => [
-    book(admin, 0, 1_000, flight.length, flight.from),
-    book(admin, 0, 1_000, flight.landing, flight.from),
+    book_run(admin, 0, 1_000, flight.length, flight.from).id,
+    book_run(admin, 0, 1_000, flight.landing, flight.from).id,
   ])
 
   for i in 0..row_size {
-    _ = book(engineers[i % engineers.size], 1_000, 1 + i % 7, gate_length + 100, tonight)
+    _ = book_run(engineers[i % engineers.size], 1_000, 1 + i % 7, gate_length + 100, tonight)
   }
 
   for i, flight in reverse flights {
-    _ = book(admin, 1_000, 0, flight.landing, tonight)
+    _ = book_run(admin, 1_000, 0, flight.landing, tonight)
     for spacer in license_spacers[i] { cancel(admin, spacer) }
     for step in 0..step_count {
-      _ = book(admin, 1, 1, flight.length - step * flight.rise, tonight)
+      _ = book_run(admin, 1, 1, flight.length - step * flight.rise, tonight)
     }
 
     cancel(admin, machine_spacers[i])
@@ -74,31 +73,30 @@ fn flood(admin: web.Client, gate: Text, tonight: Moment) {
 fn carry_on(bystander: web.Client, tonight: Moment) {
   _ = tasks.sleep(2s)
   began = Clock.monotonic()
-  run = book(bystander, 1, 0, 60, tonight - 2h)
+  run = book_run(bystander, 1, 0, 60, tonight - 2h).id
   if reschedule(bystander, run, tonight - 3h) is none { panic("a bystander is refused") }
   cancel(bystander, run)
   if Clock.monotonic() - began >= 10s { panic("a bystander waited for the flood") }
 }
 
-fn main() {
-  var server = start()
-  admin = web.Client { ..signed_in("root"), timeout: 60s }
+fn play(farm: Farm) {
+  admin = web.Client { ..farm.admin, timeout: 60s }
+  bystander = web.Client { ..farm.engineers[3], timeout: 60s }
+  tonight = farm.tonight
   set_supply(admin, 1_000, 1_000)
-  tonight = Clock.now().round_up(1h) + 6h
-  gate = book_stairs(admin, [signed_in("ann"), signed_in("bo"), signed_in("cy")], tonight)
+  gate = book_stairs(admin, farm.engineers[..3], tonight)
 
-  bystander = web.Client { ..signed_in("di"), timeout: 60s }
   before = settled_runs(admin)
   _ = tasks.all(() => flood(admin, gate, tonight), () => carry_on(bystander, tonight))
   if reschedule(admin, gate, tonight + 2m) is not none { panic("a promise is broken") }
   if settled_runs(admin) != before { panic("a refusal changed the plan") }
 
-  runs = List.filled_by(200, _ => book(bystander, 1, 0, 60, tonight - 2h))
+  runs = List.filled_by(200, _ => book_run(bystander, 1, 0, 60, tonight - 2h).id)
   cancel(admin, gate)
   timed("200 cancellations", () => { _ = tasks.map(runs, run => cancel(bystander, run)) })
   if admin.get_json<Plan>("/plan").runs.any(run => runs.has(run.id)) {
     panic("a canceled run is still booked")
   }
-
-  _ = exec.stop(server, :term, 10s)
 }
+
+fn main() { on_fresh_farm(play: play) }

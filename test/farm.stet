@@ -35,8 +35,38 @@ pub NewMaintenance is Json
 pub Run is Json
 pub Plan is Json
 
+pub fn of_each(names: [Text], count: Int) -> Tools { Map.of(names, name => (name, count)) }
+
+// A running server and its users. There are enough engineers to fill the calendar.
+pub data Farm {
+  server: exec.Child,
+  admin: web.Client,
+  engineers: List<web.Client>,
+  tonight: Moment,  // Nothing that's booked from then on starts while a script runs.
+}
+
+// Starts the server on a new data folder.
+pub fn Farm.open(data: Setting = "data") -> Farm {
+  server = start_server(data)
+  Farm {
+    server,
+    admin: signed_in("root"),
+    engineers: [signed_in("ann"), signed_in("bo"), signed_in("cy"), signed_in("di")],
+    tonight: Clock.now().round_up(1h) + 6h,
+  }
+}
+
+// The engineers take turns, so that none reaches their quota first.
+pub fn Farm.engineer(self, turn: Int) -> read web.Client { @engineers[turn % @engineers.size] }
+
+pub fn on_fresh_farm<E>(data: Setting = "data", play: fn(Farm) fails E) {
+  var farm = Farm.open(data)
+  play(farm)
+  _ = exec.stop(farm.server, :term, 10s)
+}
+
 // Starts the server on this data folder, and waits until it says that it's ready.
-pub fn start(data: Setting = "data") -> exec.Child {
+pub fn start_server(data: Setting = "data") -> exec.Child {
   program = settings.program("PROGRAM") else panic("PROGRAM isn't set")
   options = exec.Start {
     output: :pipe,
@@ -53,7 +83,7 @@ pub fn start(data: Setting = "data") -> exec.Child {
   server
 }
 
-pub fn signed_in(name: Str) -> web.Client {
+fn signed_in(name: Str) -> web.Client {
   url = settings.url("URL") else panic("URL isn't set")
   var api = web.Client { site: web.site(url) }
   login = json.encode(Login { name, password: "a long password" })
@@ -74,15 +104,16 @@ pub fn set_supply(admin: web.Client, machines: Int, licenses: Int, tools: Tools 
   _ = admin.request("/supply", web.Request { method: "PUT", body: :json(body) })
 }
 
-pub fn book(
+pub fn book_run(
   api: web.Client,
   machines: Int,
   licenses: Int,
   minutes: Int,
   not_before: Moment,
-) -> Text {
-  new = NewRun { name: "tests", machines, licenses, minutes, not_before }
-  api.post_json<Run>("/runs", json.encode(new)).id
+  tools: Tools = Map(),
+) -> Run {
+  new = NewRun { name: "tests", machines, licenses, tools, minutes, not_before }
+  api.post_json<Run>("/runs", json.encode(new))
 }
 
 pub fn cancel(api: web.Client, id: Str) { _ = api.post("/runs/{id}/cancel", :empty) }

@@ -5,7 +5,7 @@ import random
 import unix
 import web
 import ./farm {
-  NewMaintenance, NewRun, Refusal, Run, reschedule, set_supply, settled_runs, signed_in, start,
+  Farm, NewMaintenance, NewRun, Refusal, Run, reschedule, set_supply, settled_runs, start_server,
   timed,
 }
 
@@ -27,9 +27,9 @@ fn any_run(edit rng: random.Rng, not_before: Moment) -> NewRun {
   }
 }
 
-fn fill_calendar(admin: web.Client) {
+fn fill_calendar(farm: Farm) {
+  Farm { admin, tonight, .. } = farm
   var rng = random.new(1)
-  tonight = Clock.now().round_up(1h) + 6h
   for i in 0..=250 {
     from = tonight + 2h * i
     work = json.encode(NewMaintenance {
@@ -47,13 +47,12 @@ fn fill_calendar(admin: web.Client) {
     }
   }
 
-  for name in ["ann", "bo", "cy", "di"] {
-    engineer = signed_in(name)
+  for i, engineer in farm.engineers {
     for _ in 0..250 {
       _ = engineer.post_json<Run>("/runs", json.encode(any_run(edit rng, tonight)))
     }
 
-    code = if name == "di" { "calendar_full" } else { "too_many_runs" }
+    code = if i == 3 { "calendar_full" } else { "too_many_runs" }
     expect_refusal(engineer, "/runs", json.encode(any_run(edit rng, tonight)), code)
   }
 }
@@ -83,10 +82,10 @@ fn put_off(admin: web.Client, id: Str) -> Bool {
 }
 
 fn main() {
-  var server = start()
-  admin = signed_in("root")
+  var farm = Farm.open()
+  admin = farm.admin
   set_supply(admin, 1_000, 300)
-  timed("1,250 bookings", () => fill_calendar(admin))
+  timed("1,250 bookings", () => fill_calendar(farm))
 
   // Each of these changes moves much of the calendar.
   for run in settled_runs(admin).filter(run => run.machines > 500).first_items(5) {
@@ -111,12 +110,12 @@ fn main() {
   if runs.any(run => run.start > run.promised_start) { panic("a promise is broken") }
   if runs.count(run => run.start < run.promised_start) < 500 { panic("few runs have moved up") }
 
-  _ = exec.stop(server, :kill, 0s)
-  server = start()
+  _ = exec.stop(farm.server, :kill, 0s)
+  farm.server = start_server()
   if settled_runs(admin) != runs { panic("the plan changed in a crash") }
 
   // On Windows, :term is a kill.
-  stopped = exec.stop(server, :term, 10s)
+  stopped = exec.stop(farm.server, :term, 10s)
   if stopped is not :exited(0) and Process.system() is not :windows {
     panic("the server didn't stop cleanly")
   }

@@ -4,27 +4,23 @@
 // A row of runs waits for the machines of 500 "steps", which wait for the licenses of one "gate".
 // The steps were accepted after the row, and each is a minute shorter than the one before. So once
 // the gate has gone, each step that moves up lets the whole row move up by one minute.
-import exec
-import ./farm { book, cancel, set_supply, settled_runs, signed_in, start, timed }
+import ./farm { Farm, book_run, cancel, on_fresh_farm, set_supply, settled_runs, timed }
 
 const row_size = 498
 const step_count = 500
 
-fn main() {
-  var server = start()
-  admin = signed_in("root")
+fn play(farm: Farm) {
+  Farm { admin, tonight, .. } = farm
   set_supply(admin, 1_000, 1_000)
-  engineers = [signed_in("ann"), signed_in("bo"), signed_in("cy"), signed_in("di")]
-  tonight = Clock.now().round_up(1h) + 6h
 
-  gate = book(admin, 0, 1_000, 1_000, tonight)
-  spacer = book(admin, 1, 0, 2_000, tonight)  // It keeps the steps' place free of the row.
+  gate = book_run(admin, 0, 1_000, 1_000, tonight).id
+  spacer = book_run(admin, 1, 0, 2_000, tonight).id  // It keeps the steps' place free of the row.
   var row = List<Text>()
   for i in 0..row_size {
-    row.push(book(engineers[i % 4], 1_000, 1 + i % 7, 3_000, tonight))
+    row.push(book_run(farm.engineer(i), 1_000, 1 + i % 7, 3_000, tonight).id)
   }
 
-  for i in 0..step_count { _ = book(engineers[i % 4], 1, 1, 1_000 - i, tonight) }
+  for i in 0..step_count { _ = book_run(farm.engineer(i), 1, 1, 1_000 - i, tonight) }
   cancel(admin, spacer)
   timed("the cancellation", () => cancel(admin, gate))
 
@@ -36,6 +32,6 @@ fn main() {
       panic("the row isn't right behind the steps, in order")
     }
   }
-
-  _ = exec.stop(server, :term, 10s)
 }
+
+fn main() { on_fresh_farm(play: play) }

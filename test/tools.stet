@@ -1,21 +1,12 @@
 // Runs the built server with 32 tools of the longest names, and as many runs as its limits allow.
-import exec
 import json
 import random
-import web
 import ./farm {
-  NewMaintenance, NewRun, Run, Tools, cancel, reschedule, set_supply, settled_runs, signed_in,
-  start, timed,
+  Farm, NewMaintenance, Tools, book_run, cancel, of_each, on_fresh_farm, reschedule, set_supply,
+  settled_runs, timed,
 }
 
 const tool_names = List.filled_by(32, i => i.zero_pad(40))
-
-fn of_each_tool(count: Int) -> Tools { Map.of(tool_names, name => (name, count)) }
-
-fn book(api: web.Client, tools: Tools, minutes: Int, not_before: Moment) -> Run {
-  new = NewRun { name: "tests", machines: 1, licenses: 0, tools, minutes, not_before }
-  api.post_json<Run>("/runs", json.encode(new))
-}
 
 fn within_a_second<E>(what: Str, action: fn() fails E) {
   began = Clock.monotonic()
@@ -28,14 +19,19 @@ fn few_tools(edit rng: random.Rng) -> Tools {
 }
 
 // A cancellation stands in for a finish, which does the same work but needs a run to have started.
-fn play_ordinary_night(admin: web.Client, engineers: [web.Client], tonight: Moment) {
+fn play_ordinary_night(farm: Farm) {
+  Farm { admin, tonight, .. } = farm
   var rng = random.new(1)
-  set_supply(admin, 1_000, 0, of_each_tool(8))
+  set_supply(admin, 1_000, 0, of_each(tool_names, 8))
   for i in 0..999 {
-    _ = book(engineers[i % 4], few_tools(edit rng), 5 + rng.below(240), tonight)
+    tools = few_tools(edit rng)
+    _ = book_run(farm.engineer(i), 1, 0, 5 + rng.below(240), tonight, tools)
   }
 
-  within_a_second("a booking", () => { _ = book(engineers[3], few_tools(edit rng), 60, tonight) })
+  within_a_second("a booking", () => {
+    _ = book_run(farm.engineer(999), 1, 0, 60, tonight, few_tools(edit rng))
+  })
+
   within_a_second("the plan", () => { _ = admin.get("/plan") })
   within_a_second("one tool's plan", () => { _ = admin.get("/plan?tool={tool_names[0]}") })
   for run in settled_runs(admin).first_items(5) {
@@ -51,10 +47,11 @@ fn play_ordinary_night(admin: web.Client, engineers: [web.Client], tonight: Mome
 
 // In each of 625 minutes a different tool is all taken, in the opposite order to the one in which a
 // search tries them. Then 625 runs that need every tool each have to search past all of those.
-fn play_worst_night(admin: web.Client, engineers: [web.Client], tonight: Moment) {
-  set_supply(admin, 1_000, 0, of_each_tool(1_000))
+fn play_worst_night(farm: Farm) {
+  Farm { admin, tonight, .. } = farm
+  set_supply(admin, 1_000, 0, of_each(tool_names, 1_000))
   for i in 0..625 {
-    var tools = of_each_tool(1 + i % 2)
+    var tools = of_each(tool_names, 1 + i % 2)
     tools[tool_names[31 - i % 32]] = 1_000
     from = tonight + 1m * i
     if i < 250 {
@@ -69,11 +66,14 @@ fn play_worst_night(admin: web.Client, engineers: [web.Client], tonight: Moment)
 
       _ = admin.post("/maintenance", :json(json.encode(work)))
     } else {
-      _ = book(engineers[i % 4], tools, 1, from)
+      _ = book_run(farm.engineer(i), 1, 0, 1, from, tools)
     }
   }
 
-  waiting = List.filled_by(625, i => book(engineers[(625 + i) % 4], of_each_tool(1), 1, tonight))
+  waiting = List.filled_by(
+    625,
+    i => book_run(farm.engineer(625 + i), 1, 0, 1, tonight, of_each(tool_names, 1)),
+  )
   if waiting.any(run => run.start != tonight + 625m) { panic("a run isn't right behind the rest") }
   timed("the largest plan", () => { _ = admin.get("/plan") })
   timed("a cancellation behind every tool", () => cancel(admin, waiting[0].id))
@@ -84,18 +84,15 @@ fn play_worst_night(admin: web.Client, engineers: [web.Client], tonight: Moment)
     if back.start != tonight + 625m { panic("a run isn't back behind the rest") }
   })
 
-  timed("a larger supply", () => set_supply(admin, 1_000, 0, of_each_tool(2_000)))
+  timed("a larger supply", () => set_supply(admin, 1_000, 0, of_each(tool_names, 2_000)))
   if settled_runs(admin).count(run => run.start == tonight) != 624 {
     panic("a run is left waiting")
   }
 }
 
 fn main() {
-  var server = start()
-  admin = signed_in("root")
-  engineers = [signed_in("ann"), signed_in("bo"), signed_in("cy"), signed_in("di")]
-  tonight = Clock.now().round_up(1h) + 6h
-  play_ordinary_night(admin, engineers, tonight)
-  play_worst_night(admin, engineers, tonight)
-  _ = exec.stop(server, :term, 10s)
+  on_fresh_farm(play: farm => {
+    play_ordinary_night(farm)
+    play_worst_night(farm)
+  })
 }
