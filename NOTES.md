@@ -35,9 +35,17 @@ None.
 - A tool can be removed once nothing holds it in this minute or a later one. Runs that have ended
   still show it.
 - `"tools": null` gets 400, like anything else that isn't an object of counts.
-- The plan for an empty or malformed tool name gets 404 `unknown_tool`.
-- A rescheduled run takes its first opening with all others where they are, before the reshuffle.
-- In a reshuffle, what a run frees by moving is offered from the first run again.
+- For a run or maintenance, `unknown_tool` is a 409 that names the first such tool in ASCII order.
+  For the plan it's a 404, even if the name is empty or malformed.
+- In a reshuffle, what a run frees by moving is offered from the first run again. The reshuffle goes
+  on after a restart.
+- A request that gives capacity back waits up to 5 s for its reshuffle before it replies. After
+  that, a rescheduling shows the run as it is so far.
+- A rescheduled run first takes its first opening with all others where they are. If that's past its
+  promise, the reshuffle has 500 ms to bring it back. If it's still late and there are moves left,
+  the request gets `too_busy`, and changes nothing.
+- Reschedulings are made one at a time, with accounts taking turns, so a finish or a cancellation
+  waits behind only one. One that has waited 20 s for the others gets `too_busy` too.
 - `not_before` is rounded up to a whole minute, and one in the past has no effect. Maintenance is
   rounded outward, and can't start before the next minute.
 - A run that finishes, or is canceled as it runs, holds its capacity to the end of that minute, and
