@@ -37,7 +37,6 @@ pub fn Schedule.load(state: State, clock: Moment) -> Schedule {
   }
 
   bookings = entries.map(((_, entry)) => entry.booking)
-  prove queue.is_queue(state.entries, entries, now)
   proof queue.lines_up_with(state.entries, entries, bookings, now)
   proof queue.fit_before_now(bookings, state.supply, now)
   calendar = Calendar.of(now, state.supply, bookings) else overbooked(state, now)

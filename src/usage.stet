@@ -156,6 +156,7 @@ pub fn Usage.first_gap(self, search: Search, from: Minute, before: Minute) -> Mi
   Search { need, supply, length, held_from } = search
   var start = from, lanes = List<Lane>()
   while start < before {
+    // No start that has been passed over would do.
     invariant every sooner in from..start { not @has_gap(search, sooner) }
     invariant @are_lanes_of(search, lanes)
 
